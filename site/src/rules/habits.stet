@@ -1,0 +1,72 @@
+// How a student's habits turn into crossings. `Habits.cross` makes every crossing in the game,
+// whether it's for a sample or for the hairstyle.
+import random { Rng }
+import ./braid { Crossing, Measure, Setting, Speed }
+
+pub type Points = Int where -100 <= it <= 100
+
+// Where one measure usually lies, and how far it moves for each notch of speed and of thickness.
+pub data Habit { usual: Points, per_speed: Points, per_thickness: Points }
+
+pub data Habits { tension: Habit, spacing: Habit, drift: Habit }
+
+pub fn Habits.of(self, measure: Measure) -> Habit {
+  match measure {
+    :tension => @tension
+    :spacing => @spacing
+    :drift => @drift
+  }
+}
+
+// The value that a student's crossings scatter around at this setting.
+pub fn Habit.center(self, setting: Setting) -> Int {
+  @usual + @per_speed * setting.speed.notch + @per_thickness * setting.thickness.notch
+}
+
+// Whether these hands could have made this crossing.
+pub fn Habits.could_make(self, crossing: Crossing, setting: Setting) -> Bool {
+  reach = 3 * setting.speed.wobble
+  Measure.all.all(measure => {
+    center = @of(measure).center(setting)
+    center - reach <= crossing.points(measure) <= center + reach
+  })
+}
+
+pub fn Habits.cross(self, setting: Setting, edit rng: Rng) -> Crossing {
+  claim @could_make(result, setting)
+
+  Crossing {
+    tension: @tension.center(setting) + wobble(setting.speed, edit rng),
+    spacing: @spacing.center(setting) + wobble(setting.speed, edit rng),
+    drift: @drift.center(setting) + wobble(setting.speed, edit rng),
+  }
+}
+
+// The sum of three even draws is close to a bell curve, but never strays far.
+fn wobble(speed: Speed, edit rng: Rng) -> Int {
+  size = speed.wobble
+  rng.between(-size, size) + rng.between(-size, size) + rng.between(-size, size)
+}
+
+// `spread` limits the usual values, and `reaction` limits what speed and thickness do to them.
+pub fn Habits.draw(spread: Points, reaction: Points, edit rng: Rng) -> Habits {
+  Habits {
+    tension: Habit.draw(spread, reaction, edit rng),
+    spacing: Habit.draw(spread, reaction, edit rng),
+    drift: Habit.draw(spread, reaction, edit rng),
+  }
+}
+
+fn Habit.draw(spread: Points, reaction: Points, edit rng: Rng) -> Habit {
+  Habit {
+    usual: rng.between(-spread, spread),
+    per_speed: rng.between(-reaction, reaction),
+    per_thickness: rng.between(-reaction, reaction),
+  }
+}
+
+// How far apart two students' typical crossings are at this setting, in points.
+pub fn Habits.distance_to(self, other: Habits, setting: Setting) -> F64 {
+  gaps = Measure.all.map(it => @of(it).center(setting) - other.of(it).center(setting))
+  F64(gaps.sum(gap => gap * gap)).sqrt()
+}
