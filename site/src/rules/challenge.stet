@@ -1,0 +1,146 @@
+// A challenge is three students' habits and the hairstyle that they made together. All of it comes
+// from a number and a level, so a link can carry one to a friend.
+import random { Rng }
+import ./braid { Braid, Braider, Crossing, Sample, Setting, Speed, Thickness }
+import ./habits { Habits, Points }
+
+pub const braid_count = 3
+pub const sample_size = 8
+pub const shortest_turn = 6
+
+// `gap` is how many points should part the two students who are hardest to tell apart.
+pub table Level | label: Str  | sample_budget: Size | gap: F64 | spread: Points | reaction: Points {
+  beginners     | "Beginners" | 6                   | 32.0     | 26             | 6
+  seniors       | "Seniors"   | 6                   | 23.0     | 20             | 7
+  finalists     | "Finalists" | 4                   | 18.0     | 16             | 5
+}
+
+pub type Number = Int where 1 <= it <= 99_999
+pub type BraidIndex = Int where 0 <= it < braid_count
+
+pub data ChallengeId { number: Number, level: Level }
+
+pub type Students = [Habits; 3]
+
+// A finished braid, with the secret of who made each crossing.
+pub data Work { braid: Braid, hands: List<Braider> }
+
+pub type Challenge { pub readonly id: ChallengeId, students: Students, works: [Work; braid_count] }
+  claim every work in @works { is_made_by(work, @students) }
+
+// Each crossing has one braider, and fits that braider's habits.
+spec fn is_made_by(work: Work, students: Students) -> Bool {
+  work.hands.size == work.braid.setting.thickness.crossing_count
+    and work.braid.crossings.size == work.hands.size
+    and every at, crossing in work.braid.crossings {
+      students[Int(work.hands[at])].could_make(crossing, work.braid.setting)
+    }
+}
+
+pub fn Challenge.new(id: ChallengeId) -> Challenge {
+  claim result.id == id
+
+  var rng = generator(id, 0)
+  settings = draw_settings(edit rng)
+  students = draw_students(id.level, settings, edit rng)
+  works = [
+    braid_together(students, settings[0], edit rng),
+    braid_together(students, settings[1], edit rng),
+    braid_together(students, settings[2], edit rng),
+  ]
+
+  Challenge { id, students, works }
+}
+
+pub fn Challenge.braid(self, index: BraidIndex) -> read Braid { @works[index].braid }
+
+pub fn Challenge.hands(self, index: BraidIndex) -> [Braider] { @works[index].hands }
+
+pub fn Challenge.habits(self, braider: Braider) -> Habits { @students[Int(braider)] }
+
+// `earlier` is how many samples came before, so that asking twice gives two different braids.
+pub fn Challenge.sample(self, braider: Braider, setting: Setting, earlier: Size) -> Sample {
+  claim result.braider == braider and result.braid.setting == setting
+  claim result.braid.crossings.size == sample_size
+  claim every crossing in result.braid.crossings { @habits(braider).could_make(crossing, setting) }
+
+  var rng = generator(@id, earlier + 1)
+  hands = List.filled(sample_size, braider)
+  Sample { braider, braid: make_braid(@students, hands, setting, edit rng) }
+}
+
+fn generator(id: ChallengeId, stream: Int) -> Rng {
+  random.stream(id.number * Level.all.size + Int(id.level), stream)
+}
+
+// Samples and finished braids are both made here.
+fn make_braid(students: Students, hands: [Braider], setting: Setting, edit rng: Rng) -> Braid {
+  claim result.setting == setting and result.crossings.size == hands.size
+  claim every at, crossing in result.crossings {
+    students[Int(hands[at])].could_make(crossing, setting)
+  }
+
+  var crossings = List<Crossing>()
+  for braider in hands {
+    crossings.push(students[Int(braider)].cross(setting, edit rng))
+  }
+
+  Braid { setting, crossings }
+}
+
+fn braid_together(students: Students, setting: Setting, edit rng: Rng) -> Work {
+  claim is_made_by(result, students)
+
+  hands = draw_hands(setting.thickness.crossing_count, edit rng)
+  Work { braid: make_braid(students, hands, setting, edit rng), hands }
+}
+
+// No two braids share a speed or a thickness, so no one sample suits them all.
+fn draw_settings(edit rng: Rng) -> List<Setting> {
+  speeds = rng.sample(Speed.all, braid_count)
+  thicknesses = rng.sample(Thickness.all, braid_count)
+  List.filled_by(braid_count, i => Setting { speed: speeds[i], thickness: thicknesses[i] })
+}
+
+// Of many classes, this picks the one that's nearest to the level's difficulty on every braid.
+fn draw_students(level: Level, settings: [Setting], edit rng: Rng) -> Students {
+  classes = List.filled_by(200, _ => [
+    Habits.draw(level.spread, level.reaction, edit rng),
+    Habits.draw(level.spread, level.reaction, edit rng),
+    Habits.draw(level.spread, level.reaction, edit rng),
+  ])
+
+  classes.min_by(students => misfit(students, level, settings)) else panic("there are no classes")
+}
+
+fn misfit(students: Students, level: Level, settings: [Setting]) -> Int {
+  settings.sum(setting => (narrowest_gap(students, setting) - level.gap).powi(2).to_int_clamped())
+}
+
+fn narrowest_gap(students: Students, setting: Setting) -> F64 {
+  [a, b, c] = students
+  min(a.distance_to(b, setting), min(b.distance_to(c, setting), c.distance_to(a, setting)))
+}
+
+// Says who makes each of `size` crossings.
+fn draw_hands(size: Size, edit rng: Rng) -> List<Braider> {
+  claim result.size == size
+
+  turns = draw_turns(edit rng)
+
+  // Every turn gets the shortest length, and the crossings left over are cut up at random.
+  spare = size - turns.size * shortest_turn
+  shares = List.filled_by(turns.size - 1, _ => rng.between(0, spare)).sorted()
+  handovers = List.filled_by(shares.size, i => shares[i] + (i + 1) * shortest_turn)
+  List.filled_by(size, at => turns[handovers.count(handover => handover <= at)])
+}
+
+// A braid has three to five turns. Everyone gets one, and nobody gets two in a row.
+fn draw_turns(edit rng: Rng) -> List<Braider> {
+  count = rng.between(3, 5)
+  loop {
+    turns = List.filled_by(count, _ => Braider.all[rng.below(Braider.all.size)])
+    has_repeat = List.filled_by(count - 1, i => turns[i] == turns[i + 1]).has(true)
+    if not has_repeat and Braider.all.all(braider => turns.has(braider)) { return turns }
+  }
+}
