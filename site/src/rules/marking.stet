@@ -1,0 +1,103 @@
+// The player's marks on one braid. Handovers cut it into stretches, and each stretch gets a name.
+import ./braid { Braider }
+
+// A stretch runs from its start up to the next one's, or to the tip.
+pub data Stretch { start: Int, braider: Braider? = none }
+
+pub type Marking { pub readonly size: Size, pub readonly stretches: List<Stretch> }
+  claim @stretches.size >= 1 and @stretches[0].start == 0
+  claim every stretch in @stretches { 0 <= stretch.start < @size }
+  claim every later in 0..@stretches.size {
+    every earlier in 0..later { @stretches[earlier].start < @stretches[later].start }
+  }
+
+pub fn Marking.new(size: Size) -> Marking {
+  require size >= 1
+  claim result.size == size and result.stretches == [Stretch { start: 0 }]
+
+  Marking { size, stretches: [Stretch { start: 0 }] }
+}
+
+// The first crossing after this stretch.
+pub fn Marking.end_of(self, index: Int) -> Int {
+  if index + 1 < @stretches.size { @stretches[index + 1].start } else { @size }
+}
+
+pub fn Marking.stretch_at(self, crossing: Int) -> Int {
+  require 0 <= crossing < @size
+
+  // Every crossing lies in exactly one stretch.
+  claim 0 <= result < @stretches.size
+  claim every index, stretch in @stretches {
+    (stretch.start <= crossing < @end_of(index)) == (index == result)
+  }
+
+  @stretches.find_last_where(stretch => stretch.start <= crossing) else panic("one starts at 0")
+}
+
+pub fn Marking.braider_at(self, crossing: Int) -> Braider? {
+  @stretches[@stretch_at(crossing)].braider
+}
+
+pub fn Marking.has_handover_at(self, crossing: Int) -> Bool {
+  crossing > 0 and @stretches.any(stretch => stretch.start == crossing)
+}
+
+// Names the stretch that holds this crossing.
+pub fn Marking.name(edit self, crossing: Int, braider: Braider) {
+  require 0 <= crossing < @size
+  claim @size == old @size and @stretches.size == old @stretches.size
+  claim every index, stretch in old @stretches {
+    @stretches[index]
+      == if index == old @stretch_at(crossing) { Stretch { ..stretch, braider } } else { stretch }
+  }
+
+  index = @stretch_at(crossing)
+  @stretches[index].braider = braider
+}
+
+// Marks that someone takes over at this crossing, or takes that mark away. A new stretch has no
+// name, and one that loses its mark becomes part of the one before it.
+pub fn Marking.toggle_handover(edit self, crossing: Int) {
+  require 0 <= crossing < @size
+  claim @size == old @size
+
+  if crossing == 0 { return }
+  index = @stretch_at(crossing)
+  if @stretches[index].start == crossing {
+    removed = @stretches.remove(index)
+    if @stretches[index - 1].braider is none { @stretches[index - 1].braider = removed.braider }
+  } else {
+    @stretches.insert(index + 1, Stretch { start: crossing })
+  }
+}
+
+// Moves the handover that begins this stretch as near to `to` as its neighbors allow.
+pub fn Marking.move_handover(edit self, index: Int, to: Int) {
+  require 1 <= index < @stretches.size
+  claim @size == old @size and @stretches.size == old @stretches.size
+  claim every i, stretch in old @stretches {
+    @stretches[i].braider == stretch.braider
+      and (i == index or @stretches[i].start == stretch.start)
+  }
+
+  claim if @stretches[index - 1].start < to < @end_of(index) { @stretches[index].start == to }
+
+  start = to.clamp(@stretches[index - 1].start + 1, @end_of(index) - 1)
+  @stretches[index].start = start
+}
+
+pub fn Marking.unnamed_count(self) -> Size { @stretches.count(stretch => stretch.braider is none) }
+
+// One braider for every crossing, or none while a stretch has no name.
+pub fn Marking.answer(self) -> List<Braider>? {
+  claim (result is none) == any crossing in 0..@size { @braider_at(crossing) is none }
+  claim if result is some(hands) {
+    hands.size == @size and every crossing, braider in hands { @braider_at(crossing) == braider }
+  }
+
+  var hands = List<Braider>()
+  for crossing in 0..@size { hands.push(try @braider_at(crossing)) }
+
+  hands
+}
