@@ -10,9 +10,9 @@ pub const shortest_turn = 6
 
 // `gap` is how many points should part the two students who are hardest to tell apart.
 pub table Level | label: Str  | sample_budget: Size | gap: F64 | spread: Points | reaction: Points {
-  beginners     | "Beginners" | 6                   | 32.0     | 26             | 6
-  seniors       | "Seniors"   | 6                   | 23.0     | 20             | 7
-  finalists     | "Finalists" | 4                   | 18.0     | 16             | 5
+  beginners     | "Beginners" | 6                   | 29.0     | 24             | 9
+  seniors       | "Seniors"   | 5                   | 23.0     | 19             | 10
+  finalists     | "Finalists" | 4                   | 18.0     | 15             | 9
 }
 
 pub type Number = Int where 1 <= it <= 99_999
