@@ -1,0 +1,137 @@
+// One game, from the first sample to the verdict. The challenge is a private field, so the page can
+// learn its secrets only through a verdict.
+import ./braid { Braid, Braider, Sample, Setting }
+import ./challenge { BraidIndex, Challenge, ChallengeId, braid_count }
+import ./habits { Habits }
+import ./marking { Marking }
+import ./rival { Reading, read_braid }
+import ./score { count_correct }
+
+pub type Markings = [Marking; braid_count]
+
+// What really happened in one braid, beside the two attempts to tell.
+pub data Review { truth: List<Braider>, answer: List<Braider>, reading: Reading }
+  where answer.size == truth.size and reading.hands.size == truth.size
+
+pub data Score { player: Int, rival: Int, out_of: Int }
+
+// There's a review for each braid, and a student for each braider.
+pub data Verdict { reviews: List<Review>, students: List<Habits> }
+
+pub type Game {
+  challenge: Challenge,
+  pub readonly samples: List<Sample>,
+  pub readonly markings: Markings,
+  pub readonly verdict: Verdict?,
+}
+  claim @samples.size <= @challenge.id.level.sample_budget
+  claim every sample in @samples {
+    every crossing in sample.braid.crossings {
+      @challenge.habits(sample.braider).could_make(crossing, sample.braid.setting)
+    }
+  }
+  claim every index in 0..braid_count {
+    @markings[index].size == @challenge.braid(index).crossings.size
+  }
+
+  // A verdict is always about the real hands, the marks as they stand and the samples as they
+  // stand.
+  claim if @verdict is some(verdict) {
+    verdict.reviews.size == braid_count and every index, review in verdict.reviews {
+      review.truth == @challenge.hands(index)
+        and @markings[index].answer() == review.answer
+        and identical(review.reading, read_braid(@samples, @challenge.braid(index)))
+    }
+  }
+
+pub fn Game.new(id: ChallengeId) -> Game {
+  claim result.id() == id and result.samples.is_empty() and result.verdict is none
+
+  challenge = Challenge(id)
+  markings = [
+    Marking(challenge.braid(0).crossings.size),
+    Marking(challenge.braid(1).crossings.size),
+    Marking(challenge.braid(2).crossings.size),
+  ]
+
+  Game { challenge, samples: [], markings, verdict: none }
+}
+
+pub fn Game.id(self) -> ChallengeId { @challenge.id }
+
+pub fn Game.braid(self, index: BraidIndex) -> read Braid { @challenge.braid(index) }
+
+pub fn Game.braids(self) -> List<Braid> { List.filled_by(braid_count, index => @braid(index)) }
+
+pub fn Game.is_over(self) -> Bool { @verdict is not none }
+
+pub fn Game.samples_left(self) -> Int { @challenge.id.level.sample_budget - @samples.size }
+
+// Does nothing once the samples have run out or the game is over.
+pub fn Game.order(edit self, braider: Braider, setting: Setting) {
+  claim identical(self, Game { ..old self, samples: @samples })
+  claim if old @is_over() or old @samples_left() == 0 {
+    @samples == old @samples
+  } else {
+    @samples.size == old @samples.size + 1
+      and @samples[..old @samples.size] == old @samples
+      and @samples[old @samples.size].braider == braider
+      and @samples[old @samples.size].braid.setting == setting
+  }
+
+  if @is_over() or @samples_left() == 0 { return }
+  @samples.push(@challenge.sample(braider, setting, @samples.size))
+}
+
+pub fn Game.fits(self, markings: Markings) -> Bool {
+  markings.map(marking => marking.size) == @markings.map(marking => marking.size)
+}
+
+// Does nothing once the game is over, or if the markings are for braids of other sizes.
+pub fn Game.mark(edit self, take markings: Markings) {
+  claim if old @is_over() { identical(self, old self) }
+  claim if not old @is_over() and old @fits(markings) { @markings == markings }
+  claim @samples == old @samples and @challenge == old @challenge
+
+  if not @is_over() and @fits(markings) { @markings = markings }
+}
+
+// Ends the game, unless a stretch still has no name.
+pub fn Game.hand_in(edit self) {
+  claim @is_over() == every marking in @markings { marking.answer() is not none }
+  claim @samples == old @samples and @markings == old @markings and @challenge == old @challenge
+
+  var reviews = List<Review>()
+  for index in 0..braid_count {
+    answer = @markings[index].answer() else return
+    reading = read_braid(@samples, @challenge.braid(index))
+    reviews.push(Review { truth: @challenge.hands(index), answer, reading })
+  }
+
+  @verdict = Verdict { reviews, students: Braider.all.map(braider => @challenge.habits(braider)) }
+}
+
+pub fn Review.score(self) -> Score {
+  claim result.player == range_list(0, @truth.size).count(at => @answer[at] == @truth[at])
+  claim result.rival == range_list(0, @truth.size).count(at => @reading.hands[at] == @truth[at])
+  claim result.out_of == @truth.size
+
+  Score {
+    player: count_correct(@answer, @truth),
+    rival: count_correct(@reading.hands, @truth),
+    out_of: @truth.size,
+  }
+}
+
+pub fn Verdict.score(self) -> Score {
+  claim result.player == @reviews.sum(review => review.score().player)
+  claim result.rival == @reviews.sum(review => review.score().rival)
+  claim result.out_of == @reviews.sum(review => review.truth.size)
+
+  scores = @reviews.map(review => review.score())
+  Score {
+    player: scores.sum(score => score.player),
+    rival: scores.sum(score => score.rival),
+    out_of: scores.sum(score => score.out_of),
+  }
+}
