@@ -1,0 +1,34 @@
+// A canvas that stays sharp at any size, and is painted again whenever its scene changes.
+import browser
+import ../art/pen { Extent, Pen }
+
+pub data Surface { pen: Pen, extent: Extent }
+
+pub view Canvas<T: Equal + Owned + Copy>(scene: T, on.paint: Surface, ...canvas) {
+  var mounted: HTMLCanvasElement? = none
+  var extent = Extent { width: 0.0, height: 0.0 }
+
+  fn watch(element: HTMLCanvasElement) {
+    @mounted = element
+    ResizeObserver(_ => {
+      @extent = Extent { width: F64(element.client_width), height: F64(element.client_height) }
+    }).observe(element)
+  }
+
+  task repaint {
+    run while @extent.width > 0.0
+    restart on scene, @extent
+
+    element = @mounted else return
+    pen = element.get_context("2d") else return
+
+    // Setting the size also wipes the canvas.
+    density = window.device_pixel_ratio
+    element.width = (@extent.width * density).round().to_int_clamped()
+    element.height = (@extent.height * density).round().to_int_clamped()
+    pen.scale(density, density)
+    on.paint(Surface { pen, extent: @extent })
+  }
+
+  <canvas on.mount={watch(element)} ...></canvas>
+}
