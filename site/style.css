@@ -2,4 +2,45 @@
 
 @palette { color: #d2a548 }
 
-.stage { display: block; width: 960px; height: 330px; background: #1d1a33 }
+:root {
+  --night: #131124;
+  --cloth: #1d1a33;
+  --line: #37325a;
+  --ink: #f4ede1;
+  --faint: #aaa4c8;
+  --brass: #e2b85c;
+  --font-heading: "Iowan Old Style", "Palatino Linotype", Palatino, Georgia, serif;
+  --font-size: 15px;
+
+  /* The widgets take their colors from these. */
+  --background: var(--night);
+  --foreground: var(--ink);
+  --card: #282445;
+  --popover: var(--cloth);
+  --muted: #282445;
+  --secondary: #332e57;
+  --secondary-foreground: var(--ink);
+  --accent: #37325a;
+  --muted-foreground: var(--faint);
+  --border: var(--line);
+  --input: #7a74a6;
+  --primary: var(--brass);
+  --primary-foreground: #231803;
+}
+
+h1, h2, h3, p { margin: 0 }
+canvas { display: block }
+
+.school { max-width: 1560px; margin: 0 auto; padding: 0 20px 20px }
+.masthead { display: flex; flex-wrap: wrap; align-items: center; gap: 8px 12px; padding: 12px 0 }
+.masthead h1 { margin-right: auto; font-size: 1.75rem; font-weight: 500; letter-spacing: 0 }
+.panel { border: 1px solid var(--line); border-radius: 14px; background: var(--cloth) }
+
+main { display: grid; grid-template-columns: minmax(0, 1fr) 320px; align-items: start; gap: 14px }
+
+@media (max-width: 1060px) {
+  .school { padding: 0 10px 16px }
+  main { grid-template-columns: minmax(0, 1fr) }
+}
+
+.stage { width: 100%; height: 330px }

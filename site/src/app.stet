@@ -1,21 +1,24 @@
 import ./art/stage { Stage, paint_stage }
-import ./rules/challenge { ChallengeId }
-import ./rules/game { Game }
+import ./play
 import ./views/canvas { Canvas }
+import ./views/samples { Samples }
 
-var current = Game(ChallengeId { number: 1, level: :beginners })
-
-live scene = Stage { braids: @current.braids() }
+live scene = Stage { braids: play.braids }
 
 view Page() {
-  <main class="dark">
-    <h1>"Whose Hands Braided This"</h1>
-    <Canvas
-      class="stage"
-      role="img"
-      aria-label="The hairstyle"
-      scene={@scene}
-      on.paint={paint_stage(value.pen, value.extent, @scene)}
-    />
-  </main>
+  <div class="school">
+    <header class="masthead"><h1>"Whose Hands Braided This"</h1></header>
+    <main>
+      <div class="panel">
+        <Canvas
+          class="stage"
+          role="img"
+          aria-label="The hairstyle"
+          scene={@scene}
+          on.paint={paint_stage(value.pen, value.extent, @scene)}
+        />
+      </div>
+      <Samples/>
+    </main>
+  </div>
 }

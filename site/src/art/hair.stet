@@ -16,6 +16,9 @@ const lock_gleams =
 // `side` is 1 or -1, since the locks come from each side in turn.
 pub data Lock { center: Point, length: F64, half_width: F64, tilt: F64, side: F64, is_loose: Bool }
 
+// The extra pixels keep a braid from turning into a thread on a phone.
+pub fn half_width_for(track: Track) -> F64 { track.step * 0.85 + 3.0 }
+
 pub fn lay_locks(crossings: [Crossing], track: Track, y: F64, half_width: F64) -> List<Lock> {
   var locks = List<Lock>(), wander = 0.0
   for at, crossing in crossings {
@@ -37,7 +40,6 @@ pub fn lay_locks(crossings: [Crossing], track: Track, y: F64, half_width: F64) -
 // `dyes` has a color for each lock.
 pub fn draw_locks(pen: Pen, locks: [Lock], dyes: [Dye]) {
   (outline, grooves, gleams) = (Path2D(lock_outline), Path2D(lock_grooves), Path2D(lock_gleams))
-  pen.line_cap = :round
   for at, lock in locks {
     dye = dyes[at]
     pen.save()

@@ -1,0 +1,43 @@
+import test_tabs { css, wait }
+import ../helpers { open_game, secrets }
+
+with test_tabs
+
+test "a sample goes to the student who was asked, with its setting and its averages" {
+  tab = open_game()
+  tab.click("slow, fine")
+  tab.click("Ask Noor")
+  expect tab.texts(css(".noor .made")) == ["slow, fine"] and tab.count(css(".sample")) == 1
+  expect tab.texts(css(".budget")) == ["5 of 6 left"]
+
+  crossings = secrets().sample(:noor, Setting { speed: :slow, thickness: :fine }, 0).braid.crossings
+  tension = 200.0 + F64(crossings.sum(it => it.tension)) / 8.0
+  spacing = 100.0 + F64(crossings.sum(it => it.spacing)) / 16.0
+  drift = Measure.drift.show(F64(crossings.sum(it => it.drift)) / 8.0)
+  expect tab.texts(css(".noor dd")) == ["{tension.to_fixed(0)} g", "{spacing.to_fixed(1)}%", drift]
+  expect tab.count(css(".setting:has(:checked) .dots i")) == 1 and tab.count(css(".dots i")) == 1
+}
+
+test "the grid shows how each braid was made, and starts on the first" {
+  tab = open_game()
+  expect tab.is_checked(secrets().braid(0).setting.label())
+  for index in 0..3 {
+    tab.click(secrets().braid(index).setting.label())
+    expect tab.texts(css(".setting:has(:checked)")) == ["Braid {index + 1}"]
+  }
+}
+
+test "nobody can be asked once the samples have run out" {
+  tab = open_game()
+  for _ in 0..6 { tab.click("Ask Zuri") }
+  expect tab.texts(css(".budget")) == ["0 of 6 left"]
+  expect Braider.all.all(braider => tab.is_disabled("Ask {braider.label}"))
+}
+
+test "a sample is drawn in its student's color" {
+  tab = open_game()
+  tab.click("Ask Noor")
+  wait(2s)
+  hair = tab.color_at(css(".noor canvas"), 40.0, 24.0)
+  expect hair.a == 255 and hair.b > hair.r
+}
