@@ -42,5 +42,3 @@ main { display: grid; grid-template-columns: minmax(0, 1fr) 320px; align-items: 
   .school { padding: 0 10px 16px }
   main { grid-template-columns: minmax(0, 1fr) }
 }
-
-.stage { width: 100%; height: 330px }

@@ -1,23 +1,18 @@
-import ./art/stage { Stage, paint_stage }
-import ./play
-import ./views/canvas { Canvas }
+import widgets/shortcuts
+import ./commands { commands, run }
+import ./views/bench { Bench }
 import ./views/samples { Samples }
 
-live scene = Stage { braids: play.braids }
-
 view Page() {
-  <div class="school">
+  var listener = shortcuts.Listener()
+
+  <div
+    class="school"
+    on.keydown={if @listener.press(event, commands) is some(chosen) { run(chosen) }}
+  >
     <header class="masthead"><h1>"Whose Hands Braided This"</h1></header>
     <main>
-      <div class="panel">
-        <Canvas
-          class="stage"
-          role="img"
-          aria-label="The hairstyle"
-          scene={@scene}
-          on.paint={paint_stage(value.pen, value.extent, @scene)}
-        />
-      </div>
+      <Bench/>
       <Samples/>
     </main>
   </div>

@@ -1,6 +1,8 @@
 // What the page tests share.
-import test_tabs { BrowserTab, open_blank_tab, wait }
+import test_tabs { BrowserTab, css, open_blank_tab, wait }
+import ./art/layout { tracks }
 import ./rules/challenge { Challenge, ChallengeId }
+import ./rules/game { Game }
 
 pub const first_id = ChallengeId { number: 1, level: :beginners }
 
@@ -14,3 +16,28 @@ pub fn open_game() -> BrowserTab {
   wait(100ms)
   tab
 }
+
+pub fn stage() -> Text { css(".stage") }
+
+// Where the middle of a crossing is, on the stage and on the chart alike.
+pub fn x_of(tab: BrowserTab, braid: Int, crossing: Int) -> F64 {
+  braids = Game(first_id).braids()
+  tracks(braids, tab.bounding_box(stage()).width)[braid].middle_of(crossing)
+}
+
+// `depth` runs from 0 at the top of a braid's lane to 1 at its bottom.
+pub fn y_of(tab: BrowserTab, braid: Int, depth: F64) -> F64 {
+  tab.bounding_box(stage()).height / 3.0 * (F64(braid) + depth)
+}
+
+pub fn point_at_crossing(tab: BrowserTab, braid: Int, crossing: Int) {
+  tab.point_at(stage(), x_of(tab, braid, crossing), y_of(tab, braid, 0.44))
+}
+
+pub fn put_lens(tab: BrowserTab, braid: Int, crossing: Int) {
+  point_at_crossing(tab, braid, crossing)
+  tab.pointer_down()
+  tab.pointer_up()
+}
+
+pub fn position(tab: BrowserTab) -> Text { tab.texts(css(".position")).join("") }

@@ -1,10 +1,34 @@
 // The game that's on the table, and everything that the player can do to it.
 import ./rules/braid { Braider, Setting }
-import ./rules/challenge { ChallengeId }
+import ./rules/challenge { BraidIndex, ChallengeId }
 import ./rules/game { Game }
+import ./rules/lens { Lens }
+
+// What a pointer is dragging.
+type Grip = nothing | lens
 
 pub var game = Game(ChallengeId { number: 1, level: :beginners })
+pub var lens = Lens(@game.braids())
+var grip = Grip.nothing
 
 pub live braids = @game.braids()
 
+// The braid that the lens is on.
+pub live braid = @braids[@lens.braid]
+
 pub fn order(braider: Braider, setting: Setting) { @game.order(braider, setting) }
+
+pub fn step_lens(by: Int) { @lens.slide_to(@lens.crossing + by) }
+
+pub fn change_braid(by: Int) { @lens.change_braid(by) }
+
+pub fn grab_lens(index: BraidIndex, crossing: Int) {
+  @lens.place(index, crossing)
+  @grip = :lens
+}
+
+pub fn drag_to(crossing: Int) {
+  if @grip == :lens { @lens.slide_to(crossing) }
+}
+
+pub fn let_go() { @grip = :nothing }

@@ -7,7 +7,10 @@ pub data Dye { shadow: Literal, body: Literal, shine: Literal }
 pub const chestnut = Dye { shadow: "#2a120a", body: "#7d3f1e", shine: "#d9955a" }
 pub const brass = Dye { shadow: "#6b4a16", body: "#d2a548", shine: "#fdf0bd" }
 
+// These match the variables in style.css.
 pub const cloth = "#1d1a33"
+pub const ink = "#f4ede1"
+pub const faint = "#aaa4c8"
 
 pub table dye_of(braider: Braider) -> Dye {
   :amara => Dye { shadow: "#4d3205", body: "#c98f1b", shine: "#ffd35e" }

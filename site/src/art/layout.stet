@@ -1,6 +1,6 @@
 // Where things lie on the stage. The braids run from left to right, each in its own lane.
 import ../rules/braid { Braid, Crossing, Measure }
-import ../rules/challenge { braid_count }
+import ../rules/challenge { BraidIndex, braid_count }
 import ./pen { Extent }
 
 // Below this width there's no room for the model's head. The style sheets use the same figure.
@@ -23,6 +23,11 @@ pub fn Track.end(self) -> F64 { @edges[@edges.size - 1] }
 
 pub fn Track.middle_of(self, crossing: Int) -> F64 {
   (@edges[crossing] + @edges[crossing + 1]) / 2.0
+}
+
+// The crossing at this x, or the one at the nearer end.
+pub fn Track.crossing_at(self, x: F64) -> Int {
+  @edges[1..@edges.size - 1].count(edge => edge <= x)
 }
 
 // How many times as long as a textbook crossing this one is.
@@ -51,4 +56,8 @@ fn unit_track(braid: Braid) -> Track {
 // The line that a braid would follow if nobody drifted.
 pub fn braid_y(extent: Extent, index: Int) -> F64 {
   extent.height / F64(braid_count) * (F64(index) + 0.44)
+}
+
+pub fn lane_at(extent: Extent, y: F64) -> BraidIndex {
+  (y / extent.height * F64(braid_count)).floor().to_int_clamped(0, braid_count - 1)
 }

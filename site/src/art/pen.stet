@@ -39,3 +39,12 @@ pub fn gradient(pen: Pen, from: Point, to: Point, colors: [Str]) -> CanvasGradie
 
 // A number from 0 to 1 that looks random, but is the same each time the picture is painted.
 pub fn scatter(index: Int) -> F64 { ((F64(index) * 12.9898).sin() * 43758.5453).floor_mod(1.0) }
+
+// Writes a small label, centered on `at.y`.
+pub fn write(pen: Pen, text: Str, at: Point, color: Str, align: CanvasTextAlign = :left) {
+  pen.font = "600 11.5px system-ui, sans-serif"
+  pen.text_align = align
+  pen.text_baseline = :middle
+  pen.fill_style = color
+  pen.fill_text(text, at.x, at.y)
+}

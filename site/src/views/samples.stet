@@ -20,7 +20,11 @@ pub view Samples() {
 }
 
 view SettingGrid(edit setting: Setting) {
-  <fieldset class="settings">
+  // In here the arrow keys choose a square, and don't move the lens.
+  <fieldset
+    class="settings"
+    on.keydown={if event.key.starts_with("Arrow") { event.stop_propagation() }}
+  >
     <legend class="sr-only">"Speed and thickness of the next sample"</legend>
     <span></span>
     for thickness in Thickness.all { <span aria-hidden="true">{thickness.label}</span> }

@@ -1,0 +1,48 @@
+// Where the lens is, and which crossings it has passed over and so measured.
+import ./braid { Braid }
+import ./challenge { BraidIndex, braid_count }
+
+// The lens measures this many crossings on each side of its center.
+const reach = 2
+
+pub type Lens {
+  pub readonly braid: BraidIndex,
+  pub readonly crossing: Int,
+  pub readonly measured: List<List<Bool>>,
+}
+  claim @measured.size == braid_count and every flags in @measured { flags.size >= 1 }
+  claim 0 <= @crossing < @measured[@braid].size
+
+// It starts at the root of the first braid.
+pub fn Lens.new(braids: [Braid]) -> Lens {
+  require braids.size == braid_count and braids.all(braid => braid.crossings.size >= 1)
+
+  measured = braids.map(braid => List.filled(braid.crossings.size, false))
+  var lens = Lens { braid: 0, crossing: 0, measured }
+  lens.place(0, reach)
+  lens
+}
+
+// Lifts the lens and puts it down on the nearest crossing to this one.
+pub fn Lens.place(edit self, braid: BraidIndex, crossing: Int) {
+  @braid = braid
+  @crossing = crossing.clamp(0, @measured[braid].size - 1)
+  @slide_to(crossing)
+}
+
+// Measures everything on the way, however fast the lens is moved.
+pub fn Lens.slide_to(edit self, crossing: Int) {
+  last = @measured[@braid].size - 1
+  goal = crossing.clamp(0, last)
+  from = max(min(@crossing, goal) - reach, 0)
+  to = min(max(@crossing, goal) + reach, last)
+  for at in from..=to { @measured[@braid][at] = true }
+
+  @crossing = goal
+}
+
+// Moves to the braid above or below, at the same share of its length.
+pub fn Lens.change_braid(edit self, by: Int) {
+  braid = BraidIndex.of(@braid + by) else return
+  @place(braid, (2 * @crossing + 1) * @measured[braid].size / (2 * @measured[@braid].size))
+}

@@ -1,0 +1,31 @@
+/* Its width decides between the two layouts, at the same figure as in art/layout.stet. */
+.bench { container-type: inline-size; overflow: hidden }
+
+.stage {
+  width: 100%;
+  height: clamp(300px, 38vh, 400px);
+  background: radial-gradient(ellipse at 55% 40%, #2a2550, transparent 75%);
+  cursor: grab;
+  touch-action: pan-y;
+}
+
+.stage:focus-visible { border-radius: 13px; outline: 2px solid var(--brass); outline-offset: -2px }
+
+.tools {
+  display: flex;
+  flex-wrap: wrap;
+  align-items: center;
+  gap: 8px 12px;
+  padding: 8px 12px 8px 0;
+  border-block: 1px solid var(--line);
+  background: #16142a;
+}
+
+.stepper { display: flex; flex: 0 0 max(25% - 12px, 236px); align-items: center; justify-content: space-between; padding-left: 6px }
+.position { font-size: .85rem; font-variant-numeric: tabular-nums; white-space: nowrap }
+
+.readout { display: grid; grid-auto-rows: 1fr; gap: 0; margin: 0 }
+.readout > div { display: grid; align-content: center; padding-left: 18px }
+dt { color: var(--faint); font-size: .75rem; font-weight: 600; letter-spacing: .08em; text-transform: uppercase }
+dd { margin: 0; font-variant-numeric: tabular-nums }
+.here { font-family: var(--font-heading); font-size: 1.6rem; line-height: 1.2 }

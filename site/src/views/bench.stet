@@ -1,0 +1,64 @@
+// The hairstyle, and the tools that the player works on it with.
+import icons { Icon }
+import ../art/stage { Stage, paint_stage }
+import ../play
+import ../rules/braid { Measure }
+import ./canvas { Canvas }
+import ./pointer
+
+live position =
+  "Braid {play.lens.braid + 1}, crossing {play.lens.crossing + 1} of {play.braid.crossings.size}"
+
+pub view Bench() {
+  <section class="panel bench" aria-label="The hairstyle">
+    <Hairstyle/>
+    <div class="tools"><Stepper/></div>
+    <div class="measures"><Readout/></div>
+  </section>
+}
+
+view Hairstyle() {
+  live scene = Stage { braids: play.braids, lens: play.lens }
+
+  <Canvas
+    class="stage"
+    role="slider"
+    tabindex="0"
+    aria-label="Lens"
+    aria-valuemin="1"
+    aria-valuemax={play.braid.crossings.size}
+    aria-valuenow={play.lens.crossing + 1}
+    aria-valuetext={@position}
+    scene={@scene}
+    on.paint={paint_stage(value.pen, value.extent, @scene)}
+    on.pointerdown={pointer.press_stage(event)}
+    on.pointermove={pointer.drag(event)}
+    on.pointerup={play.let_go()}
+    on.pointercancel={play.let_go()}
+  />
+}
+
+view Stepper() {
+  <div class="stepper">
+    <button class="ghost icon small" aria-label="Toward the root" on.click={play.step_lens(-1)}>
+      <Icon name={icons.chevron_left}/>
+    </button>
+    <p class="position">{@position}</p>
+    <button class="ghost icon small" aria-label="Toward the tip" on.click={play.step_lens(1)}>
+      <Icon name={icons.chevron_right}/>
+    </button>
+  </div>
+}
+
+view Readout() {
+  live crossing = play.braid.crossings[play.lens.crossing]
+
+  <dl class="readout">
+    for measure in Measure.all {
+      <div>
+        <dt>{measure.label}</dt>
+        <dd class="here">{measure.show(F64(@crossing.points(measure)))}</dd>
+      </div>
+    }
+  </dl>
+}

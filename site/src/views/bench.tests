@@ -1,0 +1,58 @@
+import test_tabs { css }
+import ../helpers { open_game, point_at_crossing, position, put_lens, secrets, stage, x_of, y_of }
+
+with test_tabs
+
+test "each lane of the stage has a braid in it, with bare cloth between" {
+  tab = open_game()
+  for lane in 0..3 {
+    hair = tab.color_at(stage(), x_of(tab, lane, 20), y_of(tab, lane, 0.44))
+    expect hair.a == 255 and hair.r > hair.b
+    expect tab.color_at(stage(), x_of(tab, lane, 20), y_of(tab, lane, 0.02)).a == 0
+  }
+}
+
+test "the lens is drawn where it's put, and reads that crossing" {
+  tab = open_game()
+  put_lens(tab, 1, 30)
+  expect position(tab) == "Braid 2, crossing 31 of 56"
+  expect tab.color_at(stage(), x_of(tab, 1, 30) + 8.0, y_of(tab, 1, 0.15)).a == 255
+
+  crossing = secrets().braid(1).crossings[30]
+  expect tab.texts(css(".here")) == [
+    "{200 + crossing.tension} g",
+    "{(100.0 + F64(crossing.spacing) / 2.0).to_fixed(1)}%",
+    Measure.drift.show(F64(crossing.drift)),
+  ]
+}
+
+test "a drag keeps to its braid, stops at the tip, and ends when the button is let go" {
+  tab = open_game()
+  point_at_crossing(tab, 2, 5)
+  tab.pointer_down()
+  tab.point_at(stage(), x_of(tab, 2, 17), 5.0)
+  expect position(tab) == "Braid 3, crossing 18 of 40"
+  tab.point_at(stage(), 1300.0, 5.0)
+  tab.pointer_up()
+  point_at_crossing(tab, 2, 5)
+  expect position(tab) == "Braid 3, crossing 40 of 40"
+}
+
+test "the keys and the buttons move the lens" {
+  tab = open_game()
+  for key in ["right", "right", "left"] { tab.press(key) }
+  expect position(tab) == "Braid 1, crossing 4 of 48"
+  for key in ["end", "down"] { tab.press(key) }
+  tab.click("Toward the root")
+  expect position(tab) == "Braid 2, crossing 55 of 56"
+  for key in ["home", "up"] { tab.press(key) }
+  tab.click("Toward the tip")
+  expect position(tab) == "Braid 1, crossing 2 of 48"
+}
+
+test "the arrow keys leave the lens alone while they choose a sample's setting" {
+  tab = open_game()
+  tab.click("slow, fine")
+  tab.press("right")
+  expect tab.is_checked("slow, medium") and position(tab) == "Braid 1, crossing 3 of 48"
+}
