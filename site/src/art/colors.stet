@@ -9,6 +9,7 @@ pub const brass = Dye { shadow: "#6b4a16", body: "#d2a548", shine: "#fdf0bd" }
 
 // These match the variables in style.css.
 pub const cloth = "#1d1a33"
+pub const line = "#37325a"
 pub const ink = "#f4ede1"
 pub const faint = "#aaa4c8"
 

@@ -29,6 +29,13 @@ pub fn stroke_path(pen: Pen, color: Str, width: F64) {
   pen.stroke()
 }
 
+pub fn stroke_line(pen: Pen, from: Point, to: Point, color: Str, width: F64) {
+  pen.begin_path()
+  pen.move_to(from.x, from.y)
+  pen.line_to(to.x, to.y)
+  stroke_path(pen, color, width)
+}
+
 // A gradient whose colors are evenly spaced.
 pub fn gradient(pen: Pen, from: Point, to: Point, colors: [Str]) -> CanvasGradient {
   blend = pen.create_linear_gradient(from.x, from.y, to.x, to.y)

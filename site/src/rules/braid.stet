@@ -7,6 +7,8 @@ pub table Braider | label: Str {
   zuri            | "Zuri"
 }
 
+pub fn Braider.initial(self) -> Text { @label.first_bytes(1) }
+
 // `notch` is how far a choice is from the middle one. `wobble` is the standard deviation, in
 // points, by which anyone's crossings vary at that speed.
 pub table Speed | label: Str | notch: Int | wobble: Int {

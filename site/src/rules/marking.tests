@@ -3,7 +3,7 @@ fn picture(marking: Marking) -> Text {
   var text = ""
   for crossing in 0..marking.size {
     if marking.has_handover_at(crossing) { text.add("|") }
-    text.add(marking.braider_at(crossing)?.label.first_bytes(1) else "?")
+    text.add(marking.braider_at(crossing)?.initial() else "?")
   }
 
   text

@@ -23,9 +23,3 @@
 
 .stepper { display: flex; flex: 0 0 max(25% - 12px, 236px); align-items: center; justify-content: space-between; padding-left: 6px }
 .position { font-size: .85rem; font-variant-numeric: tabular-nums; white-space: nowrap }
-
-.readout { display: grid; grid-auto-rows: 1fr; gap: 0; margin: 0 }
-.readout > div { display: grid; align-content: center; padding-left: 18px }
-dt { color: var(--faint); font-size: .75rem; font-weight: 600; letter-spacing: .08em; text-transform: uppercase }
-dd { margin: 0; font-variant-numeric: tabular-nums }
-.here { font-family: var(--font-heading); font-size: 1.6rem; line-height: 1.2 }

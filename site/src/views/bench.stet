@@ -2,8 +2,8 @@
 import icons { Icon }
 import ../art/stage { Stage, paint_stage }
 import ../play
-import ../rules/braid { Measure }
 import ./canvas { Canvas }
+import ./measures { Measures }
 import ./pointer
 
 live position =
@@ -13,7 +13,7 @@ pub view Bench() {
   <section class="panel bench" aria-label="The hairstyle">
     <Hairstyle/>
     <div class="tools"><Stepper/></div>
-    <div class="measures"><Readout/></div>
+    <Measures/>
   </section>
 }
 
@@ -48,17 +48,4 @@ view Stepper() {
       <Icon name={icons.chevron_right}/>
     </button>
   </div>
-}
-
-view Readout() {
-  live crossing = play.braid.crossings[play.lens.crossing]
-
-  <dl class="readout">
-    for measure in Measure.all {
-      <div>
-        <dt>{measure.label}</dt>
-        <dd class="here">{measure.show(F64(@crossing.points(measure)))}</dd>
-      </div>
-    }
-  </dl>
 }

@@ -1,5 +1,6 @@
 import test_tabs { css }
 import ../helpers { open_game, point_at_crossing, position, put_lens, secrets, stage, x_of, y_of }
+import ../rules/braid
 
 with test_tabs
 
@@ -22,7 +23,7 @@ test "the lens is drawn where it's put, and reads that crossing" {
   expect tab.texts(css(".here")) == [
     "{200 + crossing.tension} g",
     "{(100.0 + F64(crossing.spacing) / 2.0).to_fixed(1)}%",
-    Measure.drift.show(F64(crossing.drift)),
+    braid.Measure.drift.show(F64(crossing.drift)),
   ]
 }
 

@@ -9,6 +9,11 @@ pub fn press_stage(event: PointerEvent) {
   play.grab_lens(index, track_of(index, event).crossing_at(event.x))
 }
 
+pub fn press_chart(event: PointerEvent) {
+  if event.button != 0 { return }
+  play.grab_lens(play.lens.braid, track_of(play.lens.braid, event).crossing_at(event.x))
+}
+
 pub fn drag(event: PointerEvent) {
   play.drag_to(track_of(play.lens.braid, event).crossing_at(event.x))
 }

@@ -1,0 +1,91 @@
+// The chart of the braid under the lens. It has a row for each measure, and each crossing's dots
+// lie directly below that crossing on the stage.
+import browser
+import ../rules/braid { Braid, Crossing, Measure, average }
+import ../rules/guide { Guide }
+import ../rules/lens { Lens }
+import ./colors { color_of, faint, ink, line }
+import ./layout { Track, is_narrow, tracks }
+import ./pen { Extent, Pen, Point, fill_circle, stroke_line, write }
+
+pub data Chart { braids: List<Braid>, lens: Lens, guides: List<Guide> }
+
+fn Chart.crossings(self) -> [Crossing] { @braids[@lens.braid].crossings }
+
+// The band of the canvas that one measure is drawn in, and the points at its two edges.
+data Row { measure: Measure, top: F64, height: F64, lowest: F64, highest: F64 }
+
+fn Row.y_of(self, points: F64) -> F64 {
+  margin = 9.0
+  @top + margin + (@height - 2.0 * margin) * (@highest - points) / (@highest - @lowest)
+}
+
+// A row's scale is set by the whole braid, so that the dots stay put as more are measured.
+fn Chart.row(self, measure: Measure, height: F64) -> Row {
+  shown = @crossings().map(crossing => F64(crossing.points(measure)))
+    + @guides.filter_map(guide => average(guide.crossings, measure))
+  (some(lowest), some(highest)) = (shown.min(), shown.max()) else panic("the braid is empty")
+  Row {
+    measure,
+    top: height * F64(Int(measure)),
+    height,
+    lowest: lowest - 1.0,
+    highest: highest + 1.0,
+  }
+}
+
+pub fn paint_chart(pen: Pen, extent: Extent, chart: Chart) {
+  track = tracks(chart.braids, extent.width)[chart.lens.braid]
+  (left, right) = (track.edges[chart.lens.crossing], track.edges[chart.lens.crossing + 1])
+  pen.fill_style = "#e2b85c30"
+  pen.fill_rect(left, 0, right - left, extent.height)
+  for measure in Measure.all {
+    row = chart.row(measure, extent.height / F64(Measure.all.size))
+    draw_frame(pen, extent, track, row)
+    for guide in chart.guides { draw_guide(pen, extent, track, row, guide) }
+    draw_dots(pen, chart, track, row)
+  }
+}
+
+fn draw_frame(pen: Pen, extent: Extent, track: Track, row: Row) {
+  bottom = row.top + row.height
+  stroke_line(pen, Point { x: 0.0, y: bottom }, Point { x: extent.width, y: bottom }, line, 1.0)
+  if is_narrow(extent.width) {
+    title = "{row.measure.label}  ↑ {row.measure.high}"
+    write(pen, title, Point { x: track.start(), y: row.top + 10.0 }, faint)
+  } else {
+    x = track.start() - 12.0
+    write(pen, "{row.measure.high} ↑", Point { x, y: row.top + 14.0 }, faint, align: :right)
+    write(pen, "{row.measure.low} ↓", Point { x, y: bottom - 13.0 }, faint, align: :right)
+  }
+}
+
+// The line is dashed if the sample wasn't made in the same way as the braid.
+fn draw_guide(pen: Pen, extent: Extent, track: Track, row: Row, guide: Guide) {
+  y = row.y_of(average(guide.crossings, row.measure) else panic("a guide has crossings"))
+  color = color_of(guide.braider)
+
+  // Each initial has a column of its own, since two lines may nearly meet.
+  initial = Point { x: extent.width * (0.945 + 0.02 * F64(Int(guide.braider))), y }
+  if not guide.is_exact { pen.set_line_dash([5.0, 5.0]) }
+  stroke_line(pen, Point { x: track.start(), y }, Point { x: initial.x - 7.0, y }, color, 1.5)
+  pen.set_line_dash([])
+  write(pen, guide.braider.initial(), initial, color, align: :center)
+}
+
+fn draw_dots(pen: Pen, chart: Chart, track: Track, row: Row) {
+  radius = (track.step * 0.2).clamp(1.8, 3.0)
+  var previous: Point? = none
+  for at, crossing in chart.crossings() {
+    x = track.middle_of(at)
+    if chart.lens.measured[chart.lens.braid][at] {
+      dot = Point { x, y: row.y_of(F64(crossing.points(row.measure))) }
+      if previous is some(before) { stroke_line(pen, before, dot, "#f4ede130", 1.0) }
+      fill_circle(pen, dot, if at == chart.lens.crossing { radius * 1.7 } else { radius }, ink)
+      previous = dot
+    } else {
+      fill_circle(pen, Point { x, y: row.top + row.height / 2.0 }, 1.2, line)
+      previous = none
+    }
+  }
+}

@@ -1,0 +1,21 @@
+.measures { position: relative }
+.chart { width: 100%; height: clamp(252px, 32vh, 380px); cursor: crosshair; touch-action: pan-y }
+
+/* The figures lie over the chart's empty left quarter, each in its measure's row. */
+.readout { position: absolute; inset: 0 75% 0 0; display: grid; grid-auto-rows: 1fr; gap: 0; margin: 0; pointer-events: none }
+.readout > div { display: grid; align-content: center; padding-left: 18px }
+dt { color: var(--faint); font-size: .75rem; font-weight: 600; letter-spacing: .08em; text-transform: uppercase }
+dd { margin: 0; font-variant-numeric: tabular-nums }
+.here { font-family: var(--font-heading); font-size: 1.6rem; line-height: 1.15 }
+
+.legend { display: flex; flex-wrap: wrap; gap: 2px 22px; margin: 0; padding: 8px 18px; color: var(--faint); font-size: .8rem; list-style: none }
+.legend li { display: flex; align-items: center; gap: 7px; margin: 0 }
+.legend b { margin-right: 3px; color: var(--student) }
+.legend i { flex: none; width: 22px; border-top: 2px solid var(--student) }
+.legend .nearest { border-top-style: dashed }
+
+@container (width < 640px) {
+  .readout { position: static; grid-template-columns: repeat(3, 1fr); padding: 6px 0; border-bottom: 1px solid var(--line) }
+  .readout > div { padding-left: 14px }
+  .here { font-size: 1.25rem }
+}

@@ -1,0 +1,62 @@
+// What the lens has found on its braid, as figures and as a chart.
+import ../art/chart { Chart, paint_chart }
+import ../art/colors { color_of }
+import ../play
+import ../rules/braid { Braider, Measure }
+import ../rules/guide { guides_for }
+import ./canvas { Canvas }
+import ./pointer
+
+live guides = guides_for(play.game.samples, play.braid.setting)
+
+pub view Measures() {
+  live scene = Chart { braids: play.braids, lens: play.lens, guides: @guides }
+
+  <div class="measures">
+    <Readout/>
+    <Canvas
+      class="chart"
+      role="img"
+      aria-label="The measured crossings of braid {play.lens.braid + 1}, beside the samples"
+      scene={@scene}
+      on.paint={paint_chart(value.pen, value.extent, @scene)}
+      on.pointerdown={pointer.press_chart(event)}
+      on.pointermove={pointer.drag(event)}
+      on.pointerup={play.let_go()}
+      on.pointercancel={play.let_go()}
+    />
+  </div>
+  <Legend/>
+}
+
+view Readout() {
+  live crossing = play.braid.crossings[play.lens.crossing]
+
+  <dl class="readout">
+    for measure in Measure.all {
+      <div>
+        <dt>{measure.label}</dt>
+        <dd class="here">{measure.show(F64(@crossing.points(measure)))}</dd>
+      </div>
+    }
+  </dl>
+}
+
+view Legend() {
+  <ul class="legend" aria-label="The chart's lines">
+    for braider in Braider.all {
+      <li style.--student={color_of(braider)}>
+        if @guides.first_where(guide => guide.braider == braider) is some(guide) {
+          made = guide.settings.map(setting => setting.label()).join(" and ")
+          <i class.nearest={not guide.is_exact}></i>
+          <span>
+            <b>{braider.label}</b>
+            if guide.is_exact { " matching sample" } else { " nearest is {made}" }
+          </span>
+        } else {
+          <span><b>{braider.label}</b>" no sample"</span>
+        }
+      </li>
+    }
+  </ul>
+}

@@ -1,0 +1,71 @@
+import test_tabs { BrowserTab, css }
+import ../helpers { open_game, position, put_lens, secrets, x_of }
+
+with test_tabs
+
+fn chart() -> Text { css(".chart") }
+
+// Where a value belongs in a row whose scale has to hold all of `shown`.
+fn height_of(tab: BrowserTab, row: Int, points: F64, shown: [F64]) -> F64 {
+  height = tab.bounding_box(chart()).height / 3.0
+  (lowest, highest) = ((shown.min() else 0.0) - 1.0, (shown.max() else 0.0) + 1.0)
+  height * F64(row) + 9.0 + (height - 18.0) * (highest - points) / (highest - lowest)
+}
+
+fn values(braid: Int, measure: Measure) -> List<F64> {
+  secrets().braid(braid).crossings.map(crossing => F64(crossing.points(measure)))
+}
+
+fn has_dot(tab: BrowserTab, braid: Int, crossing: Int, measure: Measure) -> Bool {
+  shown = values(braid, measure)
+  y = height_of(tab, Int(measure), shown[crossing], shown)
+  color = tab.color_at(chart(), x_of(tab, braid, crossing), y)
+  color.a == 255 and color.r > 200
+}
+
+test "a crossing gets its three dots only once the lens has passed over it" {
+  tab = open_game()
+  put_lens(tab, 2, 10)
+  for measure in Measure.all {
+    expect has_dot(tab, 2, 12, measure) and not has_dot(tab, 2, 13, measure)
+  }
+
+  tab.press("end")
+  for measure in Measure.all {
+    expect [13, 25, 39].all(at => has_dot(tab, 2, at, measure)) and not has_dot(tab, 2, 7, measure)
+  }
+}
+
+test "a sample's line is at its average, in its student's color" {
+  tab = open_game()
+  tab.click("Ask Noor")
+  sample = secrets().sample(:noor, secrets().braid(0).setting, 0)
+  for measure in Measure.all {
+    mean = F64(sample.braid.crossings.sum(it => it.points(measure))) / 8.0
+    y = height_of(tab, Int(measure), mean, values(0, measure) + [mean])
+    color = tab.color_at(chart(), x_of(tab, 0, 30), y)
+    expect color.a > 100 and color.b > 240 and color.r < 140
+  }
+}
+
+test "the legend says which sample each line stands for, on the braid under the lens" {
+  tab = open_game()
+  tab.click("Ask Amara")
+  tab.click("slow, fine")
+  tab.click("Ask Zuri")
+  expect tab.texts(css(".legend li"))
+    == ["Amara matching sample", "Noor no sample", "Zuri nearest is slow, fine"]
+  put_lens(tab, 1, 3)
+  expect tab.texts(css(".legend li"))
+    == ["Amara nearest is quick, medium", "Noor no sample", "Zuri matching sample"]
+}
+
+test "pressing on the chart moves the lens along its braid" {
+  tab = open_game()
+  put_lens(tab, 1, 3)
+  tab.point_at(chart(), x_of(tab, 1, 40), 20.0)
+  tab.pointer_down()
+  tab.point_at(chart(), x_of(tab, 1, 44), 200.0)
+  tab.pointer_up()
+  expect position(tab) == "Braid 2, crossing 45 of 56"
+}
