@@ -49,7 +49,7 @@ pub fn scatter(index: Int) -> F64 { ((F64(index) * 12.9898).sin() * 43758.5453).
 
 // Writes a small label, centered on `at.y`.
 pub fn write(pen: Pen, text: Str, at: Point, color: Str, align: CanvasTextAlign = :left) {
-  pen.font = "600 11.5px system-ui, sans-serif"
+  pen.font = "600 11.5px -apple-system, 'Segoe UI', Roboto, Arial, sans-serif"
   pen.text_align = align
   pen.text_baseline = :middle
   pen.fill_style = color

@@ -1,14 +1,14 @@
 /* Its width decides between the two layouts, at the same figure as in art/layout.stet. */
 .bench { container-type: inline-size; overflow: hidden }
 
-.stage {
-  width: 100%;
+.layers {
+  position: relative;
   height: clamp(300px, 38vh, 400px);
   background: radial-gradient(ellipse at 55% 40%, #2a2550, transparent 75%);
-  cursor: grab;
-  touch-action: pan-y;
 }
 
+.hair, .stage { position: absolute; width: 100%; height: 100% }
+.stage { cursor: grab; touch-action: pan-y }
 .stage:focus-visible { border-radius: 13px; outline: 2px solid var(--brass); outline-offset: -2px }
 
 .tools {

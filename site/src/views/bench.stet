@@ -1,24 +1,35 @@
 // The hairstyle, and the tools that the player works on it with.
 import icons { Icon }
+import ../art/hairstyle { Hairstyle, paint_hairstyle }
 import ../art/stage { Stage, paint_stage }
 import ../play
 import ./canvas { Canvas }
 import ./measures { Measures }
 import ./pointer
 
+live style = Hairstyle { braids: play.braids }
+
 live position =
   "Braid {play.lens.braid + 1}, crossing {play.lens.crossing + 1} of {play.braid.crossings.size}"
 
 pub view Bench() {
   <section class="panel bench" aria-label="The hairstyle">
-    <Hairstyle/>
+    <div class="layers">
+      <Canvas
+        class="hair"
+        aria-hidden="true"
+        scene={@style}
+        on.paint={paint_hairstyle(value.pen, value.extent, @style)}
+      />
+      <LensLayer/>
+    </div>
     <div class="tools"><Stepper/></div>
     <Measures/>
   </section>
 }
 
-view Hairstyle() {
-  live scene = Stage { braids: play.braids, lens: play.lens }
+view LensLayer() {
+  live scene = Stage { style: @style, lens: play.lens }
 
   <Canvas
     class="stage"

@@ -7,9 +7,9 @@ with test_tabs
 test "each lane of the stage has a braid in it, with bare cloth between" {
   tab = open_game()
   for lane in 0..3 {
-    hair = tab.color_at(stage(), x_of(tab, lane, 20), y_of(tab, lane, 0.44))
+    hair = tab.color_at(css(".hair"), x_of(tab, lane, 20), y_of(tab, lane, 0.44))
     expect hair.a == 255 and hair.r > hair.b
-    expect tab.color_at(stage(), x_of(tab, lane, 20), y_of(tab, lane, 0.02)).a == 0
+    expect tab.color_at(css(".hair"), x_of(tab, lane, 20), y_of(tab, lane, 0.02)).a == 0
   }
 }
 
@@ -17,7 +17,7 @@ test "the lens is drawn where it's put, and reads that crossing" {
   tab = open_game()
   put_lens(tab, 1, 30)
   expect position(tab) == "Braid 2, crossing 31 of 56"
-  expect tab.color_at(stage(), x_of(tab, 1, 30) + 8.0, y_of(tab, 1, 0.15)).a == 255
+  expect tab.color_at(stage(), x_of(tab, 1, 30) + 8.0, y_of(tab, 1, 0.18)).a == 255
 
   crossing = secrets().braid(1).crossings[30]
   expect tab.texts(css(".here")) == [
