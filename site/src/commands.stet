@@ -1,8 +1,9 @@
 // The keyboard's shortcuts.
 import widgets/shortcuts { Command }
 import ./play
+import ./rules/braid { Braider }
 
-pub type Action = step(Int) | change_braid(Int)
+pub type Action = step(Int) | change_braid(Int) | toggle_handover | name(Braider)
 
 pub const commands: List<Command<Action>> = [
   Command { id: :step(-1), label: "Slide toward the root", keys: "left" },
@@ -11,11 +12,17 @@ pub const commands: List<Command<Action>> = [
   Command { id: :step(999), label: "Slide to the tip", keys: "end" },
   Command { id: :change_braid(-1), label: "Braid above", keys: "up" },
   Command { id: :change_braid(1), label: "Braid below", keys: "down" },
+  Command { id: :toggle_handover, label: "Mark or remove a handover", keys: "m" },
+  Command { id: :name(:amara), label: "Amara did this stretch", keys: "a" },
+  Command { id: :name(:noor), label: "Noor did this stretch", keys: "n" },
+  Command { id: :name(:zuri), label: "Zuri did this stretch", keys: "z" },
 ]
 
 pub fn run(chosen: Action) {
   match chosen {
     :step(by) => play.step_lens(by)
     :change_braid(by) => play.change_braid(by)
+    :toggle_handover => play.toggle_handover()
+    :name(braider) => play.name(braider)
   }
 }

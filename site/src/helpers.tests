@@ -1,5 +1,5 @@
 // What the page tests share.
-import test_tabs { BrowserTab, css, open_blank_tab, wait }
+import test_tabs { BrowserTab, TestColor, css, open_blank_tab, wait }
 import ./art/layout { tracks }
 import ./rules/challenge { Challenge, ChallengeId }
 import ./rules/game { Game }
@@ -41,3 +41,19 @@ pub fn put_lens(tab: BrowserTab, braid: Int, crossing: Int) {
 }
 
 pub fn position(tab: BrowserTab) -> Text { tab.texts(css(".position")).join("") }
+
+// Reads a color on the stage back as a student's initial, or as "?" if it's nobody's.
+pub fn initial_at(tab: BrowserTab, x: F64, y: F64) -> Text {
+  match tab.color_at(stage(), x, y) {
+    TestColor { r: 255, g: 211, b: 94, .. } => "A"
+    TestColor { r: 127, g: 208, b: 255, .. } => "N"
+    TestColor { r: 255, g: 143, b: 184, .. } => "Z"
+    else => "?"
+  }
+}
+
+// What the player's ribbon shows at each of these crossings.
+pub fn ribbon(tab: BrowserTab, braid: Int, crossings: [Int]) -> Text {
+  y = y_of(tab, braid, 0.85) + 5.5
+  crossings.map(crossing => initial_at(tab, x_of(tab, braid, crossing), y)).join("")
+}

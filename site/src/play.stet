@@ -3,6 +3,7 @@ import ./rules/braid { Braider, Setting }
 import ./rules/challenge { BraidIndex, ChallengeId }
 import ./rules/game { Game }
 import ./rules/lens { Lens }
+import ./rules/marking { Marking }
 
 // What a pointer is dragging.
 type Grip = nothing | lens
@@ -13,8 +14,13 @@ var grip = Grip.nothing
 
 pub live braids = @game.braids()
 
-// The braid that the lens is on.
+// These are all about what's under the lens.
 pub live braid = @braids[@lens.braid]
+pub live marking = @game.markings[@lens.braid]
+pub live stretch_index = @marking.stretch_at(@lens.crossing)
+
+pub live position =
+  "Braid {@lens.braid + 1}, crossing {@lens.crossing + 1} of {@braid.crossings.size}"
 
 pub fn order(braider: Braider, setting: Setting) { @game.order(braider, setting) }
 
@@ -32,3 +38,19 @@ pub fn drag_to(crossing: Int) {
 }
 
 pub fn let_go() { @grip = :nothing }
+
+pub fn toggle_handover() {
+  crossing = @lens.crossing
+  change_marking(it => it.toggle_handover(crossing))
+}
+
+pub fn name(braider: Braider) {
+  crossing = @lens.crossing
+  change_marking(it => it.name(crossing, braider))
+}
+
+fn change_marking(change: fn(edit Marking)) {
+  var markings = copy @game.markings
+  change(edit markings[@lens.braid])
+  @game.mark(markings)
+}

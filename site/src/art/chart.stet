@@ -4,11 +4,12 @@ import browser
 import ../rules/braid { Braid, Crossing, Measure, average }
 import ../rules/guide { Guide }
 import ../rules/lens { Lens }
+import ../rules/marking { Marking }
 import ./colors { color_of, faint, ink, line }
 import ./layout { Track, is_narrow, tracks }
 import ./pen { Extent, Pen, Point, fill_circle, stroke_line, write }
 
-pub data Chart { braids: List<Braid>, lens: Lens, guides: List<Guide> }
+pub data Chart { braids: List<Braid>, lens: Lens, guides: List<Guide>, marking: Marking }
 
 fn Chart.crossings(self) -> [Crossing] { @braids[@lens.braid].crossings }
 
@@ -36,14 +37,41 @@ fn Chart.row(self, measure: Measure, height: F64) -> Row {
 
 pub fn paint_chart(pen: Pen, extent: Extent, chart: Chart) {
   track = tracks(chart.braids, extent.width)[chart.lens.braid]
+  draw_stretches(pen, extent, chart.marking, track)
   (left, right) = (track.edges[chart.lens.crossing], track.edges[chart.lens.crossing + 1])
   pen.fill_style = "#e2b85c30"
   pen.fill_rect(left, 0, right - left, extent.height)
   for measure in Measure.all {
     row = chart.row(measure, extent.height / F64(Measure.all.size))
     draw_frame(pen, extent, track, row)
+    draw_averages(pen, chart, track, row)
     for guide in chart.guides { draw_guide(pen, extent, track, row, guide) }
     draw_dots(pen, chart, track, row)
+  }
+}
+
+fn draw_stretches(pen: Pen, extent: Extent, marking: Marking, track: Track) {
+  for index, stretch in marking.stretches {
+    (left, right) = (track.edges[stretch.start], track.edges[marking.end_of(index)])
+    if stretch.braider is some(braider) {
+      pen.fill_style = "{color_of(braider)}1f"
+      pen.fill_rect(left, 0, right - left, extent.height)
+    }
+
+    if index > 0 {
+      stroke_line(pen, Point { x: left, y: 0.0 }, Point { x: left, y: extent.height }, faint, 1.0)
+    }
+  }
+}
+
+// Each stretch has a bar at the average of its measured crossings.
+fn draw_averages(pen: Pen, chart: Chart, track: Track, row: Row) {
+  for index, stretch in chart.marking.stretches {
+    end = chart.marking.end_of(index)
+    measured = chart.lens.measured_between(chart.crossings(), stretch.start, end)
+    y = row.y_of(average(measured, row.measure) else continue)
+    (from, to) = (Point { x: track.edges[stretch.start], y }, Point { x: track.edges[end], y })
+    stroke_line(pen, from, to, "#ffffff66", 6.0)
   }
 }
 
@@ -68,7 +96,7 @@ fn draw_guide(pen: Pen, extent: Extent, track: Track, row: Row, guide: Guide) {
   // Each initial has a column of its own, since two lines may nearly meet.
   initial = Point { x: extent.width * (0.945 + 0.02 * F64(Int(guide.braider))), y }
   if not guide.is_exact { pen.set_line_dash([5.0, 5.0]) }
-  stroke_line(pen, Point { x: track.start(), y }, Point { x: initial.x - 7.0, y }, color, 1.5)
+  stroke_line(pen, Point { x: track.start(), y }, Point { x: initial.x - 7.0, y }, color, 2.0)
   pen.set_line_dash([])
   write(pen, guide.braider.initial(), initial, color, align: :center)
 }

@@ -58,6 +58,10 @@ pub fn braid_y(extent: Extent, index: Int) -> F64 {
   extent.height / F64(braid_count) * (F64(index) + 0.44)
 }
 
+pub fn ribbon_y(extent: Extent, index: Int) -> F64 {
+  extent.height / F64(braid_count) * (F64(index) + 0.85)
+}
+
 pub fn lane_at(extent: Extent, y: F64) -> BraidIndex {
   (y / extent.height * F64(braid_count)).floor().to_int_clamped(0, braid_count - 1)
 }

@@ -1,18 +1,34 @@
-// What lies over the hairstyle.
+// What lies over the hairstyle: the captions, the marks and the lens.
+import ../rules/game { Markings }
 import ../rules/lens { Lens }
 import ./colors { faint, ink }
 import ./hairstyle { Hairstyle, draw_braid }
-import ./layout { braid_y, tracks }
+import ./layout { Track, braid_y, ribbon_y, tracks }
 import ./loupe { draw_loupe }
 import ./pen { Extent, Pen, Point, write }
+import ./ribbon { draw_marking, draw_needles }
 
-pub data Stage { style: Hairstyle, lens: Lens }
+pub data Stage { style: Hairstyle, lens: Lens, markings: Markings }
 
 pub fn paint_stage(pen: Pen, extent: Extent, stage: Stage) {
   laid = tracks(stage.style.braids, extent.width)
-  for index, track in laid { draw_caption(pen, extent, stage, index) }
+  for index, track in laid {
+    draw_caption(pen, extent, stage, index)
+    draw_needles(
+      pen,
+      track,
+      braid_y(extent, index) - 20.0,
+      ribbon_y(extent, index),
+      stage.markings[index],
+    )
+  }
 
-  (index, track) = (stage.lens.braid, laid[stage.lens.braid])
+  draw_lens(pen, extent, stage, laid[stage.lens.braid])
+  for index, track in laid { draw_ribbon(pen, extent, stage, index, track) }
+}
+
+fn draw_lens(pen: Pen, extent: Extent, stage: Stage, track: Track) {
+  index = stage.lens.braid
   center = Point { x: track.middle_of(stage.lens.crossing), y: braid_y(extent, index) }
   radius = min(extent.height / 9.6, extent.width / 15.0)
   draw_loupe(pen, center, radius, () => draw_braid(pen, extent, stage.style, index, track))
@@ -22,4 +38,15 @@ fn draw_caption(pen: Pen, extent: Extent, stage: Stage, index: Int) {
   caption = "Braid {index + 1} · {stage.style.braids[index].setting.label()}"
   at = Point { x: extent.width - 14.0, y: braid_y(extent, index) - extent.height * 0.098 }
   write(pen, caption, at, if index == stage.lens.braid { ink } else { faint }, align: :right)
+}
+
+fn draw_ribbon(pen: Pen, extent: Extent, stage: Stage, index: Int, track: Track) {
+  marking = stage.markings[index]
+  chosen = if index == stage.lens.braid {
+    some(marking.stretch_at(stage.lens.crossing))
+  } else {
+    none
+  }
+
+  draw_marking(pen, track, ribbon_y(extent, index), marking, chosen)
 }

@@ -1,5 +1,5 @@
 // Where the lens is, and which crossings it has passed over and so measured.
-import ./braid { Braid }
+import ./braid { Braid, Crossing }
 import ./challenge { BraidIndex, braid_count }
 
 // The lens measures this many crossings on each side of its center.
@@ -45,4 +45,14 @@ pub fn Lens.slide_to(edit self, crossing: Int) {
 pub fn Lens.change_braid(edit self, by: Int) {
   braid = BraidIndex.of(@braid + by) else return
   @place(braid, (2 * @crossing + 1) * @measured[braid].size / (2 * @measured[@braid].size))
+}
+
+// The measured crossings of the braid under the lens, from `start` up to `end`.
+pub fn Lens.measured_between(self, crossings: [Crossing], start: Int, end: Int) -> List<Crossing> {
+  var found = List<Crossing>()
+  for at in start..end {
+    if @measured[@braid][at] { found.push(crossings[at]) }
+  }
+
+  found
 }

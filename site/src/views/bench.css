@@ -10,16 +10,3 @@
 .hair, .stage { position: absolute; width: 100%; height: 100% }
 .stage { cursor: grab; touch-action: pan-y }
 .stage:focus-visible { border-radius: 13px; outline: 2px solid var(--brass); outline-offset: -2px }
-
-.tools {
-  display: flex;
-  flex-wrap: wrap;
-  align-items: center;
-  gap: 8px 12px;
-  padding: 8px 12px 8px 0;
-  border-block: 1px solid var(--line);
-  background: #16142a;
-}
-
-.stepper { display: flex; flex: 0 0 max(25% - 12px, 236px); align-items: center; justify-content: space-between; padding-left: 6px }
-.position { font-size: .85rem; font-variant-numeric: tabular-nums; white-space: nowrap }

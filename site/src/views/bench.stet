@@ -1,16 +1,13 @@
 // The hairstyle, and the tools that the player works on it with.
-import icons { Icon }
 import ../art/hairstyle { Hairstyle, paint_hairstyle }
 import ../art/stage { Stage, paint_stage }
 import ../play
 import ./canvas { Canvas }
 import ./measures { Measures }
 import ./pointer
+import ./tools { Tools }
 
 live style = Hairstyle { braids: play.braids }
-
-live position =
-  "Braid {play.lens.braid + 1}, crossing {play.lens.crossing + 1} of {play.braid.crossings.size}"
 
 pub view Bench() {
   <section class="panel bench" aria-label="The hairstyle">
@@ -23,13 +20,13 @@ pub view Bench() {
       />
       <LensLayer/>
     </div>
-    <div class="tools"><Stepper/></div>
+    <Tools/>
     <Measures/>
   </section>
 }
 
 view LensLayer() {
-  live scene = Stage { style: @style, lens: play.lens }
+  live scene = Stage { style: @style, lens: play.lens, markings: play.game.markings }
 
   <Canvas
     class="stage"
@@ -39,7 +36,7 @@ view LensLayer() {
     aria-valuemin="1"
     aria-valuemax={play.braid.crossings.size}
     aria-valuenow={play.lens.crossing + 1}
-    aria-valuetext={@position}
+    aria-valuetext={play.position}
     scene={@scene}
     on.paint={paint_stage(value.pen, value.extent, @scene)}
     on.pointerdown={pointer.press_stage(event)}
@@ -47,16 +44,4 @@ view LensLayer() {
     on.pointerup={play.let_go()}
     on.pointercancel={play.let_go()}
   />
-}
-
-view Stepper() {
-  <div class="stepper">
-    <button class="ghost icon small" aria-label="Toward the root" on.click={play.step_lens(-1)}>
-      <Icon name={icons.chevron_left}/>
-    </button>
-    <p class="position">{@position}</p>
-    <button class="ghost icon small" aria-label="Toward the tip" on.click={play.step_lens(1)}>
-      <Icon name={icons.chevron_right}/>
-    </button>
-  </div>
 }

@@ -2,7 +2,7 @@
 import ../art/chart { Chart, paint_chart }
 import ../art/colors { color_of }
 import ../play
-import ../rules/braid { Braider, Measure }
+import ../rules/braid { Braider, Measure, average }
 import ../rules/guide { guides_for }
 import ./canvas { Canvas }
 import ./pointer
@@ -10,7 +10,12 @@ import ./pointer
 live guides = guides_for(play.game.samples, play.braid.setting)
 
 pub view Measures() {
-  live scene = Chart { braids: play.braids, lens: play.lens, guides: @guides }
+  live scene = Chart {
+    braids: play.braids,
+    lens: play.lens,
+    guides: @guides,
+    marking: play.marking,
+  }
 
   <div class="measures">
     <Readout/>
@@ -31,12 +36,20 @@ pub view Measures() {
 
 view Readout() {
   live crossing = play.braid.crossings[play.lens.crossing]
+  live stretch = play.lens.measured_between(
+    play.braid.crossings,
+    play.marking.stretches[play.stretch_index].start,
+    play.marking.end_of(play.stretch_index),
+  )
 
   <dl class="readout">
     for measure in Measure.all {
       <div>
         <dt>{measure.label}</dt>
         <dd class="here">{measure.show(F64(@crossing.points(measure)))}</dd>
+        if average(@stretch, measure) is some(points) {
+          <dd class="average">"stretch {measure.show(points)}"</dd>
+        }
       </div>
     }
   </dl>
@@ -58,5 +71,6 @@ view Legend() {
         }
       </li>
     }
+    <li class="bar"><i></i>"Average of a stretch"</li>
   </ul>
 }

@@ -1,4 +1,5 @@
-import test_tabs { BrowserTab, css }
+import math
+import test_tabs { BrowserTab, TestColor, css }
 import ../helpers { open_game, position, put_lens, secrets, x_of }
 
 with test_tabs
@@ -53,10 +54,10 @@ test "the legend says which sample each line stands for, on the braid under the 
   tab.click("Ask Amara")
   tab.click("slow, fine")
   tab.click("Ask Zuri")
-  expect tab.texts(css(".legend li"))
+  expect tab.texts(css(".legend li:not(.bar)"))
     == ["Amara matching sample", "Noor no sample", "Zuri nearest is slow, fine"]
   put_lens(tab, 1, 3)
-  expect tab.texts(css(".legend li"))
+  expect tab.texts(css(".legend li:not(.bar)"))
     == ["Amara nearest is quick, medium", "Noor no sample", "Zuri matching sample"]
 }
 
@@ -68,4 +69,18 @@ test "pressing on the chart moves the lens along its braid" {
   tab.point_at(chart(), x_of(tab, 1, 44), 200.0)
   tab.pointer_up()
   expect position(tab) == "Braid 2, crossing 45 of 56"
+}
+
+test "a stretch's average is of its own crossings that have been measured" {
+  tab = open_game()
+  put_lens(tab, 2, 10)
+  tab.press("m")
+  put_lens(tab, 2, 30)
+  tensions = values(2, :tension)
+  mean = math.sum(tensions[10..13] + tensions[28..33]) / 8.0
+  expect tab.texts(css(".average"))[0] == "stretch {(200.0 + mean).to_fixed(0)} g"
+
+  // The bar runs on over crossings that have no dots.
+  y = height_of(tab, 0, mean, tensions)
+  expect tab.color_at(chart(), x_of(tab, 2, 20) + 5.0, y) is TestColor { r: 255, a: 102, .. }
 }

@@ -1,0 +1,51 @@
+// The ribbon below each braid, which shows the player's marks.
+import browser
+import ../rules/braid { Braider }
+import ../rules/marking { Marking }
+import ./colors { brass, cloth, color_of, faint, ink }
+import ./layout { Track }
+import ./pen { Pen, Point, fill_circle, stroke_line, stroke_path, write }
+
+const ribbon_height = 15.0
+
+// `chosen` is the stretch under the lens, if that's on this braid.
+pub fn draw_marking(pen: Pen, track: Track, y: F64, marking: Marking, chosen: Int?) {
+  for index, stretch in marking.stretches {
+    (left, right) = (track.edges[stretch.start], track.edges[marking.end_of(index)])
+    draw_band(pen, left, right, y, stretch.braider)
+    if chosen == index { stroke_path(pen, ink, 1.5) }
+  }
+
+  for stretch in marking.stretches[1..] {
+    draw_pinhead(pen, Point { x: track.edges[stretch.start], y })
+  }
+}
+
+// This leaves the band's outline as the pen's path.
+fn draw_band(pen: Pen, left: F64, right: F64, y: F64, braider: Braider?) {
+  pen.begin_path()
+  pen.round_rect(left + 1.0, y - ribbon_height / 2.0, right - left - 2.0, ribbon_height, [4.0])
+  pen.fill_style = if braider is some(named) { color_of(named) } else { "#332e57" }
+  pen.fill()
+
+  center = Point { x: (left + right) / 2.0, y: y + 0.5 }
+  (long, short) = (braider?.label else "Whose?", braider?.initial() else "?")
+  if right - left > 12.0 {
+    color = if braider is none { faint } else { cloth }
+    write(pen, if right - left > 64.0 { long } else { short }, center, color, align: :center)
+  }
+}
+
+fn draw_pinhead(pen: Pen, head: Point) {
+  fill_circle(pen, head, 9.0, cloth)
+  fill_circle(pen, head, 7.0, brass.body)
+  fill_circle(pen, Point { x: head.x - 1.5, y: head.y - 1.5 }, 3.5, brass.shine)
+}
+
+// Each handover is a pin, with its head on the ribbon and its needle through the braid.
+pub fn draw_needles(pen: Pen, track: Track, top: F64, bottom: F64, marking: Marking) {
+  for stretch in marking.stretches[1..] {
+    x = track.edges[stretch.start]
+    stroke_line(pen, Point { x, y: top }, Point { x, y: bottom }, ink, 1.5)
+  }
+}

@@ -1,0 +1,27 @@
+.tools {
+  display: flex;
+  flex-wrap: wrap;
+  align-items: center;
+  gap: 8px 12px;
+  min-height: 48px;
+  padding: 8px;
+  border-block: 1px solid var(--line);
+  background: #16142a;
+}
+
+.stepper { display: flex; flex: 0 0 max(25% - 16px, 224px); align-items: center; justify-content: space-between }
+.position, #stretch { font-size: .85rem; font-variant-numeric: tabular-nums; white-space: nowrap }
+.handover { min-width: 156px }
+
+.names { display: flex; align-items: center; gap: 6px }
+#stretch { min-width: 100px; color: var(--faint); text-align: right }
+.name { border: 1px solid var(--student); background: none; color: var(--student); font-weight: 600 }
+.name:hover { background: #ffffff1a }
+.name[aria-pressed="true"] { background: var(--student); color: var(--night) }
+
+@container (width < 640px) {
+  .tools button { min-height: 40px }
+  .stepper, .names { flex: 1 0 100% }
+  .handover, .name { flex: 1 }
+  #stretch { text-align: left }
+}

@@ -1,0 +1,55 @@
+// The buttons that move the lens and mark the braid under it.
+import icons { Icon }
+import ../art/colors { color_of }
+import ../play
+import ../rules/braid { Braider }
+
+pub view Tools() {
+  <div class="tools">
+    <Stepper/>
+    <Marker/>
+  </div>
+}
+
+view Stepper() {
+  <div class="stepper">
+    <button class="ghost icon small" aria-label="Toward the root" on.click={play.step_lens(-1)}>
+      <Icon name={icons.chevron_left}/>
+    </button>
+    <p class="position">{play.position}</p>
+    <button class="ghost icon small" aria-label="Toward the tip" on.click={play.step_lens(1)}>
+      <Icon name={icons.chevron_right}/>
+    </button>
+  </div>
+}
+
+view Marker() {
+  live stretch = play.marking.stretches[play.stretch_index]
+  live span = "{@stretch.start + 1}–{play.marking.end_of(play.stretch_index)}"
+
+  <button
+    class="small handover"
+    disabled={play.lens.crossing == 0}
+    on.click={play.toggle_handover()}
+  >
+    <Icon name={icons.pin}/>
+    if play.marking.has_handover_at(play.lens.crossing) {
+      "Remove handover"
+    } else {
+      "Mark handover"
+    }
+  </button>
+  <div class="names" role="group" aria-labelledby="stretch">
+    <span id="stretch">"Who did {@span}?"</span>
+    for braider in Braider.all {
+      <button
+        class="small name"
+        style.--student={color_of(braider)}
+        aria-pressed={@stretch.braider == braider}
+        on.click={play.name(braider)}
+      >
+        {braider.label}
+      </button>
+    }
+  </div>
+}
