@@ -1,18 +1,23 @@
 // The game that's on the table, and everything that the player can do to it.
+import extra/undo { History }
 import ./rules/braid { Braider, Setting }
 import ./rules/challenge { BraidIndex, ChallengeId }
-import ./rules/game { Game }
+import ./rules/game { Game, Markings }
 import ./rules/lens { Lens }
 import ./rules/marking { Marking }
 
-// What a pointer is dragging.
-type Grip = nothing | lens
+// What the pointer is dragging. A pin is known by the stretch that it begins, so every other move
+// lets go of it first.
+type Grip = nothing | lens | pin(stretch: Int, before: Markings)
 
 pub var game = Game(ChallengeId { number: 1, level: :beginners })
 pub var lens = Lens(@game.braids())
 var grip = Grip.nothing
+var history = History<Markings>.new()
 
 pub live braids = @game.braids()
+pub live can_undo = @history.can_undo()
+pub live can_redo = @history.can_redo()
 
 // These are all about what's under the lens.
 pub live braid = @braids[@lens.braid]
@@ -24,33 +29,92 @@ pub live position =
 
 pub fn order(braider: Braider, setting: Setting) { @game.order(braider, setting) }
 
-pub fn step_lens(by: Int) { @lens.slide_to(@lens.crossing + by) }
+pub fn step_lens(by: Int) {
+  let_go()
+  @lens.slide_to(@lens.crossing + by)
+}
 
-pub fn change_braid(by: Int) { @lens.change_braid(by) }
+pub fn change_braid(by: Int) {
+  let_go()
+  @lens.change_braid(by)
+}
 
 pub fn grab_lens(index: BraidIndex, crossing: Int) {
+  let_go()
   @lens.place(index, crossing)
   @grip = :lens
 }
 
-pub fn drag_to(crossing: Int) {
-  if @grip == :lens { @lens.slide_to(crossing) }
+pub fn grab_pin(index: BraidIndex, stretch: Int) {
+  let_go()
+  @lens.place(index, @game.markings[index].stretches[stretch].start)
+  @grip = :pin(stretch, @game.markings)
 }
 
-pub fn let_go() { @grip = :nothing }
+pub live holds_pin = @grip is :pin(_, _)
+
+pub fn drag_to(crossing: Int) {
+  match @grip {
+    :nothing => {}
+    :lens => @lens.slide_to(crossing)
+    :pin(stretch, _) => move_pin(stretch, crossing)
+  }
+}
+
+// A whole drag of a pin is one step to undo.
+pub fn let_go() {
+  if @grip is :pin(_, before) { remember(before) }
+  @grip = :nothing
+}
+
+// Moves the handover that begins the stretch under the lens.
+pub fn nudge_pin(by: Int) {
+  stretch = @stretch_index
+  if stretch == 0 { return }
+  as_one_step(() => move_pin(stretch, @marking.stretches[stretch].start + by))
+}
 
 pub fn toggle_handover() {
   crossing = @lens.crossing
-  change_marking(it => it.toggle_handover(crossing))
+  as_one_step(() => change_marking(it => it.toggle_handover(crossing)))
 }
 
 pub fn name(braider: Braider) {
   crossing = @lens.crossing
-  change_marking(it => it.name(crossing, braider))
+  as_one_step(() => change_marking(it => it.name(crossing, braider)))
+}
+
+pub fn undo() {
+  let_go()
+  var markings = copy @game.markings
+  if @history.undo(edit markings) { @game.mark(markings) }
+}
+
+pub fn redo() {
+  let_go()
+  var markings = copy @game.markings
+  if @history.redo(edit markings) { @game.mark(markings) }
+}
+
+// The lens goes along with the pin.
+fn move_pin(stretch: Int, to: Int) {
+  change_marking(it => it.move_handover(stretch, to))
+  @lens.slide_to(@marking.stretches[stretch].start)
 }
 
 fn change_marking(change: fn(edit Marking)) {
   var markings = copy @game.markings
   change(edit markings[@lens.braid])
   @game.mark(markings)
+}
+
+fn as_one_step(change: fn()) {
+  let_go()
+  before = copy @game.markings
+  change()
+  remember(before)
+}
+
+fn remember(before: Markings) {
+  if before != @game.markings { @history.record(before) }
 }

@@ -10,3 +10,4 @@
 .hair, .stage { position: absolute; width: 100%; height: 100% }
 .stage { cursor: grab; touch-action: pan-y }
 .stage:focus-visible { border-radius: 13px; outline: 2px solid var(--brass); outline-offset: -2px }
+.stage.over-pin { cursor: ew-resize }

@@ -30,6 +30,7 @@ view LensLayer() {
 
   <Canvas
     class="stage"
+    class.over-pin={pointer.is_over_pin}
     role="slider"
     tabindex="0"
     aria-label="Lens"
@@ -40,8 +41,8 @@ view LensLayer() {
     scene={@scene}
     on.paint={paint_stage(value.pen, value.extent, @scene)}
     on.pointerdown={pointer.press_stage(event)}
-    on.pointermove={pointer.drag(event)}
-    on.pointerup={play.let_go()}
-    on.pointercancel={play.let_go()}
+    on.pointermove={pointer.move_on_stage(event)}
+    on.pointerup={pointer.release(event)}
+    on.pointercancel={pointer.release(event)}
   />
 }

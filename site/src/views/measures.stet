@@ -27,8 +27,8 @@ pub view Measures() {
       on.paint={paint_chart(value.pen, value.extent, @scene)}
       on.pointerdown={pointer.press_chart(event)}
       on.pointermove={pointer.drag(event)}
-      on.pointerup={play.let_go()}
-      on.pointercancel={play.let_go()}
+      on.pointerup={pointer.release(event)}
+      on.pointercancel={pointer.release(event)}
     />
   </div>
   <Legend/>

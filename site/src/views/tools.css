@@ -12,6 +12,7 @@
 .stepper { display: flex; flex: 0 0 max(25% - 16px, 224px); align-items: center; justify-content: space-between }
 .position, #stretch { font-size: .85rem; font-variant-numeric: tabular-nums; white-space: nowrap }
 .handover { min-width: 156px }
+.undo { display: flex }
 
 .names { display: flex; align-items: center; gap: 6px }
 #stretch { min-width: 100px; color: var(--faint); text-align: right }

@@ -39,6 +39,24 @@ view Marker() {
       "Mark handover"
     }
   </button>
+  <div class="undo">
+    <button
+      class="ghost icon small"
+      aria-label="Undo"
+      disabled={not play.can_undo}
+      on.click={play.undo()}
+    >
+      <Icon name={icons.undo_2}/>
+    </button>
+    <button
+      class="ghost icon small"
+      aria-label="Redo"
+      disabled={not play.can_redo}
+      on.click={play.redo()}
+    >
+      <Icon name={icons.redo_2}/>
+    </button>
+  </div>
   <div class="names" role="group" aria-labelledby="stretch">
     <span id="stretch">"Who did {@span}?"</span>
     for braider in Braider.all {

@@ -1,5 +1,5 @@
 import test_tabs { BrowserTab, css }
-import ../helpers { open_game, put_lens, ribbon }
+import ../helpers { open_game, put_lens, ribbon, stage, x_of, y_of }
 
 with test_tabs
 
@@ -32,4 +32,75 @@ test "there's no handover at the root" {
   tab = open_game()
   for key in ["home", "m"] { tab.press(key) }
   expect tab.is_disabled("Mark handover") and question(tab) == "Who did 1–48?"
+}
+
+// The x of the edge between this crossing and the one before it, to within a pixel or two.
+fn edge_x(tab: BrowserTab, crossing: Int) -> F64 {
+  (x_of(tab, 0, crossing - 1) + x_of(tab, 0, crossing)) / 2.0
+}
+
+fn point_at_edge(tab: BrowserTab, crossing: Int) {
+  tab.point_at(stage(), edge_x(tab, crossing), y_of(tab, 0, 0.85))
+}
+
+fn open_with_pins(crossings: [Int]) -> BrowserTab {
+  tab = open_game()
+  for crossing in crossings {
+    put_lens(tab, 0, crossing)
+    tab.press("m")
+  }
+
+  tab
+}
+
+test "a pin can be dragged up to its neighbor, and the whole drag is one step to undo" {
+  tab = open_with_pins([10, 30])
+  point_at_edge(tab, 10)
+  tab.pointer_down()
+  point_at_edge(tab, 15)
+  expect question(tab) == "Who did 16–30?"
+  point_at_edge(tab, 40)
+  tab.pointer_up()
+  expect question(tab) == "Who did 30–30?"
+  tab.click("Undo")
+  expect question(tab) == "Who did 11–30?"
+  tab.click("Redo")
+  expect question(tab) == "Who did 30–30?" and tab.is_disabled("Redo")
+}
+
+test "a key that removes the pin in the middle of a drag ends the drag" {
+  tab = open_with_pins([10, 30])
+  point_at_edge(tab, 10)
+  tab.pointer_down()
+  tab.press("m")
+  point_at_edge(tab, 20)
+  tab.pointer_up()
+  expect question(tab) == "Who did 1–30?"
+}
+
+test "only the latest finger drags, and a canceled touch lets go" {
+  tab = open_with_pins([10])
+  y = y_of(tab, 0, 0.85)
+  tab.finger_down(stage(), edge_x(tab, 40), y, finger: 1)
+  tab.finger_down(stage(), edge_x(tab, 10), y, finger: 2)
+  tab.finger_move(stage(), edge_x(tab, 20), y, finger: 2)
+  tab.finger_move(stage(), edge_x(tab, 35), y, finger: 1)
+  tab.cancel_touch()
+  expect question(tab) == "Who did 21–48?"
+  tab.click("Undo")
+  expect question(tab) == "Who did 11–48?"
+}
+
+test "shift and an arrow move a stretch's start, unless it's the first" {
+  tab = open_with_pins([10])
+  for key in ["shift+left", "shift+left", "shift+right"] { tab.press(key) }
+  expect question(tab) == "Who did 10–48?"
+  for key in ["left", "shift+right"] { tab.press(key) }
+  expect question(tab) == "Who did 1–9?"
+}
+
+test "a move that changes nothing isn't a step to undo" {
+  tab = open_game()
+  for key in ["a", "a", "ctrl+z"] { tab.press(key) }
+  expect tab.is_disabled("Undo") and ribbon(tab, 0, [10]) == "?"
 }
