@@ -36,7 +36,8 @@ canvas { display: block }
 .masthead h1 { margin-right: auto; font-size: 1.75rem; font-weight: 500; letter-spacing: 0 }
 .panel { border: 1px solid var(--line); border-radius: 14px; background: var(--cloth) }
 
-main { display: grid; grid-template-columns: minmax(0, 1fr) 320px; align-items: start; gap: 14px }
+main { display: grid; grid-template-columns: minmax(0, 1fr) 320px; align-items: start; gap: 12px }
+.column { display: grid; grid-template-columns: minmax(0, 1fr); gap: 12px }
 
 @media (max-width: 1060px) {
   .school { padding: 0 10px 16px }

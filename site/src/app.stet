@@ -1,7 +1,11 @@
 import widgets/shortcuts
+import widgets/toasts
 import ./commands { commands, run }
+import ./play
+import ./views/banner { Banner }
 import ./views/bench { Bench }
 import ./views/samples { Samples }
+import ./views/verdict { Scores }
 
 view Page() {
   var listener = shortcuts.Listener()
@@ -12,8 +16,12 @@ view Page() {
   >
     <header class="masthead"><h1>"Whose Hands Braided This"</h1></header>
     <main>
-      <Bench/>
-      <Samples/>
+      <div class="column"><Banner/><Bench/></div>
+      <div class="column">
+        if play.game.verdict is some(verdict) { <Scores verdict={verdict}/> }
+        <Samples/>
+      </div>
     </main>
+    <toasts.ToastList/>
   </div>
 }

@@ -1,8 +1,10 @@
 // What the page tests share.
 import test_tabs { BrowserTab, TestColor, css, open_blank_tab, wait }
 import ./art/layout { tracks }
+import ./rules/braid { Braider }
 import ./rules/challenge { Challenge, ChallengeId }
 import ./rules/game { Game }
+import ./rules/rival { Reading, read_braid }
 
 pub const first_id = ChallengeId { number: 1, level: :beginners }
 
@@ -56,4 +58,25 @@ pub fn initial_at(tab: BrowserTab, x: F64, y: F64) -> Text {
 pub fn ribbon(tab: BrowserTab, braid: Int, crossings: [Int]) -> Text {
   y = y_of(tab, braid, 0.85) + 5.5
   crossings.map(crossing => initial_at(tab, x_of(tab, braid, crossing), y)).join("")
+}
+
+// Gives the first braid to Amara, the second to Noor, and the third to Zuri up to a handover at its
+// 21st crossing, where Amara takes over.
+pub fn mark_everything(tab: BrowserTab) {
+  put_lens(tab, 2, 20)
+  for key in ["z", "m", "a", "up", "n", "up", "a"] { tab.press(key) }
+}
+
+// Plays a whole game, with one sample from each student at the first braid's setting.
+pub fn finish_game(tab: BrowserTab) {
+  for name in ["Amara", "Noor", "Zuri"] { tab.click("Ask {name}") }
+  mark_everything(tab)
+  tab.click("Hand in my answer")
+}
+
+// What the rival should make of a braid in that game.
+pub fn expected_reading(braid: Int) -> Reading {
+  challenge = secrets()
+  samples = Braider.all.map(it => challenge.sample(it, challenge.braid(0).setting, Int(it)))
+  read_braid(samples, challenge.braid(braid))
 }

@@ -1,7 +1,7 @@
 // The game that's on the table, and everything that the player can do to it.
 import extra/undo { History }
 import ./rules/braid { Braider, Setting }
-import ./rules/challenge { BraidIndex, ChallengeId }
+import ./rules/challenge { BraidIndex, ChallengeId, braid_count }
 import ./rules/game { Game, Markings }
 import ./rules/lens { Lens }
 import ./rules/marking { Marking }
@@ -70,7 +70,7 @@ pub fn let_go() {
 // Moves the handover that begins the stretch under the lens.
 pub fn nudge_pin(by: Int) {
   stretch = @stretch_index
-  if stretch == 0 { return }
+  if stretch == 0 or @game.is_over() { return }
   as_one_step(() => move_pin(stretch, @marking.stretches[stretch].start + by))
 }
 
@@ -94,6 +94,20 @@ pub fn redo() {
   let_go()
   var markings = copy @game.markings
   if @history.redo(edit markings) { @game.mark(markings) }
+}
+
+// If a stretch still has no name, this takes the lens to it instead.
+pub fn hand_in() {
+  let_go()
+  for index in 0..braid_count {
+    if @game.markings[index].first_unnamed() is some(crossing) {
+      return @lens.place(index, crossing)
+    }
+  }
+
+  @game.hand_in()
+  @lens.measure_everything()
+  @history.clear()
 }
 
 // The lens goes along with the pin.

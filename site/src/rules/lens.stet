@@ -41,6 +41,10 @@ pub fn Lens.slide_to(edit self, crossing: Int) {
   @crossing = goal
 }
 
+pub fn Lens.measure_everything(edit self) {
+  @measured = @measured.map(flags => List.filled(flags.size, true))
+}
+
 // Moves to the braid above or below, at the same share of its length.
 pub fn Lens.change_braid(edit self, by: Int) {
   braid = BraidIndex.of(@braid + by) else return

@@ -87,7 +87,11 @@ pub fn Marking.move_handover(edit self, index: Int, to: Int) {
   @stretches[index].start = start
 }
 
-pub fn Marking.unnamed_count(self) -> Size { @stretches.count(stretch => stretch.braider is none) }
+// The middle of the first stretch that has no name.
+pub fn Marking.first_unnamed(self) -> Int? {
+  index = try @stretches.find_where(stretch => stretch.braider is none)
+  (@stretches[index].start + @end_of(index)) / 2
+}
 
 // One braider for every crossing, or none while a stretch has no name.
 pub fn Marking.answer(self) -> List<Braider>? {

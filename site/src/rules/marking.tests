@@ -28,7 +28,7 @@ test "what follows a new handover needs a name before there's an answer" {
   var marking = three_stretches()
   marking.toggle_handover(4)
   expect picture(marking) == "AA|NN|?|ZZZ"
-  expect marking.unnamed_count() == 1 and marking.answer() is none
+  expect marking.first_unnamed() == 4 and marking.answer() is none
   marking.name(4, :amara)
   expect marking.answer() == some([:amara, :amara, :noor, :noor, :amara, :zuri, :zuri, :zuri])
 }

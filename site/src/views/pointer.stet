@@ -47,6 +47,7 @@ pub fn release(event: PointerEvent) {
 
 // The stretch that begins at the nearest pin, if that's within reach.
 fn pin_under(event: PointerEvent) -> Int? {
+  if play.game.is_over() { return none }
   index = lane_at(extent_of(event), event.y)
   (track, marking) = (track_of(index, event), play.game.markings[index])
   rise = event.y - ribbon_y(extent_of(event), index)

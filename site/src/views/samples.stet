@@ -74,7 +74,7 @@ view Student(braider: Braider, setting: Setting) {
       <button
         class="small"
         aria-label="Ask {braider.label}"
-        disabled={play.game.samples_left() == 0}
+        disabled={play.game.samples_left() == 0 or play.game.is_over()}
         on.click={play.order(braider, setting)}
       >
         "Ask for {setting.label()}"
