@@ -24,6 +24,8 @@ pub live braid = @braids[@lens.braid]
 pub live marking = @game.markings[@lens.braid]
 pub live stretch_index = @marking.stretch_at(@lens.crossing)
 
+pub live review = @game.verdict.map(verdict => verdict.reviews[@lens.braid])
+
 pub live position =
   "Braid {@lens.braid + 1}, crossing {@lens.crossing + 1} of {@braid.crossings.size}"
 

@@ -1,15 +1,22 @@
 // The chart of the braid under the lens. It has a row for each measure, and each crossing's dots
 // lie directly below that crossing on the stage.
 import browser
-import ../rules/braid { Braid, Crossing, Measure, average }
+import ../rules/braid { Braid, Braider, Crossing, Measure, average }
+import ../rules/game { Review }
 import ../rules/guide { Guide }
 import ../rules/lens { Lens }
 import ../rules/marking { Marking }
-import ./colors { color_of, faint, ink, line }
+import ./colors { color_of, dye_of, faint, ink, line }
 import ./layout { Track, is_narrow, tracks }
 import ./pen { Extent, Pen, Point, fill_circle, stroke_line, write }
 
-pub data Chart { braids: List<Braid>, lens: Lens, guides: List<Guide>, marking: Marking }
+pub data Chart {
+  braids: List<Braid>,
+  lens: Lens,
+  guides: List<Guide>,
+  marking: Marking,
+  review: Review?,
+}
 
 fn Chart.crossings(self) -> [Crossing] { @braids[@lens.braid].crossings }
 
@@ -41,8 +48,15 @@ pub fn paint_chart(pen: Pen, extent: Extent, chart: Chart) {
   (left, right) = (track.edges[chart.lens.crossing], track.edges[chart.lens.crossing + 1])
   pen.fill_style = "#e2b85c30"
   pen.fill_rect(left, 0, right - left, extent.height)
+
+  // After the verdict there's one more row, for the rival's odds.
+  row_height = extent.height / F64(Measure.all.size + if chart.review is none { 0 } else { 1 })
+  if chart.review is some(review) {
+    draw_odds(pen, review, track, extent.height - 6.0, row_height - 12.0)
+  }
+
   for measure in Measure.all {
-    row = chart.row(measure, extent.height / F64(Measure.all.size))
+    row = chart.row(measure, row_height)
     draw_frame(pen, extent, track, row)
     draw_averages(pen, chart, track, row)
     for guide in chart.guides { draw_guide(pen, extent, track, row, guide) }
@@ -94,7 +108,7 @@ fn draw_guide(pen: Pen, extent: Extent, track: Track, row: Row, guide: Guide) {
   color = color_of(guide.braider)
 
   // Each initial has a column of its own, since two lines may nearly meet.
-  initial = Point { x: extent.width * (0.945 + 0.02 * F64(Int(guide.braider))), y }
+  initial = Point { x: extent.width - 33.0 + 12.0 * F64(Int(guide.braider)), y }
   if not guide.is_exact { pen.set_line_dash([5.0, 5.0]) }
   stroke_line(pen, Point { x: track.start(), y }, Point { x: initial.x - 7.0, y }, color, 2.0)
   pen.set_line_dash([])
@@ -108,12 +122,26 @@ fn draw_dots(pen: Pen, chart: Chart, track: Track, row: Row) {
     x = track.middle_of(at)
     if chart.lens.measured[chart.lens.braid][at] {
       dot = Point { x, y: row.y_of(F64(crossing.points(row.measure))) }
+      color = if chart.review is some(review) { color_of(review.truth[at]) } else { ink }
       if previous is some(before) { stroke_line(pen, before, dot, "#f4ede130", 1.0) }
-      fill_circle(pen, dot, if at == chart.lens.crossing { radius * 1.7 } else { radius }, ink)
+      fill_circle(pen, dot, if at == chart.lens.crossing { radius * 1.7 } else { radius }, color)
       previous = dot
     } else {
       fill_circle(pen, Point { x, y: row.top + row.height / 2.0 }, 1.2, line)
       previous = none
+    }
+  }
+}
+
+// Each crossing has a column, which the students share by the rival's odds on them.
+fn draw_odds(pen: Pen, review: Review, track: Track, bottom: F64, height: F64) {
+  for at, odds in review.reading.odds {
+    var top = bottom - height
+    for braider in Braider.all {
+      part = odds[Int(braider)] * height
+      pen.fill_style = dye_of(braider).body
+      pen.fill_rect(track.edges[at] + 0.5, top, track.edges[at + 1] - track.edges[at] - 1.0, part)
+      top += part
     }
   }
 }

@@ -1,13 +1,14 @@
 // The picture of the finished hairstyle. It's slow to paint, so the lens has a canvas of its own on
 // top of it.
-import ../rules/braid { Braid }
-import ./colors { chestnut }
+import ../rules/braid { Braid, Braider }
+import ./colors { chestnut, dye_of }
 import ./hair { draw_cuff, draw_locks, draw_tassel, half_width_for, lay_locks }
 import ./layout { Track, braid_y, is_narrow, root_x, tracks }
 import ./pen { Extent, Pen, Point }
 import ./portrait { draw_portrait }
 
-pub data Hairstyle { braids: List<Braid> }
+// `revealed` has, for each braid, the braiders of as many crossings as are dyed in their colors.
+pub data Hairstyle { braids: List<Braid>, revealed: List<List<Braider>> }
 
 pub fn paint_hairstyle(pen: Pen, extent: Extent, style: Hairstyle) {
   laid = tracks(style.braids, extent.width)
@@ -28,10 +29,11 @@ fn draw_model(pen: Pen, extent: Extent, laid: [Track]) {
 pub fn draw_braid(pen: Pen, extent: Extent, style: Hairstyle, index: Int, track: Track) {
   half_width = half_width_for(track)
   locks = lay_locks(style.braids[index].crossings, track, braid_y(extent, index), half_width)
+  dyes = List.filled_by(locks.size, at => style.revealed[index].get(at).map(dye_of) else chestnut)
   root = Point { x: track.start() - track.step * 0.4, y: locks[0].center.y }
   tip = Point { x: track.end() + track.step * 0.4, y: locks[locks.size - 1].center.y }
-  draw_tassel(pen, tip, extent.width * 0.055, half_width, chestnut)
-  draw_locks(pen, locks, List.filled(locks.size, chestnut))
+  draw_tassel(pen, tip, extent.width * 0.055, half_width, dyes[dyes.size - 1])
+  draw_locks(pen, locks, dyes)
   draw_cuff(pen, root, half_width * 0.95)
   draw_cuff(pen, tip, half_width * 0.7)
 }

@@ -43,7 +43,7 @@ pub fn root_x(width: F64) -> F64 {
 // Lays the braids out across a canvas, so that the longest leaves just enough room for its tassel.
 pub fn tracks(braids: [Braid], width: F64) -> List<Track> {
   start = root_x(width)
-  room = width * 0.93 - start
+  room = width - max(width * 0.07, 38.0) - start
   longest = braids.map(braid => unit_track(braid).end()).max() else panic("there are no braids")
   braids.map(braid => Track(braid.crossings, start, unit_track(braid).step * room / longest))
 }

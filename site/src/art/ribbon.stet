@@ -1,4 +1,4 @@
-// The ribbon below each braid, which shows the player's marks.
+// The ribbons below each braid, which show the player's marks and later how both sides did.
 import browser
 import ../rules/braid { Braider }
 import ../rules/marking { Marking }
@@ -7,6 +7,7 @@ import ./layout { Track }
 import ./pen { Pen, Point, fill_circle, stroke_line, stroke_path, write }
 
 const ribbon_height = 15.0
+const cell_height = 12.0
 
 // `chosen` is the stretch under the lens, if that's on this braid.
 pub fn draw_marking(pen: Pen, track: Track, y: F64, marking: Marking, chosen: Int?) {
@@ -47,5 +48,23 @@ pub fn draw_needles(pen: Pen, track: Track, top: F64, bottom: F64, marking: Mark
   for stretch in marking.stretches[1..] {
     x = track.edges[stretch.start]
     stroke_line(pen, Point { x, y: top }, Point { x, y: bottom }, ink, 1.5)
+  }
+}
+
+// After the verdict, each side's ribbon has a cell for every crossing, crossed out if it's wrong.
+pub fn draw_attempt(pen: Pen, track: Track, y: F64, answer: [Braider], truth: [Braider]) {
+  for at, braider in answer {
+    (left, right) = (track.edges[at], track.edges[at + 1])
+    is_right = braider == truth[at]
+    pen.fill_style = if is_right { "{color_of(braider)}" } else { "{color_of(braider)}40" }
+    pen.fill_rect(left + 0.5, y - cell_height / 2.0, right - left - 1.0, cell_height)
+
+    center = Point { x: track.middle_of(at), y: y + 0.5 }
+    if not is_right {
+      write(pen, "×", center, ink, align: :center)
+    } else if track.step > 10.0
+        and (at == 0 or answer[at - 1] != braider or truth[at - 1] != braider) {
+      write(pen, braider.initial(), center, cloth, align: :center)
+    }
   }
 }

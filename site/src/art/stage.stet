@@ -1,14 +1,14 @@
 // What lies over the hairstyle: the captions, the marks and the lens.
-import ../rules/game { Markings }
+import ../rules/game { Markings, Review, Verdict }
 import ../rules/lens { Lens }
 import ./colors { faint, ink }
 import ./hairstyle { Hairstyle, draw_braid }
 import ./layout { Track, braid_y, ribbon_y, tracks }
 import ./loupe { draw_loupe }
 import ./pen { Extent, Pen, Point, write }
-import ./ribbon { draw_marking, draw_needles }
+import ./ribbon { draw_attempt, draw_marking, draw_needles }
 
-pub data Stage { style: Hairstyle, lens: Lens, markings: Markings }
+pub data Stage { style: Hairstyle, lens: Lens, markings: Markings, verdict: Verdict? }
 
 pub fn paint_stage(pen: Pen, extent: Extent, stage: Stage) {
   laid = tracks(stage.style.braids, extent.width)
@@ -18,13 +18,19 @@ pub fn paint_stage(pen: Pen, extent: Extent, stage: Stage) {
       pen,
       track,
       braid_y(extent, index) - 20.0,
-      ribbon_y(extent, index),
+      ribbon_y(extent, index) - 8.0,
       stage.markings[index],
     )
   }
 
   draw_lens(pen, extent, stage, laid[stage.lens.braid])
-  for index, track in laid { draw_ribbon(pen, extent, stage, index, track) }
+  for index, track in laid {
+    if stage.verdict is some(verdict) {
+      draw_review(pen, extent, verdict.reviews[index], index, track)
+    } else {
+      draw_ribbon(pen, extent, stage, index, track)
+    }
+  }
 }
 
 fn draw_lens(pen: Pen, extent: Extent, stage: Stage, track: Track) {
@@ -49,4 +55,15 @@ fn draw_ribbon(pen: Pen, extent: Extent, stage: Stage, index: Int, track: Track)
   }
 
   draw_marking(pen, track, ribbon_y(extent, index), marking, chosen)
+}
+
+fn draw_review(pen: Pen, extent: Extent, review: Review, index: Int, track: Track) {
+  for (side, hands, offset) in [
+    ("You", review.answer, -7.0),
+    ("Rival", review.reading.hands, 7.0),
+  ] {
+    y = ribbon_y(extent, index) + offset
+    draw_attempt(pen, track, y, hands, review.truth)
+    write(pen, side, Point { x: track.end() + 5.0, y }, faint)
+  }
 }

@@ -2,12 +2,34 @@
 import ../art/hairstyle { Hairstyle, paint_hairstyle }
 import ../art/stage { Stage, paint_stage }
 import ../play
+import ../rules/braid { Braider }
+import ../rules/challenge { braid_count }
 import ./canvas { Canvas }
 import ./measures { Measures }
 import ./pointer
 import ./tools { Tools }
 
-live style = Hairstyle { braids: play.braids }
+const dyeing_ms = 1800.0
+
+// After the verdict, the students' colors run down the braids. This goes from 0 to 1.
+var dyed = 0.0
+
+live style = Hairstyle { braids: play.braids, revealed: List.filled_by(braid_count, revealed_on) }
+
+fn revealed_on(index: Int) -> List<Braider> {
+  verdict = play.game.verdict else return []
+  truth = verdict.reviews[index].truth
+  truth[..(F64(truth.size) * @dyed).to_int_clamped(0, truth.size)]
+}
+
+task dye_the_hair {
+  restart on play.game.id(), play.game.is_over()
+
+  @dyed = if Window.matches_media("(prefers-reduced-motion: reduce)") { 1.0 } else { 0.0 }
+  if not play.game.is_over() { return }
+  start = await Window.next_frame()
+  while @dyed < 1.0 { @dyed = (await Window.next_frame() - start) / dyeing_ms }
+}
 
 pub view Bench() {
   <section class="panel bench" aria-label="The hairstyle">
@@ -26,7 +48,12 @@ pub view Bench() {
 }
 
 view LensLayer() {
-  live scene = Stage { style: @style, lens: play.lens, markings: play.game.markings }
+  live scene = Stage {
+    style: @style,
+    lens: play.lens,
+    markings: play.game.markings,
+    verdict: play.game.verdict,
+  }
 
   <Canvas
     class="stage"

@@ -1,5 +1,6 @@
 .measures { position: relative }
 .chart { width: 100%; height: clamp(252px, 32vh, 380px); cursor: crosshair; touch-action: pan-y }
+.chart.with-odds { height: clamp(300px, 36vh, 440px) }
 
 /* The figures lie over the chart's empty left quarter, each in its measure's row. */
 .readout { position: absolute; inset: 0 75% 0 0; display: grid; grid-auto-rows: 1fr; gap: 0; margin: 0; pointer-events: none }
@@ -17,7 +18,8 @@ dd { margin: 0; font-variant-numeric: tabular-nums }
 .legend .bar i { border-top: 6px solid #ffffff66 }
 
 @container (width < 640px) {
-  .readout { position: static; grid-template-columns: repeat(3, 1fr); padding: 6px 0; border-bottom: 1px solid var(--line) }
-  .readout > div { padding-left: 14px }
-  .here { font-size: 1.25rem }
+  .readout { position: static; grid-auto-flow: column; align-items: start; padding: 6px 0; border-bottom: 1px solid var(--line) }
+  .readout > div { padding-left: 12px }
+  .here { font-size: 1.1rem }
+  dt, .average { font-size: .68rem; letter-spacing: 0 }
 }

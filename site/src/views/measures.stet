@@ -15,12 +15,14 @@ pub view Measures() {
     lens: play.lens,
     guides: @guides,
     marking: play.marking,
+    review: play.review,
   }
 
   <div class="measures">
     <Readout/>
     <Canvas
       class="chart"
+      class.with-odds={play.game.is_over()}
       role="img"
       aria-label="The measured crossings of braid {play.lens.braid + 1}, beside the samples"
       scene={@scene}
@@ -50,6 +52,13 @@ view Readout() {
         if average(@stretch, measure) is some(points) {
           <dd class="average">"stretch {measure.show(points)}"</dd>
         }
+      </div>
+    }
+    if play.review is some(review) {
+      favorite = review.reading.hands[play.lens.crossing]
+      percent = review.reading.odds[play.lens.crossing][Int(favorite)] * 100.0
+      <div class="odds">
+        <dt>"Rival's odds"</dt><dd class="here">"{favorite.label} {percent.to_fixed(0)}%"</dd>
       </div>
     }
   </dl>

@@ -20,6 +20,9 @@
 .name:hover { background: #ffffff1a }
 .name[aria-pressed="true"] { background: var(--student); color: var(--night) }
 
+.judgment { display: flex; flex-wrap: wrap; gap: 0 22px; margin: 0; padding: 0 6px; color: var(--faint); font-size: .9rem; list-style: none }
+.judgment li { margin: 0 }
+
 @container (width < 640px) {
   .tools button { min-height: 40px }
   .stepper, .names { flex: 1 0 100% }

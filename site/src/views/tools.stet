@@ -3,11 +3,12 @@ import icons { Icon }
 import ../art/colors { color_of }
 import ../play
 import ../rules/braid { Braider }
+import ../rules/game { Review }
 
 pub view Tools() {
   <div class="tools">
     <Stepper/>
-    <Marker/>
+    if play.review is some(review) { <Judgment review={review}/> } else { <Marker/> }
   </div>
 }
 
@@ -70,4 +71,19 @@ view Marker() {
       </button>
     }
   </div>
+}
+
+view Judgment(review: Review) {
+  at = play.lens.crossing
+
+  <ul class="judgment">
+    for (words, braider) in [
+      ("Braided by", review.truth[at]),
+      ("You said", review.answer[at]),
+      ("The rival said", review.reading.hands[at]),
+    ]
+        key words {
+      <li>"{words} " <b style.color={color_of(braider)}>{braider.label}</b></li>
+    }
+  </ul>
 }

@@ -1,5 +1,8 @@
-import test_tabs { css }
-import ../helpers { expected_reading, finish_game, open_game, position, put_lens, secrets }
+import test_tabs { TestColor, css, wait }
+import ../helpers {
+  expected_reading, finish_game, initial_at, open_game, position, put_lens, secrets, x_of, y_of,
+}
+import ../rules/braid { Braider }
 
 with test_tabs
 
@@ -45,4 +48,58 @@ test "no key changes the score afterward" {
   before = tab.texts(css(".result b"))
   for key in ["z", "m", "shift+right", "ctrl+z"] { tab.press(key) }
   expect tab.texts(css(".result b")) == before and before.size == 2
+}
+
+// Hair is shaded, so this goes by its hue.
+fn whose_dye(color: TestColor) -> Braider? {
+  if color.b > color.r { return :noor }
+  if color.b > color.g { return :zuri }
+  if color.g * 100 > color.r * 66 { :amara } else { none }
+}
+
+// The fourth crossing of a student's first turn.
+fn well_inside(hands: [Braider], braider: Braider) -> Int {
+  3 + (hands.find(braider) else panic("everyone has a turn"))
+}
+
+test "the hair is dyed in its real braiders' colors, but only after the verdict" {
+  set_time_limit(2m)
+  tab = open_game()
+  hands = secrets().hands(2).map(it => it)
+  (hair, y) = (css(".hair"), y_of(tab, 2, 0.44))
+  noor_x = x_of(tab, 2, well_inside(hands, :noor))
+  expect whose_dye(tab.color_at(hair, noor_x, y)) != :noor
+
+  tab.set_frame_rate(4)
+  finish_game(tab)
+  wait(3s)
+  for braider in Braider.all {
+    expect whose_dye(tab.color_at(hair, x_of(tab, 2, well_inside(hands, braider)), y)) == braider
+  }
+}
+
+test "each ribbon shows its side's right answers, and dims the wrong ones" {
+  set_time_limit(2m)
+  tab = open_game()
+  finish_game(tab)
+  (truth, rivals) = (secrets().hands(1).map(it => it), expected_reading(1).hands)
+  y = y_of(tab, 1, 0.85)
+  for at in 0..56 by 3 {
+    x = x_of(tab, 1, at)
+    expect initial_at(tab, x, y - 12.0) == if truth[at] == :noor { "N" } else { "?" }
+    expect initial_at(tab, x, y + 2.0)
+      == if truth[at] == rivals[at] { truth[at].initial() } else { "?" }
+  }
+}
+
+test "the lens tells who made a crossing, what each side said, and the rival's odds" {
+  tab = open_game()
+  finish_game(tab)
+  (truth, reading) = (secrets().hands(1).map(it => it), expected_reading(1))
+  at = well_inside(truth, :zuri)
+  put_lens(tab, 1, at)
+  favorite = reading.hands[at]
+  percent = (reading.odds[at].max() else 0.0) * 100.0
+  expect tab.texts(css(".judgment b")) == ["Zuri", "Noor", favorite.label]
+  expect tab.texts(css(".odds dd")) == ["{favorite.label} {percent.to_fixed(0)}%"]
 }
