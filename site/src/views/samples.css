@@ -44,7 +44,7 @@ h3 { color: var(--student); font-size: 1.1rem }
 .dots i { width: 7px; height: 7px; border-radius: 50% }
 
 .student { display: grid; gap: 6px; padding-top: 10px; border-top: 1px solid var(--line) }
-.student .muted { font-size: .85rem }
+.student .muted, .habits { font-size: .85rem }
 .sample { display: grid; grid-template-columns: 112px 1fr; align-items: center; gap: 10px }
 .sample :global(canvas) { width: 112px; height: 48px }
 .made { font-size: .8rem; font-weight: 600; line-height: 1.3 }

@@ -3,6 +3,7 @@ import ../art/colors { color_of }
 import ../art/swatch { Swatch, paint_swatch }
 import ../play
 import ../rules/braid { Braider, Measure, Sample, Setting, Speed, Thickness, average }
+import ../rules/description { describe }
 import ./canvas { Canvas }
 
 pub view Samples() {
@@ -10,11 +11,15 @@ pub view Samples() {
   live budget = play.game.id().level.sample_budget
 
   <section id="samples" class="panel samples" aria-label="Samples">
-    <header>
-      <h2>"Samples"</h2>
-      <p class="budget" role="status">"{play.game.samples_left()} of {@budget} left"</p>
-    </header>
-    <SettingGrid setting={edit @setting}/>
+    if play.game.is_over() {
+      <h2>"Their real habits"</h2>
+    } else {
+      <header>
+        <h2>"Samples"</h2>
+        <p class="budget" role="status">"{play.game.samples_left()} of {@budget} left"</p>
+      </header>
+      <SettingGrid setting={edit @setting}/>
+    }
     for braider in Braider.all { <Student braider={braider} setting={@setting}/> }
   </section>
 }
@@ -71,16 +76,22 @@ view Student(braider: Braider, setting: Setting) {
   <article class="student {braider.name}" style.--student={color_of(braider)}>
     <header>
       <h3>{braider.label}</h3>
-      <button
-        class="small"
-        aria-label="Ask {braider.label}"
-        disabled={play.game.samples_left() == 0 or play.game.is_over()}
-        on.click={play.order(braider, setting)}
-      >
-        "Ask for {setting.label()}"
-      </button>
+      if not play.game.is_over() {
+        <button
+          class="small"
+          aria-label="Ask {braider.label}"
+          disabled={play.game.samples_left() == 0}
+          on.click={play.order(braider, setting)}
+        >
+          "Ask for {setting.label()}"
+        </button>
+      }
     </header>
-    if @hers.is_empty() { <p class="muted">"She has shown you nothing."</p> }
+    if play.game.verdict is some(verdict) {
+      <p class="habits">{describe(verdict.students[Int(braider)])}</p>
+    } else if @hers.is_empty() {
+      <p class="muted">"No sample from her yet."</p>
+    }
     for i, sample in @hers key i { <SampleRow sample={sample}/> }
   </article>
 }

@@ -1,5 +1,6 @@
 import test_tabs { css, wait }
-import ../helpers { open_game, secrets }
+import ../helpers { finish_game, open_game, secrets }
+import ../rules/description { describe }
 
 with test_tabs
 
@@ -40,4 +41,12 @@ test "a sample is drawn in its student's color" {
   wait(2s)
   hair = tab.color_at(css(".noor canvas"), 40.0, 24.0)
   expect hair.a == 255 and hair.b > hair.r
+}
+
+test "each student's real habits are told after the verdict, when the orders stop" {
+  tab = open_game()
+  expect tab.count(css(".habits")) == 0 and tab.count(css(".student button")) == 3
+  finish_game(tab)
+  expect tab.texts(css(".habits")) == Braider.all.map(it => describe(secrets().habits(it)))
+  expect tab.count(css(".student button")) == 0
 }
