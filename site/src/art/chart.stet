@@ -109,8 +109,9 @@ fn draw_guide(pen: Pen, extent: Extent, track: Track, row: Row, guide: Guide) {
 
   // Each initial has a column of its own, since two lines may nearly meet.
   initial = Point { x: extent.width - 33.0 + 12.0 * F64(Int(guide.braider)), y }
-  if not guide.is_exact { pen.set_line_dash([5.0, 5.0]) }
-  stroke_line(pen, Point { x: track.start(), y }, Point { x: initial.x - 7.0, y }, color, 2.0)
+  if not guide.is_exact { pen.set_line_dash([6.0, 6.0]) }
+  pen.line_dash_offset = 4 * Int(guide.braider)
+  stroke_line(pen, Point { x: track.start(), y }, Point { x: extent.width - 41.0, y }, color, 2.0)
   pen.set_line_dash([])
   write(pen, guide.braider.initial(), initial, color, align: :center)
 }

@@ -43,7 +43,9 @@ pub fn draw_locks(pen: Pen, locks: [Lock], dyes: [Dye]) {
   for at, lock in locks {
     dye = dyes[at]
     pen.save()
-    pen.translate(lock.center.x, lock.center.y)
+
+    // The next lock hides this one's tail, so it's moved on to center the part that shows.
+    pen.translate(lock.center.x + lock.length * 0.4, lock.center.y)
     pen.rotate(lock.tilt)
     pen.scale(lock.length, lock.half_width * lock.side)
     if lock.is_loose { draw_stray_hair(pen, dye, scatter(at)) }

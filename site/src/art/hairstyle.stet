@@ -31,8 +31,8 @@ pub fn draw_braid(pen: Pen, extent: Extent, style: Hairstyle, index: Int, track:
   locks = lay_locks(style.braids[index].crossings, track, braid_y(extent, index), half_width)
   dyes = List.filled_by(locks.size, at => style.revealed[index].get(at).map(dye_of) else chestnut)
   root = Point { x: track.start() - track.step * 0.4, y: locks[0].center.y }
-  tip = Point { x: track.end() + track.step * 0.4, y: locks[locks.size - 1].center.y }
-  draw_tassel(pen, tip, extent.width * 0.055, half_width, dyes[dyes.size - 1])
+  tip = Point { x: track.end() + track.step * 0.7, y: locks[locks.size - 1].center.y }
+  draw_tassel(pen, tip, extent.width * 0.05, half_width, dyes[dyes.size - 1])
   draw_locks(pen, locks, dyes)
   draw_cuff(pen, root, half_width * 0.95)
   draw_cuff(pen, tip, half_width * 0.7)

@@ -3,6 +3,7 @@
 
 .layers {
   position: relative;
+  margin-bottom: 5px;
   height: clamp(300px, 38vh, 400px);
   background: radial-gradient(ellipse at 55% 40%, #2a2550, transparent 75%);
 }

@@ -1,4 +1,4 @@
-.scores { display: grid; gap: 8px; padding: 14px 16px }
+.scores { --background: var(--cloth); display: grid; gap: 8px; padding: 14px 16px }
 h2 { font-size: 1.2rem }
 p { color: var(--faint); font-size: .8rem }
 .scores :global(:is(th, td)) { height: auto; padding: 4px 10px }
