@@ -33,8 +33,6 @@ h2, h3 { font-family: var(--font-heading); letter-spacing: 0 }
 canvas { display: block }
 
 .school { max-width: 1560px; margin: 0 auto; padding: 0 20px 20px }
-.masthead { display: flex; flex-wrap: wrap; align-items: center; gap: 8px 12px; padding: 12px 0 }
-.masthead h1 { margin-right: auto; font-size: 1.75rem; font-weight: 500; letter-spacing: 0 }
 .panel { border: 1px solid var(--line); border-radius: 14px; background: var(--cloth) }
 
 main { display: grid; grid-template-columns: minmax(0, 1fr) 320px; align-items: start; gap: 12px }

@@ -4,6 +4,7 @@ import ./commands { commands, run }
 import ./play
 import ./views/banner { Banner }
 import ./views/bench { Bench }
+import ./views/masthead { Masthead }
 import ./views/samples { Samples }
 import ./views/verdict { Scores }
 
@@ -14,12 +15,12 @@ view Page() {
     class="school"
     on.keydown={if @listener.press(event, commands) is some(chosen) { run(chosen) }}
   >
-    <header class="masthead"><h1>"Whose Hands Braided This"</h1></header>
+    <Masthead/>
     <main>
       <div class="column"><Banner/><Bench/></div>
       <div class="column">
         if play.game.verdict is some(verdict) { <Scores verdict={verdict}/> }
-        <Samples/>
+        <Samples key={play.game.id()}/>
       </div>
     </main>
     <toasts.ToastList/>

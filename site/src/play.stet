@@ -1,7 +1,7 @@
 // The game that's on the table, and everything that the player can do to it.
 import extra/undo { History }
 import ./rules/braid { Braider, Setting }
-import ./rules/challenge { BraidIndex, ChallengeId, braid_count }
+import ./rules/challenge { BraidIndex, braid_count, first_challenge }
 import ./rules/game { Game, Markings }
 import ./rules/lens { Lens }
 import ./rules/marking { Marking }
@@ -10,7 +10,7 @@ import ./rules/marking { Marking }
 // lets go of it first.
 type Grip = nothing | lens | pin(stretch: Int, before: Markings)
 
-pub var game = Game(ChallengeId { number: 1, level: :beginners })
+pub var game = Game(first_challenge)
 pub var lens = Lens(@game.braids())
 var grip = Grip.nothing
 var history = History<Markings>.new()
@@ -28,6 +28,13 @@ pub live review = @game.verdict.map(verdict => verdict.reviews[@lens.braid])
 
 pub live position =
   "Braid {@lens.braid + 1}, crossing {@lens.crossing + 1} of {@braid.crossings.size}"
+
+pub fn begin(take next: Game, take its_lens: Lens) {
+  @game = next
+  @lens = its_lens
+  @grip = :nothing
+  @history.clear()
+}
 
 pub fn order(braider: Braider, setting: Setting) { @game.order(braider, setting) }
 

@@ -7,6 +7,7 @@ import ./habits { Habits, Points }
 pub const braid_count = 3
 pub const sample_size = 8
 pub const shortest_turn = 6
+pub const last_number = 99_999
 
 // `gap` is how many points should part the two students who are hardest to tell apart.
 pub table Level | label: Str  | sample_budget: Size | gap: F64 | spread: Points | reaction: Points {
@@ -15,10 +16,12 @@ pub table Level | label: Str  | sample_budget: Size | gap: F64 | spread: Points 
   finalists     | "Finalists" | 4                   | 18.0     | 15             | 9
 }
 
-pub type Number = Int where 1 <= it <= 99_999
+pub type Number = Int where 1 <= it <= last_number
 pub type BraidIndex = Int where 0 <= it < braid_count
 
 pub data ChallengeId { number: Number, level: Level }
+
+pub const first_challenge = ChallengeId { number: 1, level: :beginners }
 
 pub type Students = [Habits; 3]
 

@@ -2,11 +2,15 @@
 import widgets/toasts
 import ../play
 import ../rules/game { Score }
+import ../session
 
 pub view Banner() {
   <section class="panel banner" class.over={play.game.is_over()} aria-label="Progress">
     if play.game.verdict is some(verdict) {
       <Result score={verdict.score()}/>
+      <button class="primary" on.click={session.new_challenge(play.game.id().level)}>
+        "Another hairstyle"
+      </button>
     } else {
       <button class="primary" on.click={hand_in()}>"Hand in my answer"</button>
     }

@@ -1,0 +1,52 @@
+import test_tabs { BrowserTab, css }
+import ./helpers { finish_game, open_game, position, put_lens }
+import ./rules/challenge { Challenge }
+
+with test_tabs
+
+fn title(tab: BrowserTab) -> Text { tab.texts(css(".challenge")).join("") }
+
+test "a link opens its own challenge, and can be copied" {
+  tab = open_game(address: "/?challenge=4821&class=finalists")
+  expect title(tab) == "Finalists, no. 4821" and tab.is_visible("4 of 4 left")
+  braid = Challenge(ChallengeId { number: 4821, level: :finalists }).braid(0)
+  expect tab.texts(css(".here"))[0] == "{200 + braid.crossings[2].tension} g"
+  expect tab.is_checked(braid.setting.label())
+  tab.click("Copy link")
+  expect tab.copied() is some(link)
+    and link.starts_with("http")
+    and link.ends_with("/?challenge=4821&class=finalists")
+}
+
+test "an address that names no challenge leads to the first" {
+  query =
+    each("", "?challenge=0&class=seniors", "?challenge=x&class=seniors", "?challenge=5&class=cats")
+  tab = open_game(address: "/{query}")
+  expect title(tab) == "Beginners, no. 1" and tab.address() == "/?challenge=1&class=beginners"
+}
+
+test "a new challenge starts clean, with nothing to undo" {
+  tab = open_game()
+  tab.click("Ask Noor")
+  put_lens(tab, 1, 50)
+  tab.press("m")
+  tab.click("New challenge")
+  tab.click("Seniors")
+  expect title(tab).starts_with("Seniors, no. ") and tab.is_visible("5 of 5 left")
+  expect position(tab).starts_with("Braid 1, crossing 3 of") and tab.is_disabled("Undo")
+}
+
+test "the arrow keys in the menu leave the lens alone" {
+  tab = open_game()
+  tab.click("New challenge")
+  for key in ["down", "down", "m"] { tab.press(key) }
+  expect position(tab) == "Braid 1, crossing 3 of 48" and tab.is_disabled("Undo")
+}
+
+test "the verdict offers another hairstyle from the same class" {
+  tab = open_game()
+  finish_game(tab)
+  tab.click("Another hairstyle")
+  expect title(tab).starts_with("Beginners, no. ") and title(tab) != "Beginners, no. 1"
+  expect tab.is_visible("Hand in my answer") and tab.count(css(".habits")) == 0
+}
