@@ -16,6 +16,8 @@ var grip = Grip.nothing
 var history = History<Markings>.new()
 
 pub live braids = @game.braids()
+pub live is_dragging = @grip is not :nothing
+pub live holds_pin = @grip is :pin(_, _)
 pub live can_undo = @history.can_undo()
 pub live can_redo = @history.can_redo()
 
@@ -59,8 +61,6 @@ pub fn grab_pin(index: BraidIndex, stretch: Int) {
   @lens.place(index, @game.markings[index].stretches[stretch].start)
   @grip = :pin(stretch, @game.markings)
 }
-
-pub live holds_pin = @grip is :pin(_, _)
 
 pub fn drag_to(crossing: Int) {
   match @grip {

@@ -1,9 +1,18 @@
-// Keeps the game on the table in step with the page's address.
+// Keeps the game on the table in step with the page's address, and with what's saved.
 import router
+import storage
 import ./play
 import ./rules/challenge { ChallengeId, Level, Number, first_challenge, last_number }
 import ./rules/game { Game }
 import ./rules/lens { Lens }
+import ./rules/notebook { Notebook, Page }
+
+live saved = storage.slot("notebook", Notebook {}, on.outside_change: catch_up())
+pub live notebook = @saved.value
+live page = Page(play.game, play.lens)
+
+// The page as it was last opened or saved, so that only this tab's own moves are written.
+var in_step: Page? = none
 
 live addressed = challenge_in_address()
 
@@ -15,15 +24,42 @@ fn challenge_in_address() -> ChallengeId? {
 
 fn address_of(id: ChallengeId) -> Href { "?challenge={id.number}&class={id.level.name}" }
 
+// An address with no challenge in it leads to the one that was played last.
 task follow_address {
   restart on @addressed
 
-  if @addressed is some(id) { open(id) } else { router.replace(address_of(first_challenge)) }
+  if @addressed is some(id) {
+    open(id)
+  } else {
+    router.replace(address_of(@notebook.pages.last()?.id else first_challenge))
+  }
+}
+
+task save {
+  run while not play.is_dragging
+  restart on @page
+
+  latest = @page
+  if @in_step is none or @in_step == latest { return }
+  @in_step = latest
+  @saved.change(it => it.write(latest))
 }
 
 fn open(id: ChallengeId) {
+  (game, lens) = @notebook.page_for(id)?.replay() else fresh_start(id)
+  play.begin(game, lens)
+  @in_step = @page
+}
+
+fn fresh_start(id: ChallengeId) -> (Game, Lens) {
   game = Game(id)
-  play.begin(game, Lens(game.braids()))
+  (game, Lens(game.braids()))
+}
+
+// Takes up the moves that another tab has made in this same challenge.
+fn catch_up() {
+  id = play.game.id()
+  if @notebook.page_for(id) is some(theirs) and @in_step != theirs { open(id) }
 }
 
 pub fn new_challenge(level: Level) {

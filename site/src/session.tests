@@ -1,5 +1,5 @@
-import test_tabs { BrowserTab, css }
-import ./helpers { finish_game, open_game, position, put_lens }
+import test_tabs { BrowserTab, css, wait }
+import ./helpers { finish_game, open_game, position, put_lens, ribbon }
 import ./rules/challenge { Challenge }
 
 with test_tabs
@@ -49,4 +49,63 @@ test "the verdict offers another hairstyle from the same class" {
   tab.click("Another hairstyle")
   expect title(tab).starts_with("Beginners, no. ") and title(tab) != "Beginners, no. 1"
   expect tab.is_visible("Hand in my answer") and tab.count(css(".habits")) == 0
+}
+
+test "a reload keeps the samples, the marks and the lens" {
+  tab = open_game()
+  tab.click("Ask Noor")
+  put_lens(tab, 1, 30)
+  for key in ["a", "m", "z"] { tab.press(key) }
+  figures = tab.texts(css("dd"))
+  tab.reload()
+  wait(100ms)
+  expect tab.is_visible("5 of 6 left") and tab.texts(css("dd")) == figures
+  expect position(tab) == "Braid 2, crossing 31 of 56" and ribbon(tab, 1, [5, 50]) == "AZ"
+}
+
+test "Back returns to the game that was left, and the bare address to the last one played" {
+  tab = open_game()
+  tab.click("Ask Noor")
+  tab.click("New challenge")
+  tab.click("Finalists")
+  tab.click("Ask Zuri")
+  finalists = title(tab)
+  tab.back()
+  expect title(tab) == "Beginners, no. 1" and tab.is_visible("5 of 6 left")
+  tab.visit("/")
+  expect title(tab) == finalists and tab.is_visible("3 of 4 left")
+}
+
+test "a finished game stays finished, and is counted once" {
+  tab = open_game()
+  finish_game(tab)
+  scores = tab.texts(css(".result b"))
+  tab.reload()
+  tab.press("right")
+  expect tab.texts(css(".result b")) == scores and scores.size == 2
+  expect tab.is_visible("Your recent games: 0 won, 0 drawn, 1 lost.")
+}
+
+test "two tabs on one challenge share its samples, and leave a third's alone" {
+  set_time_limit(2m)
+  (left, right) = (open_game(), open_game())
+  other = open_game(address: "/?challenge=9&class=seniors")
+  left.click("Ask Noor")
+  other.click("Ask Amara")
+  wait(100ms)
+  right.click("Ask Zuri")
+  wait(100ms)
+  expect left.is_visible("4 of 6 left") and right.is_visible("4 of 6 left")
+  other.reload()
+  expect other.is_visible("4 of 5 left")
+}
+
+test "the game can be played when what's saved is damaged, or nothing can be saved" {
+  tab = open_game()
+  tab.store(:local, "notebook", `{"pages":[{"id":3}]}`)
+  tab.reload()
+  tab.set_storage_full(true)
+  tab.click("Ask Noor")
+  tab.click("Ask Zuri")
+  expect tab.is_visible("4 of 6 left")
 }

@@ -1,4 +1,5 @@
 // What anyone can see or measure in a braid. Nothing here says whose hands made the hairstyle.
+import json { Json }
 import math
 
 pub table Braider | label: Str {
@@ -25,6 +26,7 @@ pub table Thickness | label: Str | notch: Int | crossing_count: Size {
 }
 
 pub data Setting { speed: Speed, thickness: Thickness }
+Setting is Json
 
 pub fn Setting.label(self) -> Text { "{@speed.name}, {@thickness.name}" }
 

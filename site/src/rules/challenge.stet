@@ -1,5 +1,6 @@
 // A challenge is three students' habits and the hairstyle that they made together. All of it comes
 // from a number and a level, so a link can carry one to a friend.
+import json { Json }
 import random { Rng }
 import ./braid { Braid, Braider, Crossing, Sample, Setting, Speed, Thickness }
 import ./habits { Habits, Points }
@@ -20,6 +21,7 @@ pub type Number = Int where 1 <= it <= last_number
 pub type BraidIndex = Int where 0 <= it < braid_count
 
 pub data ChallengeId { number: Number, level: Level }
+ChallengeId is Json
 
 pub const first_challenge = ChallengeId { number: 1, level: :beginners }
 

@@ -14,6 +14,7 @@ pub data Review { truth: List<Braider>, answer: List<Braider>, reading: Reading 
   where answer.size == truth.size and reading.hands.size == truth.size
 
 pub data Score { player: Int, rival: Int, out_of: Int }
+pub type Outcome = won | drawn | lost
 
 // There's a review for each braid, and a student for each braider.
 pub data Verdict { reviews: List<Review>, students: List<Habits> }
@@ -134,4 +135,8 @@ pub fn Verdict.score(self) -> Score {
     rival: scores.sum(score => score.rival),
     out_of: scores.sum(score => score.out_of),
   }
+}
+
+pub fn Score.outcome(self) -> Outcome {
+  if @player > @rival { :won } else if @player == @rival { :drawn } else { :lost }
 }

@@ -1,4 +1,5 @@
 // Where the lens is, and which crossings it has passed over and so measured.
+import json { Json }
 import ./braid { Braid, Crossing }
 import ./challenge { BraidIndex, braid_count }
 
@@ -12,6 +13,8 @@ pub type Lens {
 }
   claim @measured.size == braid_count and every flags in @measured { flags.size >= 1 }
   claim 0 <= @crossing < @measured[@braid].size
+
+pub Lens is Json
 
 // It starts at the root of the first braid.
 pub fn Lens.new(braids: [Braid]) -> Lens {

@@ -1,8 +1,10 @@
 // The player's marks on one braid. Handovers cut it into stretches, and each stretch gets a name.
+import json { Json }
 import ./braid { Braider }
 
 // A stretch runs from its start up to the next one's, or to the tip.
 pub data Stretch { start: Int, braider: Braider? = none }
+Stretch is Json
 
 pub type Marking { pub readonly size: Size, pub readonly stretches: List<Stretch> }
   claim @stretches.size >= 1 and @stretches[0].start == 0
@@ -10,6 +12,8 @@ pub type Marking { pub readonly size: Size, pub readonly stretches: List<Stretch
   claim every later in 0..@stretches.size {
     every earlier in 0..later { @stretches[earlier].start < @stretches[later].start }
   }
+
+pub Marking is Json
 
 pub fn Marking.new(size: Size) -> Marking {
   require size >= 1

@@ -42,8 +42,11 @@ view Result(score: Score) {
 
 fn headline(score: Score) -> Str {
   if score.player == score.out_of { return "Every crossing right!" }
-  if score.player > score.rival { return "You out-read the rival!" }
-  if score.player == score.rival { "A dead heat." } else { "The rival read it better." }
+  match score.outcome() {
+    :won => "You out-read the rival!"
+    :drawn => "A dead heat."
+    :lost => "The rival read it better."
+  }
 }
 
 expect headline(Score { player: 144, rival: 144, out_of: 144 }) == "Every crossing right!"

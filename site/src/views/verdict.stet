@@ -1,7 +1,8 @@
 // The scores, braid by braid.
 import fields
 import extra/data_table
-import ../rules/game { Score, Verdict }
+import ../rules/game { Outcome, Score, Verdict }
+import ../session
 
 data Line { braid: Text, player: Int, rival: Int, out_of: Int }
 Line is fields.Fields
@@ -9,6 +10,8 @@ Line is fields.Fields
 fn line(braid: Str, score: Score) -> Line {
   Line { braid, player: score.player, rival: score.rival, out_of: score.out_of }
 }
+
+fn tally(outcome: Outcome) -> Size { session.notebook.tally(outcome) }
 
 pub view Scores(verdict: Verdict) {
   live lines = List.filled_by(
@@ -28,6 +31,9 @@ pub view Scores(verdict: Verdict) {
     <data_table.Table table={@table} label="Scores" cards={false}/>
     <p>
       "The rival is a statistical reading. It measured every crossing, but knew the students only from your samples."
+    </p>
+    <p class="tally">
+      "Your recent games: {tally(:won)} won, {tally(:drawn)} drawn, {tally(:lost)} lost."
     </p>
   </section>
 }

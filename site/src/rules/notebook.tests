@@ -1,0 +1,63 @@
+import ./braid { Braid }
+import ./challenge { first_challenge }
+import ./marking { Marking }
+
+const setting = Setting { speed: :slow, thickness: :thick }
+
+fn blank_page(number: Int) -> Page {
+  game = Game(ChallengeId { number, level: :beginners })
+  Page(game, Lens(game.braids()))
+}
+
+test "a game comes back from its saved text just as it was" (
+  id: ChallengeId,
+  orders: List<Order>,
+  is_over: Bool,
+) {
+  var game = Game(id), lens = Lens(game.braids())
+  for order in orders { game.order(order.braider, order.setting) }
+
+  var markings = copy game.markings
+  for edit marking in markings {
+    marking.name(0, :zuri)
+    marking.toggle_handover(17)
+    if is_over { marking.name(17, :noor) }
+  }
+
+  game.mark(markings)
+  game.hand_in()
+  lens.place(2, 30)
+  expect game.is_over() == is_over
+  expect json.decode<Page>(json.encode(Page(game, lens))).replay() == (game, lens)
+}
+
+test "a page that was tampered with gives no extra samples, stray marks or early verdict" {
+  other_game = Game(ChallengeId { number: 2, level: :beginners })
+  page = Page {
+    id: first_challenge,
+    orders: List.filled(20, Order { braider: :noor, setting }),
+    markings: [Marking(1), Marking(1), Marking(1)],
+    lens: Lens(other_game.braids()
+      .map(braid => Braid { ..braid, crossings: braid.crossings[..4] })),
+    outcome: :won,
+  }
+
+  (game, lens) = page.replay()
+  expect game.samples.size == 6 and not game.is_over()
+  expect game.markings == Game(first_challenge).markings and lens == Lens(game.braids())
+}
+
+test "saved marks that are out of order can't be read" {
+  expect json.try_decode<Marking>(`{"size":9,"stretches":[{"start":0},{"start":4}]}`) is not none
+  expect json.try_decode<Marking>(`{"size":9,"stretches":[{"start":4},{"start":0}]}`) is none
+}
+
+test "the notebook has one page for a challenge, and drops the one that was played longest ago" {
+  var notebook = Notebook {}
+  for number in 1..=50 { notebook.write(blank_page(number)) }
+  notebook.write(Page { ..blank_page(1), outcome: :won })
+  notebook.write(blank_page(51))
+  expect notebook.pages.size == 50 and notebook.pages[0].id.number == 3
+  expect notebook.page_for(first_challenge)?.outcome == :won
+  expect notebook.tally(:won) == 1 and notebook.tally(:lost) == 0
+}
