@@ -9,6 +9,7 @@ Stretch is Json
 pub type Marking { pub readonly size: Size, pub readonly stretches: List<Stretch> }
   claim @stretches.size >= 1 and @stretches[0].start == 0
   claim every stretch in @stretches { 0 <= stretch.start < @size }
+  // allow(slow-guard): a saved marking has at most one stretch for each of a braid's 56 crossings.
   claim every later in 0..@stretches.size {
     every earlier in 0..later { @stretches[earlier].start < @stretches[later].start }
   }

@@ -4,3 +4,12 @@
 .result { display: flex; flex: 1 1 auto; flex-wrap: wrap; align-items: baseline; gap: 0 22px }
 .result h2 { font-size: 1.6rem; font-weight: 500; letter-spacing: 0 }
 .result b { color: var(--brass); font-family: var(--font-heading); font-size: 1.6rem }
+
+.coach { flex: 1 1 260px }
+.coach h2 { color: var(--brass); font-size: 1.2rem; line-height: 1.25 }
+.coach p { font-size: .9rem }
+
+/* On a wide screen the samples are already in sight. */
+@media (min-width: 1061px) {
+  .to-samples { display: none }
+}

@@ -1,8 +1,11 @@
-// The strip above the hairstyle, which takes the player's answer and then gives the result.
+// The strip above the hairstyle, which says what to do next, and in the end gives the result.
 import widgets/toasts
 import ../play
+import ../rules/advice { Advice, advise }
 import ../rules/game { Score }
 import ../session
+
+live advice = advise(play.game, play.lens)
 
 pub view Banner() {
   <section class="panel banner" class.over={play.game.is_over()} aria-label="Progress">
@@ -12,9 +15,43 @@ pub view Banner() {
         "Another hairstyle"
       </button>
     } else {
-      <button class="primary" on.click={hand_in()}>"Hand in my answer"</button>
+      <Coach/>
+      <button class.primary={@advice == :hand_in} on.click={hand_in()}>"Hand in my answer"</button>
     }
   </section>
+}
+
+view Coach() {
+  <div class="coach" role="status">
+    <h2>{title(@advice)}</h2>
+    <p>
+      {hint(@advice)}
+      if @advice == :order {
+        " "
+        <button class="link to-samples" on.click={Window.scroll_to("samples")}>
+          "Go to the samples"
+        </button>
+      }
+    </p>
+  </div>
+}
+
+table title(advice: Advice) -> Str {
+  :order      => "Three students braided this. Who did what?"
+  :measure    => "Measure the braid"
+  :mark       => "Find the handovers"
+  :name       => "Name each stretch"
+  :next_braid => "Any more handovers here?"
+  :hand_in    => "Every crossing has a name"
+}
+
+table hint(advice: Advice) -> Str {
+  :order      => "Start by asking Amara, Noor and Zuri each for a sample, to learn their habits."
+  :measure    => "Drag the lens from the root to the tip, and its readings fill the chart."
+  :mark       => "Put the lens where the dots jump to a new level, and mark a handover."
+  :name       => "Put the lens on a stretch. Whose lines lie nearest to its gray bars?"
+  :next_braid => "A braid has three to five turns. When you're content, press on another braid."
+  :hand_in    => "Hand it in when you're ready, and see how a statistical reading does."
 }
 
 fn hand_in() {

@@ -6,13 +6,18 @@ import widgets/toasts
 import ../play
 import ../rules/challenge { Level }
 import ../session
+import ./help { Help }
 
 pub view Masthead() {
+  var shows_help = false
   live id = play.game.id()
 
   <header>
     <h1>"Whose Hands Braided This"</h1>
     <p class="challenge">"{@id.level.label}, no. {@id.number}"</p>
+    <button class="ghost small" on.click={@shows_help = true}>
+      <Icon name={icons.book_open}/>"How to play"
+    </button>
     <button class="ghost small" on.click={await copy_link()}>
       <Icon name={icons.link}/>"Copy link"
     </button>
@@ -27,6 +32,7 @@ pub view Masthead() {
       }
     </menus.Menu>
   </header>
+  if @shows_help { <Help on.close={@shows_help = false}/> }
 }
 
 table blurb(level: Level) -> Str {

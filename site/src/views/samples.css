@@ -3,6 +3,7 @@ header { display: flex; align-items: center; justify-content: space-between; gap
 h2 { font-size: 1.2rem }
 h3 { color: var(--student); font-size: 1.1rem }
 .budget { color: var(--brass); font-size: .875rem; font-weight: 600 }
+.how { margin-top: -8px; font-size: .8rem }
 
 .settings {
   display: grid;

@@ -18,6 +18,7 @@ pub view Samples() {
         <h2>"Samples"</h2>
         <p class="budget" role="status">"{play.game.samples_left()} of {@budget} left"</p>
       </header>
+      <p class="muted how">"Pick a speed and a thickness, then ask a student."</p>
       <SettingGrid setting={edit @setting}/>
     }
     for braider in Braider.all { <Student braider={braider} setting={@setting}/> }

@@ -1,0 +1,52 @@
+// The rules, and the keys.
+import widgets/dialog
+import widgets/shortcuts
+import ../commands { commands }
+import ../rules/challenge { sample_size, shortest_turn }
+
+pub view Help(on.close) {
+  <dialog.Dialog class="help" aria-label="How to play" on.close={on.close()}>
+    <h2 tabindex="-1" autofocus>"How to play"</h2>
+    <p>
+      "You teach braiding. Three students have shared one hairstyle, and dare you to tell who did "
+      "what. Each has her own habits of "
+      <b>"tension"</b> ", "
+      <b>"spacing"</b>
+      " and "
+      <b>"drift"</b>
+      ", which wobble from one crossing to the next, and are new in every challenge."
+    </p>
+    <ol>
+      <li>
+        <b>"Order samples. "</b>
+        "Each has {sample_size} crossings. Speed and thickness change each student in her own way, "
+        "so a sample says most about the braid that was made like it. You can't cover them all."
+      </li>
+      <li>
+        <b>"Measure. "</b>
+        "Drag the lens along a braid. The chart gets a dot for each crossing, and has a colored line "
+        "for each student's nearest sample."
+      </li>
+      <li>
+        <b>"Mark. "</b>
+        "Put the lens on the first crossing by new hands, and mark a handover. Drag its pin to adjust "
+        "it, and name every stretch."
+      </li>
+      <li>
+        <b>"Hand in. "</b>
+        "You score a point for each crossing that you give to the right student. So does your rival, "
+        "a statistical reading that knows the students only from the samples you ordered."
+      </li>
+    </ol>
+    <p>
+      <b>"What the rival doesn't know: "</b>
+      "everyone works on every braid, a braid has three to five turns, and no turn is shorter than "
+      "{shortest_turn} crossings."
+    </p>
+    <details>
+      <summary>"Keys"</summary>
+      <shortcuts.Sheet commands={commands}/>
+    </details>
+    <footer><button class="primary" on.click={on.close()}>"Back to the braids"</button></footer>
+  </dialog.Dialog>
+}
