@@ -4,6 +4,8 @@
   <meta charset="utf-8">
   <meta name="viewport" content="width=device-width, initial-scale=1">
   <title>Whose Hands Braided This</title>
+  <meta name="description" content="Three students shared one hairstyle. Learn their habits from a few samples, and work out who braided what.">
+  <link rel="icon" href="/icon.svg">
   %SCRIPTS%
   %STYLES%
 </head>

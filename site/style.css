@@ -23,7 +23,8 @@
   --accent: #37325a;
   --muted-foreground: var(--faint);
   --border: var(--line);
-  --input: #7a74a6;
+  --input: #8a84b6;
+  --primary-text: var(--brass);
   --primary: var(--brass);
   --primary-foreground: #231803;
 }

@@ -20,16 +20,17 @@ pub data Chart {
 
 fn Chart.crossings(self) -> [Crossing] { @braids[@lens.braid].crossings }
 
+const row_margin = 9.0
+
 // The band of the canvas that one measure is drawn in, and the points at its two edges.
-data Row { measure: Measure, top: F64, height: F64, lowest: F64, highest: F64 }
+data Row { measure: Measure, top: F64, height: F64, headroom: F64, lowest: F64, highest: F64 }
 
 fn Row.y_of(self, points: F64) -> F64 {
-  margin = 9.0
-  @top + margin + (@height - 2.0 * margin) * (@highest - points) / (@highest - @lowest)
+  @top + @headroom + (@height - @headroom - row_margin) * (@highest - points) / (@highest - @lowest)
 }
 
 // A row's scale is set by the whole braid, so that the dots stay put as more are measured.
-fn Chart.row(self, measure: Measure, height: F64) -> Row {
+fn Chart.row(self, measure: Measure, width: F64, height: F64) -> Row {
   shown = @crossings().map(crossing => F64(crossing.points(measure)))
     + @guides.filter_map(guide => average(guide.crossings, measure))
   (some(lowest), some(highest)) = (shown.min(), shown.max()) else panic("the braid is empty")
@@ -37,6 +38,8 @@ fn Chart.row(self, measure: Measure, height: F64) -> Row {
     measure,
     top: height * F64(Int(measure)),
     height,
+    // A narrow row has its title inside.
+    headroom: if is_narrow(width) { 22.0 } else { row_margin },
     lowest: lowest - 1.0,
     highest: highest + 1.0,
   }
@@ -56,7 +59,7 @@ pub fn paint_chart(pen: Pen, extent: Extent, chart: Chart) {
   }
 
   for measure in Measure.all {
-    row = chart.row(measure, row_height)
+    row = chart.row(measure, extent.width, row_height)
     draw_frame(pen, extent, track, row)
     draw_averages(pen, chart, track, row)
     for guide in chart.guides { draw_guide(pen, extent, track, row, guide) }
@@ -78,13 +81,16 @@ fn draw_stretches(pen: Pen, extent: Extent, marking: Marking, track: Track) {
   }
 }
 
-// Each stretch has a bar at the average of its measured crossings.
+// Each stretch has a bar at the average of its measured crossings, from the first to the last.
 fn draw_averages(pen: Pen, chart: Chart, track: Track, row: Row) {
   for index, stretch in chart.marking.stretches {
     end = chart.marking.end_of(index)
     measured = chart.lens.measured_between(chart.crossings(), stretch.start, end)
     y = row.y_of(average(measured, row.measure) else continue)
-    (from, to) = (Point { x: track.edges[stretch.start], y }, Point { x: track.edges[end], y })
+    flags = chart.lens.measured[chart.lens.braid][stretch.start..end]
+    (some(first), some(last)) = (flags.find(true), flags.find_last_where(it => it)) else continue
+    from = Point { x: track.edges[stretch.start + first], y }
+    to = Point { x: track.edges[stretch.start + last + 1], y }
     stroke_line(pen, from, to, "#ffffff66", 6.0)
   }
 }

@@ -3,7 +3,6 @@
 
 .layers {
   position: relative;
-  margin-bottom: 5px;
   height: clamp(300px, 38vh, 400px);
   background: radial-gradient(ellipse at 55% 40%, #2a2550, transparent 75%);
 }
@@ -12,3 +11,7 @@
 .stage { cursor: grab; touch-action: pan-y }
 .stage:focus-visible { border-radius: 13px; outline: 2px solid var(--brass); outline-offset: -2px }
 .stage.over-pin { cursor: ew-resize }
+
+@container (width < 640px) {
+  .layers { height: 282px }
+}

@@ -80,7 +80,8 @@ test "a stretch's average is of its own crossings that have been measured" {
   mean = math.sum(tensions[10..13] + tensions[28..33]) / 8.0
   expect tab.texts(css(".average"))[0] == "stretch {(200.0 + mean).to_fixed(0)} g"
 
-  // The bar runs on over crossings that have no dots.
+  // The bar spans the gap between measured crossings, and stops at the last of them.
   y = height_of(tab, 0, mean, tensions)
   expect tab.color_at(chart(), x_of(tab, 2, 20) + 5.0, y) is TestColor { r: 255, a: 102, .. }
+  expect tab.color_at(chart(), x_of(tab, 2, 36) + 5.0, y).a == 0
 }

@@ -103,3 +103,15 @@ test "the lens tells who made a crossing, what each side said, and the rival's o
   expect tab.texts(css(".judgment b")) == ["Zuri", "Noor", favorite.label]
   expect tab.texts(css(".odds dd")) == ["{favorite.label} {percent.to_fixed(0)}%"]
 }
+
+test "the chart's last row gives most of each column to the rival's favorite" {
+  set_time_limit(2m)
+  tab = open_game()
+  finish_game(tab)
+  reading = expected_reading(0)
+  y = tab.bounding_box(css(".chart")).height * 7.0 / 8.0
+  for at in 0..48 by 4 {
+    if reading.odds[at].all(chance => chance < 0.6) { continue }
+    expect whose_dye(tab.color_at(css(".chart"), x_of(tab, 0, at), y)) == reading.hands[at]
+  }
+}
