@@ -11,8 +11,10 @@
   --brass: #e2b85c;
   --font-heading: "Iowan Old Style", "Palatino Linotype", Palatino, Georgia, serif;
   --font-size: 15px;
+}
 
-  /* The widgets take their colors from these. */
+/* The page is always dark, and the widgets take their colors from these. */
+:root.dark {
   --background: var(--night);
   --foreground: var(--ink);
   --card: #282445;
