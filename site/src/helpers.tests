@@ -1,7 +1,7 @@
 // What the page tests share.
 import test_tabs { BrowserTab, TestColor, css, open_blank_tab, wait }
 import ./art/layout { tracks }
-import ./rules/braid { Braider }
+import ./rules/braid { Braider, Sample }
 import ./rules/challenge { Challenge, ChallengeId }
 import ./rules/game { Game }
 import ./rules/rival { Reading, read_braid }
@@ -44,9 +44,13 @@ pub fn put_lens(tab: BrowserTab, braid: Int, crossing: Int) {
 
 pub fn position(tab: BrowserTab) -> Text { tab.texts(css(".position")).join("") }
 
-// Reads a color on the stage back as a student's initial, or as "?" if it's nobody's.
 pub fn initial_at(tab: BrowserTab, x: F64, y: F64) -> Text {
-  match tab.color_at(stage(), x, y) {
+  initial_of(tab.color_at(stage(), x, y))
+}
+
+// Reads a color back as a student's initial, or as "?" if it's nobody's.
+pub fn initial_of(color: TestColor) -> Text {
+  match color {
     TestColor { r: 255, g: 211, b: 94, .. } => "A"
     TestColor { r: 127, g: 208, b: 255, .. } => "N"
     TestColor { r: 255, g: 143, b: 184, .. } => "Z"
@@ -74,9 +78,14 @@ pub fn finish_game(tab: BrowserTab) {
   tab.click("Hand in my answer")
 }
 
+// The samples that are ordered in that game.
+pub fn finished_samples() -> List<Sample> {
+  challenge = secrets()
+  Braider.all.map(it => challenge.sample(it, challenge.braid(0).setting, Int(it)))
+}
+
 // What the rival should make of a braid in that game.
 pub fn expected_reading(braid: Int) -> Reading {
   challenge = secrets()
-  samples = Braider.all.map(it => challenge.sample(it, challenge.braid(0).setting, Int(it)))
-  read_braid(samples, challenge.braid(braid))
+  read_braid(finished_samples(), challenge.braid(braid))
 }

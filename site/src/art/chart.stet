@@ -123,19 +123,24 @@ fn draw_guide(pen: Pen, extent: Extent, track: Track, row: Row, guide: Guide) {
 }
 
 fn draw_dots(pen: Pen, chart: Chart, track: Track, row: Row) {
+  (crossings, measured) = (chart.crossings(), chart.lens.measured[chart.lens.braid])
+  dots = List.filled_by(crossings.size, at => {
+    Point { x: track.middle_of(at), y: row.y_of(F64(crossings[at].points(row.measure))) }
+  })
+
+  for at in 1..dots.size {
+    if measured[at - 1] and measured[at] {
+      stroke_line(pen, dots[at - 1], dots[at], "#f4ede130", 1.0)
+    }
+  }
+
   radius = (track.step * 0.2).clamp(1.8, 3.0)
-  var previous: Point? = none
-  for at, crossing in chart.crossings() {
-    x = track.middle_of(at)
-    if chart.lens.measured[chart.lens.braid][at] {
-      dot = Point { x, y: row.y_of(F64(crossing.points(row.measure))) }
+  for at, dot in dots {
+    if measured[at] {
       color = if chart.review is some(review) { color_of(review.truth[at]) } else { ink }
-      if previous is some(before) { stroke_line(pen, before, dot, "#f4ede130", 1.0) }
       fill_circle(pen, dot, if at == chart.lens.crossing { radius * 1.7 } else { radius }, color)
-      previous = dot
     } else {
-      fill_circle(pen, Point { x, y: row.top + row.height / 2.0 }, 1.2, line)
-      previous = none
+      fill_circle(pen, Point { ..dot, y: row.top + row.height / 2.0 }, 1.2, line)
     }
   }
 }

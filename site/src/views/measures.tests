@@ -1,14 +1,16 @@
 import math
 import test_tabs { BrowserTab, TestColor, css }
-import ../helpers { open_game, position, put_lens, secrets, x_of }
+import ../helpers {
+  finish_game, finished_samples, initial_of, open_game, position, put_lens, secrets, x_of,
+}
 
 with test_tabs
 
 fn chart() -> Text { css(".chart") }
 
 // Where a value belongs in a row whose scale has to hold all of `shown`.
-fn height_of(tab: BrowserTab, row: Int, points: F64, shown: [F64]) -> F64 {
-  height = tab.bounding_box(chart()).height / 3.0
+fn height_of(tab: BrowserTab, row: Int, points: F64, shown: [F64], rows: F64 = 3.0) -> F64 {
+  height = tab.bounding_box(chart()).height / rows
   (lowest, highest) = ((shown.min() else 0.0) - 1.0, (shown.max() else 0.0) + 1.0)
   height * F64(row) + 9.0 + (height - 18.0) * (highest - points) / (highest - lowest)
 }
@@ -84,4 +86,34 @@ test "a stretch's average is of its own crossings that have been measured" {
   y = height_of(tab, 0, mean, tensions)
   expect tab.color_at(chart(), x_of(tab, 2, 20) + 5.0, y) is TestColor { r: 255, a: 102, .. }
   expect tab.color_at(chart(), x_of(tab, 2, 36) + 5.0, y).a == 0
+}
+
+// Whether Noor's line in the tension row is unbroken for a dozen pixels.
+fn is_solid(tab: BrowserTab, braid: Int, mean: F64) -> Bool {
+  (x, y) = (x_of(tab, braid, 30), height_of(tab, 0, mean, values(braid, :tension) + [mean]))
+  [0.0, 3.0, 6.0, 9.0].all(offset => tab.color_at(chart(), x + offset, y).b > 240)
+}
+
+test "a sample's line is solid only on the braid that was made like it" {
+  tab = open_game()
+  tab.click("Ask Noor")
+  sample = secrets().sample(:noor, secrets().braid(0).setting, 0)
+  mean = F64(sample.braid.crossings.sum(it => it.tension)) / 8.0
+  expect is_solid(tab, 0, mean)
+  tab.press("down")
+  expect not is_solid(tab, 1, mean)
+}
+
+test "after the verdict every crossing has a dot, in its real braider's color" {
+  set_time_limit(2m)
+  tab = open_game()
+  finish_game(tab)
+  put_lens(tab, 1, 0)
+  (challenge, drifts) = (secrets(), values(1, :drift))
+  means = finished_samples().map(sample => F64(sample.braid.crossings.sum(it => it.drift)) / 8.0)
+  for at in 5..56 by 5 {
+    y = height_of(tab, 2, drifts[at], drifts + means, rows: 4.0)
+    color = tab.color_at(chart(), x_of(tab, 1, at), y)
+    expect initial_of(color) == challenge.hands(1)[at].initial()
+  }
 }
