@@ -41,6 +41,57 @@ test "a challenge is settled by its number and its level" {
   expect Challenge(id).hands(0) != Challenge(ChallengeId { ..id, level: :finalists }).hands(0)
 }
 
+// The braid's setting, and the total of each measure.
+fn summary(braid: Braid) -> Text {
+  totals = Measure.all.map(measure => braid.crossings.sum(it => it.points(measure)))
+  "{braid.setting.label()} {totals}"
+}
+
+// Two lines for each braid of challenge no. 7, and one for a fourth sample.
+fn outline(level: Level) -> List<Text> {
+  challenge = Challenge(ChallengeId { number: 7, level })
+  var lines = List<Text>()
+  for index in 0..braid_count {
+    lines.push(summary(challenge.braid(index)))
+    lines.push(challenge.hands(index).map(braider => braider.initial()).join(""))
+  }
+
+  lines + [summary(challenge.sample(:noor, Setting { speed: :slow, thickness: :thick }, 3).braid)]
+}
+
+// Links and saved games rely on these. test/every_challenge.stet checks all the other numbers.
+test "a challenge is the same as when it was first published" {
+  expect outline(:beginners) == [
+    "slow, fine [53, -299, 912]",
+    "AAAAAAZZZZZZAAAAAAANNNNNNNZZZZZZZZZZZZZZZZZZZZZZZZZZZZZZ",
+    "quick, thick [887, -134, 504]",
+    "NNNNNNNNNAAAAAAAAANNNNNNNZZZZZZAAAAAAAAA",
+    "steady, medium [819, 60, 203]",
+    "AAAAAAAAAAAAAAAAANNNNNNNNNNNNNNNNNNNNNNNNNZZZZZZ",
+    "slow, thick [139, 114, -85]",
+  ]
+
+  expect outline(:seniors) == [
+    "quick, fine [424, -511, -659]",
+    "ZZZZZZZAAAAAAAAAAAANNNNNNNNNNNNAAAAAAAAAANNNNNNNNNNNNNNN",
+    "steady, medium [211, 86, 70]",
+    "ZZZZZZZZAAAAAANNNNNNNNNNNNNNNZZZZZZZZZZZZZNNNNNN",
+    "slow, thick [-190, 1024, 214]",
+    "NNNNNNAAAAAAAAAAAAAAAAAZZZZZZZZZZZAAAAAA",
+    "slow, thick [149, -114, -62]",
+  ]
+
+  expect outline(:finalists) == [
+    "steady, fine [-185, -85, -313]",
+    "NNNNNNNNNNNNNNNAAAAAAAAAAAANNNNNNNNNNNNNNNNNNNNNZZZZZZZZ",
+    "slow, medium [375, 28, -301]",
+    "AAAAAAAAAAAAAAAAANNNNNNNNNNNNNNNNNNNZZZZZZZZZZZZ",
+    "quick, thick [-142, 184, -554]",
+    "ZZZZZZZZZZZZAAAAAAAAAAAAAZZZZZZZZNNNNNNN",
+    "slow, thick [63, -149, -179]",
+  ]
+}
+
 test "asking for the same sample again gives new crossings" {
   challenge = Challenge(ChallengeId { number: 7, level: :seniors })
   setting = Setting { speed: :slow, thickness: :thick }
