@@ -27,11 +27,23 @@ test "no two braids share a speed or a thickness" (id: ChallengeId) {
   expect Set.of(settings.map(it => it.thickness)).size == 3
 }
 
-test "on every braid, the closest two students are about the level's gap apart" (id: ChallengeId) {
+// How far the closest two students are from the level's gap, on the braid where that's furthest.
+fn gap_error(id: ChallengeId) -> F64 {
   challenge = Challenge(id)
-  for work in challenge.works {
-    expect narrowest_gap(challenge.students, work.braid.setting).is_near(id.level.gap, 6.0)
-  }
+  gaps = challenge.works.map(work => narrowest_gap(challenge.students, work.braid.setting))
+  gaps.map(gap => (gap - id.level.gap).abs()).max() else panic("there are no braids")
+}
+
+// In just these two challenges, none of the 200 classes comes within six points. They've been
+// published, so they have to stay as they are.
+const loose_fits = [5103, 57_386].map(number => ChallengeId { number, level: :beginners })
+
+test "on every braid, the closest two students are about the level's gap apart" (id: ChallengeId) {
+  expect (gap_error(id) <= 6.0) == not loose_fits.has(id)
+}
+
+test "the two loosest challenges miss their level's gap by little more" {
+  expect loose_fits.map(id => gap_error(id).to_fixed(2)) == ["6.07", "6.51"]
 }
 
 test "a challenge is settled by its number and its level" {
