@@ -41,10 +41,17 @@ pub fn Marking.stretch_at(self, crossing: Int) -> Int {
 }
 
 pub fn Marking.braider_at(self, crossing: Int) -> Braider? {
+  require 0 <= crossing < @size
+  claim every index, stretch in @stretches {
+    if stretch.start <= crossing < @end_of(index) { result == stretch.braider }
+  }
+
   @stretches[@stretch_at(crossing)].braider
 }
 
 pub fn Marking.has_handover_at(self, crossing: Int) -> Bool {
+  claim result == (0 < crossing < @size and @stretch_at(crossing - 1) != @stretch_at(crossing))
+
   crossing > 0 and @stretches.any(stretch => stretch.start == crossing)
 }
 
@@ -66,6 +73,32 @@ pub fn Marking.name(edit self, crossing: Int, braider: Braider) {
 pub fn Marking.toggle_handover(edit self, crossing: Int) {
   require 0 <= crossing < @size
   claim @size == old @size
+  claim if crossing == 0 { identical(self, old self) }
+  claim every at in 1..@size {
+    (@has_handover_at(at) != old @has_handover_at(at)) == (at == crossing)
+  }
+
+  // A new handover clears the name from there to the next one, and from no other crossing.
+  spec end = old @end_of(old @stretch_at(crossing))
+  claim if crossing > 0 and not old @has_handover_at(crossing) {
+    every at in 0..@size {
+      @braider_at(at) == if crossing <= at < end { none } else { old @braider_at(at) }
+    }
+  }
+
+  // Two stretches that are joined get the earlier name, or the only one. The rest keep theirs.
+  claim if old @has_handover_at(crossing) {
+    every at in 0..@size {
+      @braider_at(at)
+        == if @stretch_at(at) != @stretch_at(crossing) {
+          old @braider_at(at)
+        } else if old @braider_at(crossing - 1) is none {
+          old @braider_at(crossing)
+        } else {
+          old @braider_at(crossing - 1)
+        }
+    }
+  }
 
   if crossing == 0 { return }
   index = @stretch_at(crossing)
@@ -87,6 +120,11 @@ pub fn Marking.move_handover(edit self, index: Int, to: Int) {
   }
 
   claim if @stretches[index - 1].start < to < @end_of(index) { @stretches[index].start == to }
+  claim if to <= @stretches[index - 1].start {
+    @stretches[index].start == @stretches[index - 1].start + 1
+  }
+
+  claim if to >= @end_of(index) { @stretches[index].start == @end_of(index) - 1 }
 
   start = to.clamp(@stretches[index - 1].start + 1, @end_of(index) - 1)
   @stretches[index].start = start
@@ -94,6 +132,12 @@ pub fn Marking.move_handover(edit self, index: Int, to: Int) {
 
 // The middle of the first stretch that has no name.
 pub fn Marking.first_unnamed(self) -> Int? {
+  claim if result is none {
+    every crossing in 0..@size { @braider_at(crossing) is not none }
+  }
+
+  claim if result is some(crossing) { 0 <= crossing < @size and @braider_at(crossing) is none }
+
   index = try @stretches.find_where(stretch => stretch.braider is none)
   (@stretches[index].start + @end_of(index)) / 2
 }
