@@ -3,7 +3,7 @@
 import ./braid { Braid, Braider, Sample, Setting }
 import ./challenge { BraidIndex, Challenge, ChallengeId, braid_count }
 import ./habits { Habits }
-import ./marking { Marking }
+import ./marking { Marking, Stretch }
 import ./rival { Reading, read_braid }
 import ./score { count_correct }
 
@@ -26,6 +26,13 @@ pub type Game {
   pub readonly verdict: Verdict?,
 }
   claim @samples.size <= @challenge.id.level.sample_budget
+
+  // The challenge is the one that its number gives, and each sample is the one that it gives for
+  // that order.
+  claim @challenge == Challenge(@challenge.id)
+  claim every earlier, sample in @samples {
+    sample == @challenge.sample(sample.braider, sample.braid.setting, earlier)
+  }
   claim every sample in @samples {
     every crossing in sample.braid.crossings {
       @challenge.habits(sample.braider).could_make(crossing, sample.braid.setting)
@@ -45,8 +52,23 @@ pub type Game {
     }
   }
 
+  // It tells each student's real habits.
+  claim if @verdict is some(verdict) {
+    verdict.students.size == Braider.all.size
+      and every braider: Braider { verdict.students[Int(braider)] == @challenge.habits(braider) }
+  }
+
+  // These bind any move that's added later too. Only handing in ends a game, and nothing changes
+  // one that has ended.
+  claim every method { @challenge == old @challenge }
+  claim every method except [hand_in] { @is_over() == old @is_over() }
+  claim every method {
+    if old @is_over() { identical(self, old self) }
+  }
+
 pub fn Game.new(id: ChallengeId) -> Game {
   claim result.id() == id and result.samples.is_empty() and result.verdict is none
+  claim every marking in result.markings { marking.stretches == [Stretch { start: 0 }] }
 
   challenge = Challenge(id)
   markings = [
@@ -71,7 +93,7 @@ pub fn Game.samples_left(self) -> Int { @challenge.id.level.sample_budget - @sam
 // Does nothing once the samples have run out or the game is over.
 pub fn Game.order(edit self, braider: Braider, setting: Setting) {
   claim identical(self, Game { ..old self, samples: @samples })
-  claim if old @is_over() or old @samples_left() == 0 {
+  claim if old @is_over() or old @samples.size == @id().level.sample_budget {
     @samples == old @samples
   } else {
     @samples.size == old @samples.size + 1
@@ -85,14 +107,18 @@ pub fn Game.order(edit self, braider: Braider, setting: Setting) {
 }
 
 pub fn Game.fits(self, markings: Markings) -> Bool {
+  claim result == every index, marking in markings { marking.size == @braid(index).crossings.size }
+
   markings.map(marking => marking.size) == @markings.map(marking => marking.size)
 }
 
 // Does nothing once the game is over, or if the markings are for braids of other sizes.
 pub fn Game.mark(edit self, take markings: Markings) {
-  claim if old @is_over() { identical(self, old self) }
-  claim if not old @is_over() and old @fits(markings) { @markings == markings }
-  claim @samples == old @samples and @challenge == old @challenge
+  claim if old @is_over() or not old @fits(markings) {
+    identical(self, old self)
+  } else {
+    identical(self, Game { ..old self, markings, verdict: none })
+  }
 
   if not @is_over() and @fits(markings) { @markings = markings }
 }
@@ -138,5 +164,7 @@ pub fn Verdict.score(self) -> Score {
 }
 
 pub fn Score.outcome(self) -> Outcome {
+  claim (result == :won) == (@player > @rival) and (result == :lost) == (@player < @rival)
+
   if @player > @rival { :won } else if @player == @rival { :drawn } else { :lost }
 }
