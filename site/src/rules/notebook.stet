@@ -3,7 +3,7 @@
 import json { Json }
 import ./braid { Braider, Setting }
 import ./challenge { ChallengeId }
-import ./game { Game, Markings, Outcome }
+import ./game { Game, Markings, Outcome, settled_by_moves }
 import ./lens { Lens }
 
 pub const most_pages = 50
@@ -27,6 +27,11 @@ pub data Notebook { pages: List<Page> = [] }
 Notebook is Json
 
 pub fn Page.new(game: Game, lens: Lens) -> Page {
+  claim match game.verdict {
+    none => result.outcome is none
+    some(verdict) => result.outcome == verdict.score().outcome()
+  }
+
   Page {
     id: game.id(),
     orders: game.samples.map(sample => Order {
@@ -39,10 +44,34 @@ pub fn Page.new(game: Game, lens: Lens) -> Page {
   }
 }
 
+spec fn has_ordered(game: Game, orders: [Order]) -> Bool {
+  game.samples.size == orders.size and every at, sample in game.samples {
+    sample.braider == orders[at].braider and sample.braid.setting == orders[at].setting
+  }
+}
+
+spec fn fits(lens: Lens, game: Game) -> Bool {
+  every index, flags in lens.measured { flags.size == game.braid(index).crossings.size }
+}
+
 // Saved text can be edited, so whatever doesn't fit the challenge is left out.
 pub fn Page.replay(self) -> (Game, Lens) {
+  claim result.0.id() == @id and fits(result.1, result.0)
+  claim has_ordered(result.0, @orders[..min(@orders.size, @id.level.sample_budget)])
+  claim if result.0.fits(@markings) { result.0.markings == @markings }
+  claim if fits(@lens, result.0) { result.1 == @lens }
+  claim result.0.is_over()
+    == (@outcome is not none
+      and every marking in result.0.markings { marking.answer() is not none })
+
   var game = Game(@id)
-  for order in @orders { game.order(order.braider, order.setting) }
+  for done, order in @orders {
+    invariant game.id() == @id and not game.is_over()
+    invariant has_ordered(game, @orders[..min(done, @id.level.sample_budget)])
+
+    game.order(order.braider, order.setting)
+  }
+
   game.mark(@markings)
   if @outcome is not none { game.hand_in() }
 
@@ -51,11 +80,38 @@ pub fn Page.replay(self) -> (Game, Lens) {
   (game, lens)
 }
 
+// Every game comes back from its page just as it was, with the same samples, marks and verdict.
+pub proof fn comes_back(game: Game, lens: Lens) {
+  require fits(lens, game)
+  claim if Page(game, lens) returns page and page.replay() returns again {
+    identical(again.0, game) and again.1 == lens
+  }
+
+  if Page(game, lens) returns page and page.replay() returns again {
+    prove again.0.id() == game.id()
+    prove again.0.samples.size == game.samples.size
+    prove again.0.samples == game.samples
+    prove again.0.fits(game.markings)
+    prove again.0.markings == game.markings
+    prove again.0.is_over() == game.is_over()
+    settled_by_moves(again.0, game)
+  }
+}
+
 pub fn Notebook.page_for(self, id: ChallengeId) -> Page? {
+  claim (result is none) == every page in @pages { page.id != id }
+  claim if result is some(page) { page.id == id and @pages.has(page) }
+
   @pages.first_where(page => page.id == id)
 }
 
 pub fn Notebook.write(edit self, take page: Page) {
+  claim @page_for(page.id) == page and @pages.count(other => other.id == page.id) == 1
+
+  // Only the oldest of the other pages are lost, and only to make room.
+  spec others = old @pages.filter(other => other.id != page.id)
+  claim @pages == others[max(others.size - 49, 0)..] + [page]
+
   @pages.retain(other => other.id != page.id)
   @pages.push(page)
   if @pages.size > most_pages { @pages.remove_range(0, @pages.size - most_pages) }
