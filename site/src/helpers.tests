@@ -71,6 +71,16 @@ pub fn mark_everything(tab: BrowserTab) {
   for key in ["z", "m", "a", "up", "n", "up", "a"] { tab.press(key) }
 }
 
+// Marks each handover in `hands` on a braid that has none yet, and names every stretch.
+pub fn mark_as(tab: BrowserTab, braid: Int, hands: [Braider]) {
+  for at, braider in hands {
+    if at > 0 and hands[at - 1] == braider { continue }
+    put_lens(tab, braid, at)
+    if at > 0 { tab.click("Mark handover") }
+    tab.press(braider.initial().lower_ascii())
+  }
+}
+
 // Plays a whole game, with one sample from each student at the first braid's setting.
 pub fn finish_game(tab: BrowserTab) {
   for name in ["Amara", "Noor", "Zuri"] { tab.click("Ask {name}") }

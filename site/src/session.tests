@@ -86,6 +86,55 @@ test "a finished game stays finished, and is counted once" {
   expect tab.is_visible("Your recent games: 0 won, 0 drawn, 1 lost.")
 }
 
+// A page of the notebook, in the form that was first published.
+fn saved_page(number: Int, outcome: Str) -> Text {
+  measured = [48, 40, 56].map(size => List.filled(size, true))
+  """
+    \{"id": \{"number": {number}, "level": "seniors"},
+    "orders": [
+      \{"braider": "noor", "setting": \{"speed": "steady", "thickness": "medium"}},
+      \{"braider": "zuri", "setting": \{"speed": "slow", "thickness": "thick"}},
+      \{"braider": "amara", "setting": \{"speed": "slow", "thickness": "thick"}}],
+    "markings": [
+      \{"size": 48, "stretches": [\{"start": 0, "braider": "amara"}, \{"start": 9, "braider": "zuri"}]},
+      \{"size": 40, "stretches": [\{"start": 0, "braider": "noor"}]},
+      \{"size": 56, "stretches": [\{"start": 0, "braider": "zuri"}]}],
+    "lens": \{"braid": 2, "crossing": 10, "measured": {measured}},
+    "outcome": {outcome}}
+    """
+}
+
+fn open_saved(pages: [Text]) -> BrowserTab {
+  tab = open_game()
+  tab.store(:local, "notebook", `{"pages": [` + pages.join(",") + "]}")
+  tab.visit("/")
+  tab
+}
+
+// These figures are what that version showed, so they don't come from today's code.
+test "a game that the first version saved has the same samples, hairstyle and scores" {
+  tab = open_saved([saved_page(4821, `"lost"`)])
+  expect title(tab) == "Seniors, no. 4821" and position(tab) == "Braid 3, crossing 11 of 56"
+  expect tab.texts(css(".here")) == ["219 g", "84.0%", "+1.6°", "Noor 98%"]
+  expect tab.texts(css(".sample dd")) == [
+    "180 g", "86.4%", "+5.4°",
+    "209 g", "92.4%", "−0.9°",
+    "198 g", "96.9%", "+2.4°",
+  ]
+  expect tab.texts(css(".scores tbody :is(th, td)")) == [
+    "Braid 1", "5", "39", "48",
+    "Braid 2", "9", "36", "40",
+    "Braid 3", "25", "11", "56",
+    "In all", "39", "86", "144",
+  ]
+}
+
+test "the tally counts each outcome among the saved games, and not one that's unfinished" {
+  outcomes = [`"won"`, `"drawn"`, "null", `"won"`, `"drawn"`, `"won"`, `"lost"`]
+  tab = open_saved(List.filled_by(7, i => saved_page(4815 + i, outcomes[i])))
+  expect tab.texts(css(".tally")) == ["Your recent games: 3 won, 2 drawn, 1 lost."]
+}
+
 test "two tabs on one challenge share its samples, and leave a third's alone" {
   set_time_limit(2m)
   (left, right) = (open_game(), open_game())

@@ -1,6 +1,7 @@
 import test_tabs { TestColor, css, wait }
 import ../helpers {
-  expected_reading, finish_game, initial_at, open_game, position, put_lens, secrets, x_of, y_of,
+  expected_reading, finish_game, initial_at, mark_as, open_game, position, put_lens, secrets, x_of,
+  y_of,
 }
 import ../rules/braid { Braider }
 
@@ -31,6 +32,35 @@ test "the scores count the crossings that each side got right" {
   ]
   expect tab.texts(css(".result b")) == ["{mine.sum()}", "{rivals.sum()}"]
   expect tab.is_visible("The rival read it better.")
+}
+
+// With no samples the rival says Amara everywhere, and she made 30 crossings. So does the player
+// here, but for what the keys do: the first braid's tip is Noor's, and the second's is Amara's.
+test "one crossing wins, draws or loses a game, and it's saved that way" {
+  (keys, score, headline, tally) = each(
+    ("end m n", "31", "You out-read the rival!", "1 won, 0 drawn, 0 lost"),
+    ("end m a", "30", "A dead heat.", "0 won, 1 drawn, 0 lost"),
+    ("down end m n", "29", "The rival read it better.", "0 won, 0 drawn, 1 lost"),
+  )
+
+  tab = open_game()
+  for key in "a down a down a up up {keys}".words() { tab.press(key) }
+  tab.click("Hand in my answer")
+  for is_reloaded in [false, true] {
+    if is_reloaded { tab.reload() }
+    expect tab.texts(css(".result b")) == [score, "30"] and tab.is_visible(headline)
+    expect tab.texts(css(".tally")) == ["Your recent games: {tally}."]
+  }
+}
+
+test "the true answer gets every crossing, and wins" {
+  set_time_limit(2m)
+  tab = open_game()
+  challenge = secrets()
+  for braid in 0..3 { mark_as(tab, braid, challenge.hands(braid)) }
+  tab.click("Hand in my answer")
+  expect tab.texts(css(".result b")) == ["144", "30"] and tab.is_visible("Every crossing right!")
+  expect tab.texts(css(".tally")) == ["Your recent games: 1 won, 0 drawn, 0 lost."]
 }
 
 test "an answer with a gap isn't taken, and the lens goes to the gap" {
