@@ -39,6 +39,8 @@ task save {
   run while not play.is_dragging
   restart on @page
 
+  // A tab that was frozen may have missed another's saves, and mustn't undo its orders or verdict.
+  @saved.read_again()
   latest = @page
   if @in_step is none or @in_step == latest { return }
   @in_step = latest

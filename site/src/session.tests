@@ -104,9 +104,11 @@ fn saved_page(number: Int, outcome: Str) -> Text {
     """
 }
 
+fn notebook_of(pages: [Text]) -> Text { `{"pages": [` + pages.join(",") + "]}" }
+
 fn open_saved(pages: [Text]) -> BrowserTab {
   tab = open_game()
-  tab.store(:local, "notebook", `{"pages": [` + pages.join(",") + "]}")
+  tab.store(:local, "notebook", notebook_of(pages))
   tab.visit("/")
   tab
 }
@@ -147,6 +149,49 @@ test "two tabs on one challenge share its samples, and leave a third's alone" {
   expect left.is_visible("4 of 6 left") and right.is_visible("4 of 6 left")
   other.reload()
   expect other.is_visible("4 of 5 left")
+}
+
+// A tab that's frozen, or in the back/forward cache, doesn't hear of other tabs' saves.
+fn save_unheard(tab: BrowserTab, pages: [Text]) {
+  tab.store(:local, "notebook", notebook_of(pages), is_heard: false)
+}
+
+test "a tab that missed the verdict can't undo it" {
+  tab = open_saved([saved_page(4821, "null")])
+  save_unheard(tab, [saved_page(4821, `"lost"`)])
+  tab.press("a")
+  expect tab.texts(css(".result b")) == ["39", "86"]
+  tab.reload()
+  expect tab.texts(css(".result b")) == ["39", "86"]
+}
+
+test "a tab that missed some orders can't get those samples back" {
+  tab = open_game(address: "/?challenge=4821&class=seniors")
+  save_unheard(tab, [saved_page(4821, "null")])
+  tab.press("right")
+  tab.reload()
+  expect tab.is_visible("2 of 5 left")
+}
+
+test "a tab that missed another challenge's save keeps both that and its own move" {
+  tab = open_saved([saved_page(4821, "null")])
+  save_unheard(tab, [saved_page(4821, "null"), saved_page(4822, `"won"`)])
+  tab.click("Hand in my answer")
+  tab.reload()
+  expect tab.texts(css(".tally")) == ["Your recent games: 1 won, 0 drawn, 1 lost."]
+}
+
+test "a saved game goes on when the storage fills up" {
+  tab = open_saved([saved_page(4821, "null")])
+  tab.set_storage_full(true)
+  tab.click("Ask Noor")
+  tab.click("Ask Zuri")
+  tab.press("right")
+  expect tab.is_visible("0 of 5 left") and position(tab) == "Braid 3, crossing 12 of 56"
+  tab.set_storage_full(false)
+  tab.press("right")
+  tab.reload()
+  expect tab.is_visible("0 of 5 left") and position(tab) == "Braid 3, crossing 13 of 56"
 }
 
 test "the game can be played when what's saved is damaged, or nothing can be saved" {
