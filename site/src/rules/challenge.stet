@@ -3,7 +3,7 @@
 import json { Json }
 import random { Rng }
 import ./braid { Braid, Braider, Crossing, Sample, Setting, Speed, Thickness }
-import ./habits { Habits, Points }
+import ./habits { Habits, Points, dice_after }
 
 pub const braid_count = 3
 pub const sample_size = 8
@@ -40,6 +40,19 @@ spec fn is_made_by(work: Work, students: Students) -> Bool {
     and every at, crossing in work.braid.crossings {
       students[Int(work.hands[at])].could_make(crossing, work.braid.setting)
     }
+    and any dice: Rng { follows_habits(work.braid, work.hands, students, dice) }
+}
+
+// The one rule for samples and finished braids alike: each crossing is its braider's habits plus
+// the next roll of the dice.
+spec fn follows_habits(braid: Braid, hands: [Braider], students: Students, dice: Rng) -> Bool {
+  braid.crossings.size == hands.size and every at, crossing in braid.crossings {
+    students[Int(hands[at])].explains(
+      crossing,
+      braid.setting,
+      dice_after(at, braid.setting.speed, dice),
+    )
+  }
 }
 
 pub fn Challenge.new(id: ChallengeId) -> Challenge {
@@ -68,6 +81,7 @@ pub fn Challenge.sample(self, braider: Braider, setting: Setting, earlier: Size)
   claim result.braider == braider and result.braid.setting == setting
   claim result.braid.crossings.size == sample_size
   claim every crossing in result.braid.crossings { @habits(braider).could_make(crossing, setting) }
+  claim follows_habits(result.braid, [braider; sample_size], @students, generator(@id, earlier + 1))
 
   var rng = generator(@id, earlier + 1)
   hands = List.filled(sample_size, braider)
@@ -85,8 +99,12 @@ fn make_braid(students: Students, hands: [Braider], setting: Setting, edit rng: 
     students[Int(hands[at])].could_make(crossing, setting)
   }
 
+  claim follows_habits(result, hands, students, old rng)
+
   var crossings = List<Crossing>()
-  for braider in hands {
+  for done, braider in hands {
+    invariant rng == dice_after(done, setting.speed, old rng)
+
     crossings.push(students[Int(braider)].cross(setting, edit rng))
   }
 

@@ -1,3 +1,4 @@
+import math
 import ./braid { Measure, average }
 
 // The lengths of the runs of crossings that one braider made.
@@ -136,4 +137,36 @@ test "a student's samples measure the same as her part of a finished braid" {
       }
     }
   }
+}
+
+// How far each student's part of each braid is from six samples of hers, in standard errors. This
+// goes only by what's measured, and not by the habits.
+fn disagreements(challenge: Challenge, measure: Measure) -> List<F64> {
+  var found = List<F64>()
+  for work in challenge.works {
+    setting = work.braid.setting
+    for braider in Braider.all {
+      samples = List.filled_by(6, i => challenge.sample(braider, setting, found.size * 6 + i))
+      (sampled, hers) = (samples.flat_map(sample => sample.braid.crossings), made_by(braider, work))
+      (some(a), some(b)) =
+        (average(sampled, measure), average(hers, measure)) else panic("she made no crossings")
+
+      // This is the variance of the sum of three even draws.
+      variance = F64(setting.speed.wobble * (setting.speed.wobble + 1))
+      found.push((a - b) / (variance / F64(sampled.size) + variance / F64(hers.size)).sqrt())
+    }
+  }
+
+  found
+}
+
+// Each tolerance is four standard errors. A bias of a third of a point is enough to miss the first.
+test "at every level, samples and finished braids differ by no more than chance" {
+  (level, measure) = (each(Level.all), each(Measure.all))
+  challenges = List.filled_by(300, i => Challenge(ChallengeId { number: i + 1, level }))
+  errors = challenges.flat_map(challenge => disagreements(challenge, measure))
+  count = F64(errors.size)
+  expect errors.size == 2700
+  expect (math.sum(errors) / count).is_near(0.0, 4.0 / count.sqrt())
+  expect (math.dot(errors, errors) / count).is_near(1.0, 4.0 * (2.0 / count).sqrt())
 }

@@ -34,11 +34,46 @@ pub fn Habits.could_make(self, crossing: Crossing, setting: Setting) -> Bool {
 
 pub fn Habits.cross(self, setting: Setting, edit rng: Rng) -> Crossing {
   claim @could_make(result, setting)
+  claim @explains(result, setting, old rng) and rng == rolled(setting.speed, old rng).1
 
+  stray = roll(setting.speed, edit rng)
   Crossing {
-    tension: @tension.center(setting) + wobble(setting.speed, edit rng),
-    spacing: @spacing.center(setting) + wobble(setting.speed, edit rng),
-    drift: @drift.center(setting) + wobble(setting.speed, edit rng),
+    tension: @tension.center(setting) + stray.tension,
+    spacing: @spacing.center(setting) + stray.spacing,
+    drift: @drift.center(setting) + stray.drift,
+  }
+}
+
+// Each measure is exactly what these habits give, plus the next roll of the dice.
+pub spec fn Habits.explains(self, crossing: Crossing, setting: Setting, dice: Rng) -> Bool {
+  stray = rolled(setting.speed, dice).0
+  every measure: Measure {
+    habit = @of(measure)
+    crossing.points(measure)
+      == habit.usual
+        + habit.per_speed * setting.speed.notch
+        + habit.per_thickness * setting.thickness.notch
+        + stray.points(measure)
+  }
+}
+
+// The next roll, and the dice as it leaves them.
+spec fn rolled(speed: Speed, dice: Rng) -> (Crossing, Rng) {
+  var rng = dice
+  stray = roll(speed, edit rng)
+  (stray, rng)
+}
+
+pub spec fn dice_after(rolls: Int, speed: Speed, dice: Rng) -> Rng {
+  if rolls <= 0 { dice } else { rolled(speed, dice_after(rolls - 1, speed, dice)).1 }
+}
+
+// How far one crossing strays from the habit. This isn't told whose crossing it is, or what for.
+fn roll(speed: Speed, edit rng: Rng) -> Crossing {
+  Crossing {
+    tension: wobble(speed, edit rng),
+    spacing: wobble(speed, edit rng),
+    drift: wobble(speed, edit rng),
   }
 }
 
