@@ -2,11 +2,22 @@ import widgets/shortcuts
 import widgets/toasts
 import ./commands { commands, run }
 import ./play
+import ./rules/game { Game }
+import ./rules/notebook
+import ./rules/secret { Secret }
+import ./session
 import ./views/banner { Banner }
 import ./views/bench { Bench }
 import ./views/masthead { Masthead }
 import ./views/samples { Samples }
 import ./views/verdict { Scores }
+
+// Nothing on the page reads who made a crossing, or anyone's habits, but to make a sample or a
+// verdict. It can't get those on the side either, from a copy of the game or a made-up save.
+claim never uses Secret.open except [Game.order, Game.hand_in]
+claim never uses Game.order except [play.order, notebook.Page.replay]
+claim never uses Game.hand_in except [play.hand_in, notebook.Page.replay]
+claim never uses notebook.Page.replay except [session.open]
 
 view Page() {
   var listener = shortcuts.Listener()

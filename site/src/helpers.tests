@@ -11,8 +11,8 @@ pub const first_id = ChallengeId { number: 1, level: :beginners }
 // The tests look up what the page should show in this, which is the challenge that they open.
 pub fn secrets() -> Challenge { Challenge(first_id) }
 
-pub fn open_game(address: Str = "/") -> BrowserTab {
-  tab = open_blank_tab()
+pub fn open_game(address: Str = "/", browser: Str = "tab") -> BrowserTab {
+  tab = open_blank_tab(browser: browser)
   tab.resize(1400, 900)
   tab.visit(address)
   wait(100ms)

@@ -4,6 +4,7 @@ import json { Json }
 import random { Rng }
 import ./braid { Braid, Braider, Crossing, Sample, Setting, Speed, Thickness }
 import ./habits { Habits, Points, dice_after }
+import ./secret { Secret }
 
 pub const braid_count = 3
 pub const sample_size = 8
@@ -28,19 +29,24 @@ pub const first_challenge = ChallengeId { number: 1, level: :beginners }
 pub type Students = [Habits; 3]
 
 // A finished braid, with the secret of who made each crossing.
-pub data Work { braid: Braid, hands: List<Braider> }
+pub data Work { braid: Braid, hands: Secret<List<Braider>> }
 
-pub type Challenge { pub readonly id: ChallengeId, students: Students, works: [Work; braid_count] }
-  claim every work in @works { is_made_by(work, @students) }
+pub type Challenge {
+  pub readonly id: ChallengeId,
+  students: Secret<Students>,
+  works: [Work; braid_count],
+}
+  claim every work in @works { is_made_by(work, @students.open()) }
 
 // Each crossing has one braider, and fits that braider's habits.
 spec fn is_made_by(work: Work, students: Students) -> Bool {
-  work.hands.size == work.braid.setting.thickness.crossing_count
-    and work.braid.crossings.size == work.hands.size
+  hands = work.hands.open()
+  hands.size == work.braid.setting.thickness.crossing_count
+    and work.braid.crossings.size == hands.size
     and every at, crossing in work.braid.crossings {
-      students[Int(work.hands[at])].could_make(crossing, work.braid.setting)
+      students[Int(hands[at])].could_make(crossing, work.braid.setting)
     }
-    and any dice: Rng { follows_habits(work.braid, work.hands, students, dice) }
+    and any dice: Rng { follows_habits(work.braid, hands, students, dice) }
 }
 
 // The one rule for samples and finished braids alike: each crossing is its braider's habits plus
@@ -67,25 +73,36 @@ pub fn Challenge.new(id: ChallengeId) -> Challenge {
     braid_together(students, settings[2], edit rng),
   ]
 
-  Challenge { id, students, works }
+  Challenge { id, students: Secret(students), works }
 }
 
 pub fn Challenge.braid(self, index: BraidIndex) -> read Braid { @works[index].braid }
 
-pub fn Challenge.hands(self, index: BraidIndex) -> [Braider] { @works[index].hands }
+pub fn Challenge.hands(self, index: BraidIndex) -> [Braider] {
+  // The braiders and the habits that a verdict tells are the ones that made this braid.
+  spec students = [@habits(:amara), @habits(:noor), @habits(:zuri)]
+  claim any dice: Rng { follows_habits(@braid(index), result, students, dice) }
 
-pub fn Challenge.habits(self, braider: Braider) -> Habits { @students[Int(braider)] }
+  @works[index].hands.open()
+}
+
+pub fn Challenge.habits(self, braider: Braider) -> Habits { @students.open()[Int(braider)] }
 
 // `earlier` is how many samples came before, so that asking twice gives two different braids.
 pub fn Challenge.sample(self, braider: Braider, setting: Setting, earlier: Size) -> Sample {
   claim result.braider == braider and result.braid.setting == setting
   claim result.braid.crossings.size == sample_size
   claim every crossing in result.braid.crossings { @habits(braider).could_make(crossing, setting) }
-  claim follows_habits(result.braid, [braider; sample_size], @students, generator(@id, earlier + 1))
+  claim follows_habits(
+    result.braid,
+    [braider; sample_size],
+    @students.open(),
+    generator(@id, earlier + 1),
+  )
 
   var rng = generator(@id, earlier + 1)
   hands = List.filled(sample_size, braider)
-  Sample { braider, braid: make_braid(@students, hands, setting, edit rng) }
+  Sample { braider, braid: make_braid(@students.open(), hands, setting, edit rng) }
 }
 
 fn generator(id: ChallengeId, stream: Int) -> Rng {
@@ -115,7 +132,7 @@ fn braid_together(students: Students, setting: Setting, edit rng: Rng) -> Work {
   claim is_made_by(result, students)
 
   hands = draw_hands(setting.thickness.crossing_count, edit rng)
-  Work { braid: make_braid(students, hands, setting, edit rng), hands }
+  Work { braid: make_braid(students, hands, setting, edit rng), hands: Secret(hands) }
 }
 
 // No two braids share a speed or a thickness, so no one sample suits them all.

@@ -31,7 +31,7 @@ test "no two braids share a speed or a thickness" (id: ChallengeId) {
 // How far the closest two students are from the level's gap, on the braid where that's furthest.
 fn gap_error(id: ChallengeId) -> F64 {
   challenge = Challenge(id)
-  gaps = challenge.works.map(work => narrowest_gap(challenge.students, work.braid.setting))
+  gaps = challenge.works.map(work => narrowest_gap(challenge.students.open(), work.braid.setting))
   gaps.map(gap => (gap - id.level.gap).abs()).max() else panic("there are no braids")
 }
 
@@ -114,7 +114,7 @@ test "asking for the same sample again gives new crossings" {
 fn made_by(braider: Braider, work: Work) -> List<Crossing> {
   var hers = List<Crossing>()
   for at, crossing in work.braid.crossings {
-    if work.hands[at] == braider { hers.push(crossing) }
+    if work.hands.open()[at] == braider { hers.push(crossing) }
   }
 
   hers

@@ -104,6 +104,20 @@ test "a sample's line is solid only on the braid that was made like it" {
   expect not is_solid(tab, 1, mean)
 }
 
+test "before the verdict every dot is the same color, whoever made its crossing" {
+  set_time_limit(2m)
+  tab = open_game()
+  for braid in 0..3 {
+    put_lens(tab, braid, 0)
+    tab.press("end")
+    drifts = values(braid, :drift)
+    for at, drift in drifts {
+      color = tab.color_at(chart(), x_of(tab, braid, at), height_of(tab, 2, drift, drifts))
+      expect color.a == 255 and color.r == 244 and color.g == 237 and color.b == 225
+    }
+  }
+}
+
 test "after the verdict every crossing has a dot, in its real braider's color" {
   set_time_limit(2m)
   tab = open_game()

@@ -1,4 +1,6 @@
 import test_tabs { TestColor, css, wait }
+import ../art/hair { half_width_for, lay_locks }
+import ../art/layout { tracks }
 import ../helpers {
   expected_reading, finish_game, initial_at, mark_as, open_game, position, put_lens, secrets, x_of,
   y_of,
@@ -106,6 +108,49 @@ test "the hair is dyed in its real braiders' colors, but only after the verdict"
   for braider in Braider.all {
     expect whose_dye(tab.color_at(hair, x_of(tab, 2, well_inside(hands, braider)), y)) == braider
   }
+}
+
+test "before the verdict all the hair is chestnut, even when it's been marked rightly" {
+  set_time_limit(2m)
+  tab = open_game()
+  challenge = secrets()
+  for braid in 0..3 { mark_as(tab, braid, challenge.hands(braid)) }
+  laid = tracks([0, 1, 2].map(it => challenge.braid(it)), tab.bounding_box(css(".hair")).width)
+  for braid in 0..3 {
+    track = laid[braid]
+    crossings = challenge.braid(braid).crossings
+    for lock in lay_locks(crossings, track, y_of(tab, braid, 0.44), half_width_for(track)) {
+      // Chestnut's shine is its yellowest shade, and the body of Amara's dye is yellower.
+      color =
+        tab.color_at(css(".hair"), lock.center.x, lock.center.y + lock.side * lock.half_width / 2.0)
+      expect color.a == 255 and color.b < color.g and color.g * 100 < color.r * 70
+    }
+  }
+}
+
+// What the page says at every fourth crossing, apart from which name is pressed.
+fn screens_when_marked(guess: fn(Braider) -> Braider) -> List<Text> {
+  tab = open_game(browser: guess(:amara).name)
+  challenge = secrets()
+  for name in ["Amara", "Noor", "Zuri"] { tab.click("Ask {name}") }
+
+  var screens = List<Text>()
+  for braid in 0..3 {
+    mark_as(tab, braid, challenge.hands(braid).map(guess))
+    for at in 0..challenge.hands(braid).size by 4 {
+      put_lens(tab, braid, at)
+      screens.push(tab.screen().replace(", on]", "]").replace(", off]", "]"))
+    }
+  }
+
+  screens
+}
+
+test "until it's handed in, the page says the same of the true answer and of a wrong one" {
+  set_time_limit(3m)
+  right = screens_when_marked(it => it)
+  expect right.size == 36 and right[35].contains("Every crossing has a name")
+  expect screens_when_marked(it => Braider.all[(Int(it) + 1) % 3]) == right
 }
 
 test "each ribbon shows its side's right answers, and dims the wrong ones" {
