@@ -1,6 +1,6 @@
 // Links and saved games hold only a challenge's number and level, so each has to give the same
 // hairstyle and samples for good. This deals all 299,997 challenges, and compares them with the
-// ones that were first published.
+// ones that were first published. It also checks what the help says of every braid's turns.
 import ../site/src/rules/braid { Braid, Braider, Measure, Setting, Speed, Thickness }
 import ../site/src/rules/challenge { Challenge, ChallengeId, Level }
 
@@ -45,19 +45,35 @@ fn Fingerprint.add_challenge(edit self, challenge: Challenge) {
   @add_braid(challenge.sample(Braider.all[number / 9 % 3], setting, earlier).braid)
 }
 
-fn main() -> u8 {
-  var has_changed = false
-  for (level, expected) in published {
-    var fingerprint = Fingerprint {}
-    for number in 1..=99_999 {
-      fingerprint.add_challenge(Challenge(ChallengeId { number, level }))
-    }
-
-    if fingerprint.value != expected {
-      Console.print("{level.label} have changed, and now come to 0x{fingerprint.value.hex(16)}.")
-      has_changed = true
-    }
+// Everyone works on the braid, in three to five turns of at least six crossings.
+fn has_fair_turns(hands: [Braider]) -> Bool {
+  var lengths = List<Int>()
+  for at, braider in hands {
+    if at == 0 or hands[at - 1] != braider { lengths.push(0) }
+    lengths[lengths.size - 1] += 1
   }
 
-  if has_changed { 1 } else { 0 }
+  Braider.all.all(it => hands.has(it)) and 3 <= lengths.size <= 5 and lengths.all(it => it >= 6)
+}
+
+fn find_fault(level: Level, expected: u64) -> Text? {
+  var fingerprint = Fingerprint {}
+  for number in 1..=99_999 {
+    challenge = Challenge(ChallengeId { number, level })
+    if not [0, 1, 2].all(index => has_fair_turns(challenge.hands(index))) {
+      return "{level.label}, no. {number}, has a braid whose turns break the rule."
+    }
+
+    fingerprint.add_challenge(challenge)
+  }
+
+  if fingerprint.value == expected { return none }
+  "{level.label} have changed, and now come to 0x{fingerprint.value.hex(16)}."
+}
+
+fn main() -> u8 {
+  faults = published.filter_map(((level, expected)) => find_fault(level, expected))
+  for fault in faults { Console.print(fault) }
+
+  if faults.is_empty() { 0 } else { 1 }
 }
