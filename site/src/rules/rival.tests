@@ -1,5 +1,5 @@
-import random
-import ./braid { Setting }
+import random { Rng }
+import ./braid { Setting, Speed, Thickness }
 import ./challenge { Challenge, ChallengeId, Level, braid_count }
 import ./score { count_correct }
 
@@ -60,6 +60,77 @@ test "smoothing agrees with trying every path" (seed: Int) {
   expected = by_brute_force(fits)
   for at, odds in smoothed(fits) {
     for who, chance in odds { expect chance.is_near(expected[at][who], 1e-9) }
+  }
+}
+
+fn terms(setting: Setting) -> List<F64> {
+  [1.0, F64(Int(setting.speed) - 1), F64(Int(setting.thickness) - 1)]
+}
+
+fn noise(setting: Setting) -> F64 { [64.0, 100.0, 144.0][Int(setting.speed)] }
+
+// Gauss-Jordan elimination, for a matrix that's positive definite.
+fn solve(matrix: [List<F64>], right: [F64]) -> List<F64> {
+  var rows = List.filled_by(3, i => matrix[i] + [right[i]])
+  for pivot in 0..3 {
+    scaled = rows[pivot].map(it => it / rows[pivot][pivot])
+    rows = rows.map(row => List.filled_by(4, i => row[i] - row[pivot] * scaled[i]))
+    rows[pivot] = scaled
+  }
+
+  rows.map(row => row[3])
+}
+
+// The density of one measure of a crossing, by the normal equations over all of her samples at
+// once.
+fn density(hers: [Sample], measure: Measure, setting: Setting, crossing: Crossing) -> F64 {
+  var precision = List.filled(3, List.filled(3, 0.0)), moments = List.filled(3, 0.0)
+  for i, doubt in [14.0, 5.5, 5.5] { precision[i][i] = 1.0 / (doubt * doubt) }
+  for sample in hers {
+    (x, variance) = (terms(sample.braid.setting), noise(sample.braid.setting))
+    for seen in sample.braid.crossings {
+      for i in 0..3 {
+        moments[i] += x[i] * F64(seen.points(measure)) / variance
+        for j in 0..3 { precision[i][j] += x[i] * x[j] / variance }
+      }
+    }
+  }
+
+  error = F64(crossing.points(measure)) - math.dot(terms(setting), solve(precision, moments))
+  spread = math.dot(terms(setting), solve(precision, terms(setting))) + noise(setting)
+  (-error * error / (2.0 * spread)).exp() / spread.sqrt()
+}
+
+fn any_braid(size: Size, edit rng: Rng) -> Braid {
+  Braid {
+    setting: Setting { speed: Speed.all[rng.below(3)], thickness: Thickness.all[rng.below(3)] },
+    crossings: List.filled_by(size, _ => Crossing {
+      tension: rng.between(-40, 40),
+      spacing: rng.between(-40, 40),
+      drift: rng.between(-40, 40),
+    }),
+  }
+}
+
+test "the whole reading agrees with a plain one, and names the likeliest student" (seed: Int) {
+  var rng = random.new(seed)
+  samples = List.filled_by(rng.between(0, 6), _ => {
+    Sample { braider: Braider.all[rng.below(3)], braid: any_braid(8, edit rng) }
+  })
+
+  braid = any_braid(rng.between(1, 4), edit rng)
+  expected = by_brute_force(braid.crossings.map(crossing => Braider.all.map(braider => {
+    hers = samples.filter(sample => sample.braider == braider)
+    each_measure = Measure.all.map(measure => density(hers, measure, braid.setting, crossing))
+    each_measure[0] * each_measure[1] * each_measure[2]
+  })))
+
+  reading = read_braid(samples, braid)
+  for at, odds in expected {
+    for who, chance in odds {
+      expect reading.odds[at][who].is_near(chance, 1e-9)
+      expect odds[Int(reading.hands[at])] > chance - 1e-9
+    }
   }
 }
 
