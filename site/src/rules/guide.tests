@@ -26,6 +26,16 @@ test "samples at the braid's own setting are used alone" {
     and average(guide.crossings, :tension) == 12.0
 }
 
+test "a notch off in both ways is nearer than two notches off in one" {
+  samples = [
+    sample(:noor, :quick, :fine, 10),
+    sample(:noor, :steady, :medium, 20),
+    sample(:noor, :slow, :thick, 30),
+  ]
+
+  expect guides_for(samples, Setting { speed: :slow, thickness: :fine })[0].settings == [middle]
+}
+
 test "samples that are equally near are taken together" {
   samples = [
     sample(:noor, :slow, :medium, 10),

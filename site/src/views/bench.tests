@@ -39,6 +39,12 @@ test "a drag keeps to its braid, stops at the tip, and ends when the button is l
   expect position(tab) == "Braid 3, crossing 40 of 40"
 }
 
+test "a right click leaves the lens where it is" {
+  tab = open_game()
+  tab.right_click(each(stage(), css(".chart")))
+  expect position(tab) == "Braid 1, crossing 3 of 48"
+}
+
 test "the keys and the buttons move the lens" {
   tab = open_game()
   for key in ["right", "right", "left"] { tab.press(key) }

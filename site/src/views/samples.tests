@@ -19,6 +19,19 @@ test "a sample goes to the student who was asked, with its setting and its avera
   expect tab.count(css(".setting:has(:checked) .dots i")) == 1 and tab.count(css(".dots i")) == 1
 }
 
+test "every sample that was ordered is listed under its student, in order" {
+  tab = open_game()
+  for (setting, name) in [
+    ("slow, fine", "Noor"), ("quick, thick", "Zuri"), ("steady, fine", "Noor"),
+  ] {
+    tab.click(setting)
+    tab.click("Ask {name}")
+  }
+
+  expect Braider.all.map(it => tab.texts(css(".{it.name} .made")).join(" and "))
+    == ["", "slow, fine and steady, fine", "quick, thick"]
+}
+
 test "the grid shows how each braid was made, and starts on the first" {
   tab = open_game()
   expect tab.is_checked(secrets().braid(0).setting.label())

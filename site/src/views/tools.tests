@@ -78,6 +78,70 @@ test "a key that removes the pin in the middle of a drag ends the drag" {
   expect question(tab) == "Who did 1–30?"
 }
 
+test "the pin that's dragged is the one that was pressed" {
+  tab = open_with_pins([10, 30])
+  point_at_edge(tab, 30)
+  tab.pointer_down()
+  point_at_edge(tab, 35)
+  tab.pointer_up()
+  expect question(tab) == "Who did 36–48?"
+  tab.press("left")
+  expect question(tab) == "Who did 11–35?"
+}
+
+// The pin is known by its stretch, which another braid or an earlier marking may not have.
+test "a drag ends when the lens or the marks are changed from under it" {
+  (key, expected) =
+    each(("down", "Who did 1–56?"), ("ctrl+z", "Who did 11–48?"), ("right", "Who did 31–48?"))
+
+  tab = open_with_pins([10, 30])
+  point_at_edge(tab, 30)
+  tab.pointer_down()
+  tab.press(key)
+  point_at_edge(tab, 40)
+  tab.pointer_up()
+  expect question(tab) == expected
+}
+
+test "a drag ends when the answer is refused" {
+  tab = open_with_pins([10])
+  for key in ["a", "left", "n"] { tab.press(key) }
+  point_at_edge(tab, 10)
+  tab.pointer_down()
+  tab.press_in("Hand in my answer", "enter")
+  point_at_edge(tab, 40)
+  tab.pointer_up()
+  expect question(tab) == "Who did 1–56?"
+}
+
+test "a drag ends when another challenge is opened" {
+  tab = open_game()
+  tab.click("New challenge")
+  tab.click("Seniors")
+  tab.back()
+  put_lens(tab, 0, 10)
+  tab.press("m")
+  point_at_edge(tab, 10)
+  tab.pointer_down()
+  tab.forward()
+  point_at_edge(tab, 40)
+  tab.pointer_up()
+  expect question(tab).starts_with("Who did 1–") and tab.is_disabled("Undo")
+}
+
+test "the keys undo and redo marks in order" {
+  tab = open_with_pins([30, 10])
+  for (key, expected) in [
+    ("ctrl+z", "Who did 1–30?"),
+    ("ctrl+z", "Who did 1–48?"),
+    ("ctrl+shift+z", "Who did 1–30?"),
+    ("ctrl+shift+z", "Who did 11–30?"),
+  ] {
+    tab.press(key)
+    expect question(tab) == expected
+  }
+}
+
 test "only the latest finger drags, and a canceled touch lets go" {
   tab = open_with_pins([10])
   y = y_of(tab, 0, 0.85)
