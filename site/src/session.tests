@@ -36,6 +36,15 @@ test "a new challenge starts clean, with nothing to undo" {
   expect position(tab).starts_with("Braid 1, crossing 3 of") and tab.is_disabled("Undo")
 }
 
+test "each challenge's grid starts on its own first braid" {
+  tab = open_game()
+  tab.click("New challenge")
+  tab.click("Seniors")
+  tab.click("slow, fine")
+  tab.back()
+  expect tab.is_checked("quick, medium")
+}
+
 test "the arrow keys in the menu leave the lens alone" {
   tab = open_game()
   tab.click("New challenge")
@@ -129,6 +138,12 @@ test "a game that the first version saved has the same samples, hairstyle and sc
     "Braid 3", "25", "11", "56",
     "In all", "39", "86", "144",
   ]
+}
+
+test "another hairstyle keeps a harder level too" {
+  tab = open_saved([saved_page(4821, `"lost"`)])
+  tab.click("Another hairstyle")
+  expect title(tab).starts_with("Seniors, no. ") and title(tab) != "Seniors, no. 4821"
 }
 
 test "the tally counts each outcome among the saved games, and not one that's unfinished" {

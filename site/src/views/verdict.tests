@@ -2,8 +2,8 @@ import test_tabs { TestColor, css, wait }
 import ../art/hair { half_width_for, lay_locks }
 import ../art/layout { tracks }
 import ../helpers {
-  expected_reading, finish_game, initial_at, mark_as, open_game, position, put_lens, secrets, x_of,
-  y_of,
+  expected_reading, finish_game, initial_at, mark_as, mark_everything, open_game, position,
+  put_lens, secrets, x_of, y_of,
 }
 import ../rules/braid { Braider }
 
@@ -74,12 +74,31 @@ test "an answer with a gap isn't taken, and the lens goes to the gap" {
   expect tab.has_text(css(".toast"), "Every stretch needs a name first.")
 }
 
+test "a gap in the last braid is found too" {
+  tab = open_game()
+  for key in ["a", "down", "a"] { tab.press(key) }
+  tab.click("Hand in my answer")
+  expect position(tab) == "Braid 3, crossing 21 of 40" and tab.count(css(".scores")) == 0
+}
+
 test "no key changes the score afterward" {
   tab = open_game()
   finish_game(tab)
   before = tab.texts(css(".result b"))
   for key in ["z", "m", "shift+right", "ctrl+z"] { tab.press(key) }
   expect tab.texts(css(".result b")) == before and before.size == 2
+}
+
+test "the pins are gone afterward, so neither a key nor a press takes hold of one" {
+  tab = open_game()
+  finish_game(tab)
+  put_lens(tab, 2, 30)
+  tab.press("shift+right")
+  expect position(tab) == "Braid 3, crossing 31 of 40"
+  tab.point_at(css(".stage"), x_of(tab, 2, 20), y_of(tab, 2, 0.85))
+  tab.pointer_down()
+  tab.point_at(css(".stage"), x_of(tab, 2, 25), y_of(tab, 2, 0.85))
+  expect position(tab) == "Braid 3, crossing 26 of 40"
 }
 
 // Hair is shaded, so this goes by its hue.
@@ -108,6 +127,13 @@ test "the hair is dyed in its real braiders' colors, but only after the verdict"
   for braider in Braider.all {
     expect whose_dye(tab.color_at(hair, x_of(tab, 2, well_inside(hands, braider)), y)) == braider
   }
+}
+
+test "with reduced motion, the hair is dyed to its tips at once" {
+  tab = open_game()
+  tab.set_reduced_motion(true)
+  finish_game(tab)
+  expect whose_dye(tab.color_at(css(".hair"), x_of(tab, 2, 34), y_of(tab, 2, 0.44))) == :noor
 }
 
 test "before the verdict all the hair is chestnut, even when it's been marked rightly" {
@@ -177,6 +203,16 @@ test "the lens tells who made a crossing, what each side said, and the rival's o
   percent = (reading.odds[at].max() else 0.0) * 100.0
   expect tab.texts(css(".judgment b")) == ["Zuri", "Noor", favorite.label]
   expect tab.texts(css(".odds dd")) == ["{favorite.label} {percent.to_fixed(0)}%"]
+}
+
+// Without samples the rival says Amara, so all three names differ here.
+test "the lens doesn't mix up the truth with either side's answer" {
+  tab = open_game()
+  mark_everything(tab)
+  tab.click("Hand in my answer")
+  put_lens(tab, 1, 15)
+  expect tab.texts(css(".judgment li"))
+    == ["Braided by Zuri", "You said Noor", "The rival said Amara"]
 }
 
 test "the chart's last row gives most of each column to the rival's favorite" {
