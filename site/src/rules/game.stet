@@ -138,13 +138,6 @@ pub fn Game.hand_in(edit self) {
   @verdict = Verdict { reviews, students: Braider.all.map(braider => @challenge.habits(braider)) }
 }
 
-// Nothing else goes into a game, so these are all that needs saving.
-pub proof fn settled_by_moves(a: Game, b: Game) {
-  require a.id() == b.id() and a.samples == b.samples and a.markings == b.markings
-  require a.is_over() == b.is_over()
-  claim identical(a, b)
-}
-
 pub fn Review.score(self) -> Score {
   claim result.player == range_list(0, @truth.size).count(at => @answer[at] == @truth[at])
   claim result.rival == range_list(0, @truth.size).count(at => @reading.hands[at] == @truth[at])

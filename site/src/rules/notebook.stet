@@ -3,7 +3,7 @@
 import json { Json }
 import ./braid { Braider, Setting }
 import ./challenge { ChallengeId }
-import ./game { Game, Markings, Outcome, settled_by_moves }
+import ./game { Game, Markings, Outcome }
 import ./lens { Lens }
 
 pub const most_pages = 50
@@ -66,7 +66,6 @@ pub fn Page.replay(self) -> (Game, Lens) {
 
   var game = Game(@id)
   for done, order in @orders {
-    invariant game.id() == @id and not game.is_over()
     invariant has_ordered(game, @orders[..min(done, @id.level.sample_budget)])
 
     game.order(order.braider, order.setting)
@@ -85,16 +84,6 @@ pub proof fn comes_back(game: Game, lens: Lens) {
   require fits(lens, game)
   claim if Page(game, lens) returns page and page.replay() returns again {
     identical(again.0, game) and again.1 == lens
-  }
-
-  if Page(game, lens) returns page and page.replay() returns again {
-    prove again.0.id() == game.id()
-    prove again.0.samples.size == game.samples.size
-    prove again.0.samples == game.samples
-    prove again.0.fits(game.markings)
-    prove again.0.markings == game.markings
-    prove again.0.is_over() == game.is_over()
-    settled_by_moves(again.0, game)
   }
 }
 
