@@ -209,6 +209,12 @@ test "a saved game goes on when the storage fills up" {
   expect tab.is_visible("0 of 5 left") and position(tab) == "Braid 3, crossing 13 of 56"
 }
 
+test "saved marks that are out of order, or a lens that's off its braid, aren't opened" {
+  (good, bad) = each((`"start": 9`, `"start": 0`), (`"crossing": 10`, `"crossing": 56`))
+  tab = open_saved([saved_page(4821, "null").replace(good, bad)])
+  expect title(tab) == "Beginners, no. 1" and tab.is_visible("6 of 6 left")
+}
+
 test "the game can be played when what's saved is damaged, or nothing can be saved" {
   tab = open_game()
   tab.store(:local, "notebook", `{"pages":[{"id":3}]}`)
