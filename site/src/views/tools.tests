@@ -168,3 +168,24 @@ test "a move that changes nothing isn't a step to undo" {
   for key in ["a", "a", "ctrl+z"] { tab.press(key) }
   expect tab.is_disabled("Undo") and ribbon(tab, 0, [10]) == "?"
 }
+
+test "a click on the side of a pin's head leaves it where it is, though the hand shakes" {
+  tab = open_with_pins([10])
+  (x, y) = (edge_x(tab, 10) - 9.0, y_of(tab, 0, 0.85))
+  tab.point_at(stage(), x, y)
+  tab.pointer_down()
+  tab.point_at(stage(), x, y + 1.0)
+  tab.pointer_up()
+  expect question(tab) == "Who did 11–48?"
+}
+
+test "scrolling a phone from a pin leaves it where it is" {
+  (off_center, slant) = each((12.0, 0.0), (0.0, 50.0))
+  tab = open_with_pins([10])
+  tab.resize(390, 700)
+  (x, y) = (edge_x(tab, 10) + off_center, y_of(tab, 0, 0.85))
+  tab.finger_down(stage(), x, y)
+  tab.finger_move(stage(), x + slant, y - 120.0)
+  tab.finger_up()
+  expect question(tab) == "Who did 11–48?"
+}
