@@ -1,5 +1,8 @@
+import random
 import test_tabs { BrowserTab, css }
-import ../helpers { open_game, put_lens, ribbon, stage, x_of, y_of }
+import ../art/layout { tracks }
+import ../helpers { first_id, open_game, put_lens, ribbon, stage, x_of, y_of }
+import ../rules/game { Game }
 
 with test_tabs
 
@@ -188,4 +191,34 @@ test "scrolling a phone from a pin leaves it where it is" {
   tab.finger_move(stage(), x + slant, y - 120.0)
   tab.finger_up()
   expect question(tab) == "Who did 11–48?"
+}
+
+test "wherever a pin is held, it goes as far as the finger does, unless the touch is canceled" {
+  set_time_limit(3m)
+  width = each(340, 1400)
+  tab = open_game()
+  tab.resize(width, 900)
+  put_lens(tab, 1, 28)
+  tab.press("m")
+  track = tracks(Game(first_id).braids(), tab.bounding_box(stage()).width)[1]
+  var rng = random.new(width), pin = 28
+  for _ in 0..20 {
+    x = track.edges[pin] + F64(rng.between(-13, 13))
+    y = y_of(tab, 1, 0.85) + F64(rng.between(-5, 5))
+    goal = rng.between(4, 52)
+    miss = (rng.float() - 0.5) * 0.5 * track.step
+
+    // It overshoots first, since a browser doesn't report a finger's first few pixels.
+    tab.finger_down(stage(), x, y)
+    tab.finger_move(stage(), x + 60.0, y)
+    tab.finger_move(stage(), x + track.edges[goal] - track.edges[pin] + miss, y)
+    if rng.chance(0.3) {
+      tab.cancel_touch()
+    } else {
+      tab.finger_up()
+      pin = goal
+    }
+
+    expect question(tab) == "Who did {pin + 1}–56?"
+  }
 }
