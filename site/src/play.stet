@@ -76,6 +76,15 @@ pub fn let_go() {
   @grip = :nothing
 }
 
+// A pin goes back to where it was picked up.
+pub fn cancel_drag() {
+  if @grip is :pin(stretch, before) {
+    move_pin(stretch, before[@lens.braid].stretches[stretch].start)
+  }
+
+  let_go()
+}
+
 // Moves the handover that begins the stretch under the lens.
 pub fn nudge_pin(by: Int) {
   stretch = @stretch_index

@@ -30,6 +30,12 @@ pub fn Track.crossing_at(self, x: F64) -> Int {
   @edges[1..@edges.size - 1].count(edge => edge <= x)
 }
 
+// The edge that's nearest to this x.
+pub fn Track.edge_near(self, x: F64) -> Int {
+  crossing = @crossing_at(x)
+  if x < @middle_of(crossing) { crossing } else { crossing + 1 }
+}
+
 // How many times as long as a textbook crossing this one is.
 fn stretch_of(crossing: Crossing) -> F64 { Measure.spacing.in_units(F64(crossing.spacing)) / 100.0 }
 

@@ -70,6 +70,6 @@ view LensLayer() {
     on.pointerdown={pointer.press_stage(event)}
     on.pointermove={pointer.move_on_stage(event)}
     on.pointerup={pointer.release(event)}
-    on.pointercancel={pointer.release(event)}
+    on.pointercancel={pointer.cancel(event)}
   />
 }

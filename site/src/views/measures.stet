@@ -30,7 +30,7 @@ pub view Measures() {
       on.pointerdown={pointer.press_chart(event)}
       on.pointermove={pointer.drag(event)}
       on.pointerup={pointer.release(event)}
-      on.pointercancel={pointer.release(event)}
+      on.pointercancel={pointer.cancel(event)}
     />
   </div>
   <Legend/>

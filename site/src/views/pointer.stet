@@ -9,16 +9,21 @@ const pin_reach = 15.0
 // The pointer that was pressed last. Any other finger that's on the screen is ignored.
 var holder = 0
 
+// How far to the right of its pin that pointer was pressed. The pin keeps that distance from it.
+var off_center = 0.0
+
 pub var is_over_pin = false
 
 pub fn press_stage(event: PointerEvent) {
   if event.button != 0 { return }
   @holder = event.id
   index = lane_at(extent_of(event), event.y)
+  track = track_of(index, event)
   if pin_under(event) is some(stretch) {
+    @off_center = event.x - track.edges[play.game.markings[index].stretches[stretch].start]
     play.grab_pin(index, stretch)
   } else {
-    play.grab_lens(index, track_of(index, event).crossing_at(event.x))
+    play.grab_lens(index, track.crossing_at(event.x))
   }
 }
 
@@ -36,13 +41,20 @@ pub fn move_on_stage(event: PointerEvent) {
 pub fn drag(event: PointerEvent) {
   if event.id != @holder { return }
   track = track_of(play.lens.braid, event)
-
-  // A pin sits on a crossing's leading edge, which is half a step before its middle.
-  play.drag_to(track.crossing_at(if play.holds_pin { event.x + track.step / 2.0 } else { event.x }))
+  if play.holds_pin {
+    play.drag_to(track.edge_near(event.x - @off_center))
+  } else {
+    play.drag_to(track.crossing_at(event.x))
+  }
 }
 
 pub fn release(event: PointerEvent) {
   if event.id == @holder { play.let_go() }
+}
+
+// The browser has taken the touch for itself, most often to scroll the page.
+pub fn cancel(event: PointerEvent) {
+  if event.id == @holder { play.cancel_drag() }
 }
 
 // The stretch that begins at the nearest pin, if that's within reach.

@@ -145,17 +145,18 @@ test "the keys undo and redo marks in order" {
   }
 }
 
-test "only the latest finger drags, and a canceled touch lets go" {
+test "only the latest finger drags, and a canceled touch puts its pin back" {
   tab = open_with_pins([10])
   y = y_of(tab, 0, 0.85)
   tab.finger_down(stage(), edge_x(tab, 40), y, finger: 1)
   tab.finger_down(stage(), edge_x(tab, 10), y, finger: 2)
   tab.finger_move(stage(), edge_x(tab, 20), y, finger: 2)
   tab.finger_move(stage(), edge_x(tab, 35), y, finger: 1)
-  tab.cancel_touch()
   expect question(tab) == "Who did 21–48?"
-  tab.click("Undo")
+  tab.cancel_touch()
   expect question(tab) == "Who did 11–48?"
+  tab.click("Undo")
+  expect question(tab) == "Who did 1–48?"
 }
 
 test "shift and an arrow move a stretch's start, unless it's the first" {
