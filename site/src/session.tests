@@ -1,5 +1,5 @@
 import test_tabs { BrowserTab, css, wait }
-import ./helpers { finish_game, open_game, position, put_lens, ribbon }
+import ./helpers { finish_game, open_game, point_at_crossing, position, put_lens, ribbon }
 import ./rules/challenge { Challenge }
 
 with test_tabs
@@ -70,6 +70,15 @@ test "a reload keeps the samples, the marks and the lens" {
   wait(100ms)
   expect tab.is_visible("5 of 6 left") and tab.texts(css("dd")) == figures
   expect position(tab) == "Braid 2, crossing 31 of 56" and ribbon(tab, 1, [5, 50]) == "AZ"
+}
+
+test "a sample that's ordered while the lens is held isn't given back by a reload" {
+  tab = open_game()
+  point_at_crossing(tab, 0, 20)
+  tab.pointer_down()
+  tab.press_in("Ask Noor", "enter")
+  tab.reload()
+  expect tab.texts(css(".budget")) == ["5 of 6 left"]
 }
 
 test "Back returns to the game that was left, and the bare address to the last one played" {

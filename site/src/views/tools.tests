@@ -223,3 +223,14 @@ test "wherever a pin is held, it goes as far as the finger does, unless the touc
     expect question(tab) == "Who did {pin + 1}–56?"
   }
 }
+
+// A context menu can take the button's release, and the page then only loses the pointer.
+test "a pin stops following the mouse when the page has lost the pointer" {
+  tab = open_with_pins([10])
+  point_at_edge(tab, 10)
+  tab.pointer_down()
+  point_at_edge(tab, 15)
+  tab.fire_event(stage(), "lostpointercapture")
+  point_at_edge(tab, 40)
+  expect question(tab) == "Who did 16–48?"
+}
