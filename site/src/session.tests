@@ -1,5 +1,8 @@
+import random
 import test_tabs { BrowserTab, css, wait }
-import ./helpers { finish_game, open_game, point_at_crossing, position, put_lens, ribbon }
+import ./helpers {
+  finish_game, open_game, point_at_crossing, position, put_lens, ribbon, stage, x_of, y_of,
+}
 import ./rules/challenge { Challenge }
 
 with test_tabs
@@ -79,6 +82,35 @@ test "a sample that's ordered while the lens is held isn't given back by a reloa
   tab.press_in("Ask Noor", "enter")
   tab.reload()
   expect tab.texts(css(".budget")) == ["5 of 6 left"]
+}
+
+fn progress(tab: BrowserTab) -> List<Text> {
+  tab.texts(css(".budget, .made, .position, .average, #stretch, .name[aria-pressed=true]"))
+}
+
+// The second tab knows only what the first has saved.
+test "every move is saved at once, even in the middle of a drag" {
+  set_time_limit(3m)
+  (tab, watcher) = (open_game(), open_game())
+  var rng = random.new(1), is_down = false
+  for _ in 0..40 {
+    match rng.below(6) {
+      0 => tab.press(["m", "a", "z", "down", "up", "shift+left", "ctrl+z"][rng.below(7)])
+      1 if tab.is_enabled("Ask Noor") => tab.press_in("Ask Noor", "enter")
+      2 if is_down => {
+        tab.pointer_up()
+        is_down = false
+      }
+      else => {
+        tab.point_at(stage(), x_of(tab, 0, rng.below(48)), y_of(tab, rng.below(3), 0.85))
+        if not is_down { tab.pointer_down() }
+        is_down = true
+      }
+    }
+
+    wait(100ms)
+    expect progress(watcher) == progress(tab)
+  }
 }
 
 test "Back returns to the game that was left, and the bare address to the last one played" {

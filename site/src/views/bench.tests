@@ -39,6 +39,22 @@ test "a drag keeps to its braid, stops at the tip, and ends when the button is l
   expect position(tab) == "Braid 3, crossing 40 of 40"
 }
 
+test "on either canvas, the lens stays put once its drag has ended in any way" {
+  set_time_limit(2m)
+  tab = open_game()
+  for canvas in [stage(), css(".chart")] {
+    for ending in ["pointerup", "pointercancel", "lostpointercapture"] {
+      tab.point_at(canvas, x_of(tab, 0, 10), 40.0)
+      tab.pointer_down()
+      tab.point_at(canvas, x_of(tab, 0, 15), 40.0)
+      tab.fire_event(canvas, ending)
+      tab.point_at(canvas, x_of(tab, 0, 40), 40.0)
+      expect position(tab) == "Braid 1, crossing 16 of 48"
+      tab.pointer_up()
+    }
+  }
+}
+
 test "a right click leaves the lens where it is" {
   tab = open_game()
   tab.right_click(each(stage(), css(".chart")))
