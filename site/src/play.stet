@@ -16,7 +16,6 @@ var grip = Grip.nothing
 var history = History<Markings>.new()
 
 pub live braids = @game.braids()
-pub live is_dragging = @grip is not :nothing
 pub live holds_pin = @grip is :pin(_, _)
 pub live can_undo = @history.can_undo()
 pub live can_redo = @history.can_redo()

@@ -36,7 +36,6 @@ task follow_address {
 }
 
 task save {
-  run while not play.is_dragging
   restart on @page
 
   // A tab that was frozen may have missed another's saves, and mustn't undo its orders or verdict.

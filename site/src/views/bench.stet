@@ -71,5 +71,6 @@ view LensLayer() {
     on.pointermove={pointer.move_on_stage(event)}
     on.pointerup={pointer.release(event)}
     on.pointercancel={pointer.cancel(event)}
+    on.lostpointercapture={pointer.release(event)}
   />
 }

@@ -31,6 +31,7 @@ pub view Measures() {
       on.pointermove={pointer.drag(event)}
       on.pointerup={pointer.release(event)}
       on.pointercancel={pointer.cancel(event)}
+      on.lostpointercapture={pointer.release(event)}
     />
   </div>
   <Legend/>

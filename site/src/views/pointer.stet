@@ -48,6 +48,7 @@ pub fn drag(event: PointerEvent) {
   }
 }
 
+// The button has come up, or the page has lost the pointer, as it does to a context menu.
 pub fn release(event: PointerEvent) {
   if event.id == @holder { play.let_go() }
 }
