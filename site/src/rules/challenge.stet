@@ -3,6 +3,7 @@
 import json { Json }
 import random { Rng }
 import ./braid { Braid, Braider, Crossing, Sample, Setting, Speed, Thickness }
+import ./dice { between }
 import ./habits { Habits, Points, dice_after }
 import ./secret { Secret }
 
@@ -170,14 +171,14 @@ fn draw_hands(size: Size, edit rng: Rng) -> List<Braider> {
 
   // Every turn gets the shortest length, and the crossings left over are cut up at random.
   spare = size - turns.size * shortest_turn
-  shares = List.filled_by(turns.size - 1, _ => rng.between(0, spare)).sorted()
+  shares = List.filled_by(turns.size - 1, _ => between(0, spare, edit rng)).sorted()
   handovers = List.filled_by(shares.size, i => shares[i] + (i + 1) * shortest_turn)
   List.filled_by(size, at => turns[handovers.count(handover => handover <= at)])
 }
 
 // A braid has three to five turns. Everyone gets one, and nobody gets two in a row.
 fn draw_turns(edit rng: Rng) -> List<Braider> {
-  count = rng.between(3, 5)
+  count = between(3, 5, edit rng)
   loop {
     turns = List.filled_by(count, _ => Braider.all[rng.below(Braider.all.size)])
     has_repeat = List.filled_by(count - 1, i => turns[i] == turns[i + 1]).has(true)

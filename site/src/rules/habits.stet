@@ -2,6 +2,7 @@
 // whether it's for a sample or for the hairstyle.
 import random { Rng }
 import ./braid { Crossing, Measure, Setting, Speed }
+import ./dice { between }
 
 pub type Points = Int where -100 <= it <= 100
 
@@ -80,7 +81,7 @@ fn roll(speed: Speed, edit rng: Rng) -> Crossing {
 // The sum of three even draws is close to a bell curve, but never strays far.
 fn wobble(speed: Speed, edit rng: Rng) -> Int {
   size = speed.wobble
-  rng.between(-size, size) + rng.between(-size, size) + rng.between(-size, size)
+  between(-size, size, edit rng) + between(-size, size, edit rng) + between(-size, size, edit rng)
 }
 
 // `spread` limits the usual values, and `reaction` limits what speed and thickness do to them.
@@ -94,9 +95,9 @@ pub fn Habits.draw(spread: Points, reaction: Points, edit rng: Rng) -> Habits {
 
 fn Habit.draw(spread: Points, reaction: Points, edit rng: Rng) -> Habit {
   Habit {
-    usual: rng.between(-spread, spread),
-    per_speed: rng.between(-reaction, reaction),
-    per_thickness: rng.between(-reaction, reaction),
+    usual: between(-spread, spread, edit rng),
+    per_speed: between(-reaction, reaction, edit rng),
+    per_thickness: between(-reaction, reaction, edit rng),
   }
 }
 
