@@ -1,4 +1,4 @@
-import test_tabs { css }
+import test_tabs { css, wait }
 import ./helpers { finish_game, mark_everything, open_game }
 
 with test_tabs
@@ -19,6 +19,22 @@ test "the page fits a phone, a tablet and a laptop, before and after the verdict
       tab.resize(width, 900)
       expect not tab.overflows_horizontally(css("html"))
       expect not tab.overflows_horizontally(css(".bench"))
+    }
+  }
+}
+
+// Zooming, or moving the window to another screen, can do this and leave a canvas's size alone.
+test "every canvas is painted again for the screen's new density" {
+  set_time_limit(2m)
+  tab = open_game()
+  tab.click("Ask Noor")
+  wait(2s)
+  for density in [2.0, 3.0, 1.0] {
+    tab.resize(1400, 900, pixel_ratio: density)
+    wait(100ms)
+    for canvas in [css(".hair"), css(".stage"), css(".chart"), css(".sample canvas")] {
+      pixels = tab.bounding_box(canvas).width * density
+      expect tab.attribute(canvas, "width") == pixels.to_fixed(0)
     }
   }
 }
