@@ -29,7 +29,7 @@ test "every canvas is painted again for the screen's new density" {
   tab = open_game()
   tab.click("Ask Noor")
   wait(2s)
-  for density in [2.0, 3.0, 1.0] {
+  for density in [2.0, 1.1, 4.0 / 3.0, 3.0, 1.0] {
     tab.resize(1400, 900, pixel_ratio: density)
     wait(100ms)
     for canvas in [css(".hair"), css(".stage"), css(".chart"), css(".sample canvas")] {

@@ -4,6 +4,17 @@ import ../art/pen { Extent, Pen }
 
 pub data Surface { pen: Pen, extent: Extent }
 
+// How many of the screen's pixels there are across a CSS pixel. Zooming changes it, and so does
+// moving the window to another screen.
+var density = window.device_pixel_ratio
+
+task follow_density {
+  loop {
+    _ = await window.match_media("(resolution: {@density}dppx)").next_change()
+    @density = window.device_pixel_ratio
+  }
+}
+
 pub view Canvas<T: Equal + Owned + Copy>(scene: T, on.paint: Surface, ...canvas) {
   var mounted: HTMLCanvasElement? = none
   var extent = Extent { width: 0.0, height: 0.0 }
@@ -17,16 +28,15 @@ pub view Canvas<T: Equal + Owned + Copy>(scene: T, on.paint: Surface, ...canvas)
 
   task repaint {
     run while @extent.width > 0.0
-    restart on scene, @extent
+    restart on scene, @extent, @density
 
     element = @mounted else return
     pen = element.get_context("2d") else return
 
     // Setting the size also wipes the canvas.
-    density = window.device_pixel_ratio
-    element.width = (@extent.width * density).round().to_int_clamped()
-    element.height = (@extent.height * density).round().to_int_clamped()
-    pen.scale(density, density)
+    element.width = (@extent.width * @density).round().to_int_clamped()
+    element.height = (@extent.height * @density).round().to_int_clamped()
+    pen.scale(@density, @density)
     on.paint(Surface { pen, extent: @extent })
   }
 
