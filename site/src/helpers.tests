@@ -8,6 +8,9 @@ import ./rules/rival { Reading, read_braid }
 
 pub const first_id = ChallengeId { number: 1, level: :beginners }
 
+// The address of Seniors no. 77, whose first braid is quick and fine.
+pub const seniors_77 = "/?challenge=77&class=seniors"
+
 // The tests look up what the page should show in this, which is the challenge that they open.
 pub fn secrets() -> Challenge { Challenge(first_id) }
 

@@ -1,5 +1,5 @@
 import test_tabs { css, wait }
-import ../helpers { finish_game, open_game, secrets }
+import ../helpers { finish_game, open_game, secrets, seniors_77 }
 import ../rules/description { describe }
 
 with test_tabs
@@ -62,4 +62,18 @@ test "each student's real habits are told after the verdict, when the orders sto
   finish_game(tab)
   expect tab.texts(css(".habits")) == Braider.all.map(it => describe(secrets().habits(it)))
   expect tab.count(css(".student button")) == 0
+}
+
+test "a double click spends one sample, and other orders still go through" {
+  tab = open_game(address: seniors_77)
+  tab.double_click("Ask Noor")
+  expect tab.texts(css(".budget")) == ["4 of 5 left"]
+  tab.click("Ask Zuri")
+  expect tab.texts(css(".budget")) == ["3 of 5 left"]
+  wait(1s)
+  tab.click("Ask Zuri")
+  expect tab.texts(css(".budget")) == ["2 of 5 left"]
+  tab.reload()
+  expect tab.texts(css(".budget")) == ["2 of 5 left"]
+  expect Braider.all.map(it => tab.count(css(".{it.name} .sample"))) == [0, 1, 2]
 }
