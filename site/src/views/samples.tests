@@ -1,4 +1,5 @@
-import test_tabs { css, wait }
+import random
+import test_tabs { BrowserTab, css, wait }
 import ../helpers { finish_game, open_game, secrets, seniors_77 }
 import ../rules/description { describe }
 
@@ -76,4 +77,49 @@ test "a double click spends one sample, and other orders still go through" {
   tab.reload()
   expect tab.texts(css(".budget")) == ["2 of 5 left"]
   expect Braider.all.map(it => tab.count(css(".{it.name} .sample"))) == [0, 1, 2]
+}
+
+fn press_somehow(tab: BrowserTab, button: Str, way: Int) {
+  match way {
+    0 => tab.click(button)
+    1 => tab.double_click(button)
+    2 => tab.tap(button)
+    3 => tab.press_in(button, "enter")
+    else => tab.press_in(button, "space")
+  }
+}
+
+test "any press orders one sample, unless that same order was made in the last half second" {
+  set_time_limit(3m)
+  var rng = random.new(each(0..4)), ordered_at = Map<(Text, Text), Int>(), now = 0, left = 6
+  tab = open_game()
+  while left > 0 {
+    name = ["Noor", "Zuri"][rng.below(2)]
+    setting = if rng.below(4) == 0 { "slow, fine" } else { "quick, thick" }
+    tab.click(setting)
+    press_somehow(tab, "Ask {name}", rng.below(5))
+    if ordered_at.get((name, setting)).map(then => now - then > 500) else true {
+      ordered_at[(name, setting)] = now
+      left -= 1
+    }
+
+    expect tab.texts(css(".budget")) == ["{left} of 6 left"]
+    pause = [0, 0, 150, 450][rng.below(4)]
+    wait(Duration.from_ms(pause))
+    now += pause
+  }
+}
+
+test "holding a key down orders once, however long it's held" {
+  key = each("enter", "space")
+  tab = open_game()
+  tab.focus("Ask Noor")
+  tab.key_down(key)
+  for _ in 0..4 {
+    wait(600ms)
+    tab.key_repeat(key)
+  }
+
+  tab.key_up(key)
+  expect tab.texts(css(".budget")) == ["5 of 6 left"]
 }
