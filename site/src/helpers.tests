@@ -84,6 +84,14 @@ pub fn mark_as(tab: BrowserTab, braid: Int, hands: [Braider]) {
   }
 }
 
+// It pauses after each order, so that the next isn't taken for a double click.
+pub fn ask_again_and_again(tab: BrowserTab, name: Str, times: Int) {
+  for _ in 0..times {
+    tab.click("Ask {name}")
+    wait(600ms)
+  }
+}
+
 // Plays a whole game, with one sample from each student at the first braid's setting.
 pub fn finish_game(tab: BrowserTab) {
   for name in ["Amara", "Noor", "Zuri"] { tab.click("Ask {name}") }

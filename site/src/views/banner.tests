@@ -1,5 +1,5 @@
 import test_tabs { BrowserTab, css }
-import ../helpers { mark_everything, open_game, position, put_lens }
+import ../helpers { ask_again_and_again, mark_everything, open_game, position, put_lens }
 
 with test_tabs
 
@@ -29,7 +29,7 @@ test "the advice leads through a whole game" {
 
 test "the advice stops asking for samples when none are left" {
   tab = open_game()
-  for _ in 0..6 { tab.click("Ask Noor") }
+  ask_again_and_again(tab, "Noor", 6)
   expect heading(tab) == "Measure the braid"
 }
 

@@ -4,6 +4,7 @@ import ../art/swatch { Swatch, paint_swatch }
 import ../play
 import ../rules/braid { Braider, Measure, Sample, Setting, Speed, Thickness, average }
 import ../rules/description { describe }
+import ../rules/presses { Press, Presses }
 import ./canvas { Canvas }
 
 pub view Samples() {
@@ -72,7 +73,19 @@ view SettingChoice(choice: Setting, is_chosen: Bool, on.choose) {
 }
 
 view Student(braider: Braider, setting: Setting) {
+  var presses = Presses()
   live hers = play.game.samples.filter(sample => sample.braider == braider)
+
+  // A busy page hears of a press late, so this goes by when it was made.
+  fn ask(event: PointerEvent) {
+    press = Press {
+      setting,
+      ms: event.time_stamp.to_int_clamped(),
+      is_second_click: event.click_count == 2,
+    }
+
+    if @presses.accept(press) { play.order(braider, setting) }
+  }
 
   <article class="student {braider.name}" style.--student={color_of(braider)}>
     <header>
@@ -82,7 +95,7 @@ view Student(braider: Braider, setting: Setting) {
           class="small"
           aria-label="Ask {braider.label}"
           disabled={play.game.samples_left() == 0}
-          on.click={play.order(braider, setting)}
+          on.click={ask(event)}
         >
           "Ask for {setting.label()}"
         </button>

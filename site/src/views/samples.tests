@@ -1,6 +1,6 @@
 import random
 import test_tabs { BrowserTab, css, wait }
-import ../helpers { finish_game, open_game, secrets, seniors_77 }
+import ../helpers { ask_again_and_again, finish_game, open_game, secrets, seniors_77 }
 import ../rules/description { describe }
 
 with test_tabs
@@ -44,7 +44,7 @@ test "the grid shows how each braid was made, and starts on the first" {
 
 test "nobody can be asked once the samples have run out" {
   tab = open_game()
-  for _ in 0..6 { tab.click("Ask Zuri") }
+  ask_again_and_again(tab, "Zuri", 6)
   expect tab.texts(css(".budget")) == ["0 of 6 left"]
   expect Braider.all.all(braider => tab.is_disabled("Ask {braider.label}"))
 }
