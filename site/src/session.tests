@@ -1,7 +1,8 @@
 import random
 import test_tabs { BrowserTab, css, wait }
 import ./helpers {
-  finish_game, open_game, point_at_crossing, position, put_lens, ribbon, stage, x_of, y_of,
+  finish_game, open_game, point_at_crossing, position, put_lens, ribbon, seniors_77, stage, x_of,
+  y_of,
 }
 import ./rules/challenge { Challenge }
 
@@ -26,6 +27,31 @@ test "an address that names no challenge leads to the first" {
     each("", "?challenge=0&class=seniors", "?challenge=x&class=seniors", "?challenge=5&class=cats")
   tab = open_game(address: "/{query}")
   expect title(tab) == "Beginners, no. 1" and tab.address() == "/?challenge=1&class=beginners"
+}
+
+fn notices(tab: BrowserTab) -> List<Text> { tab.texts(css(".toast > span")) }
+
+fn link_notice(shown: Str) -> Text { "That link names no challenge. This is {shown} instead." }
+
+test "a damaged link opens the last game, and says so for as long as it takes" {
+  query = each(
+    "?challenge=4821&class=finalists.",
+    "?challenge=4821",
+    "?class=finalists",
+    "?challenge=100000&class=seniors",
+  )
+
+  tab = open_game(address: seniors_77)
+  tab.click("Ask Noor")
+  tab.visit("/{query}")
+  wait(30s)
+  expect title(tab) == "Seniors, no. 77" and tab.is_visible("4 of 5 left")
+  expect notices(tab) == [link_notice("Seniors, no. 77")]
+  for address in ["/", "/?from=mail"] {
+    tab.visit(address)
+    expect title(tab) == "Seniors, no. 77" and tab.is_visible("4 of 5 left")
+    expect notices(tab).is_empty()
+  }
 }
 
 test "a new challenge starts clean, with nothing to undo" {
