@@ -54,6 +54,40 @@ test "a damaged link opens the last game, and says so for as long as it takes" {
   }
 }
 
+test "an address opens its challenge, or says that it names none, unless it asks for none" {
+  set_time_limit(3m)
+  tab = open_game()
+  for number in ["", "challenge", "challenge=", "challenge=0", "challenge=%E9", "challenge=99999"] {
+    for level in ["", "class", "class=Seniors", "class=seniors"] {
+      tab.visit("/?{number}&from=mail&{level}")
+      if number == "challenge=99999" and level == "class=seniors" {
+        expect title(tab) == "Seniors, no. 99999" and notices(tab).is_empty()
+      } else {
+        expect title(tab) == "Beginners, no. 1"
+        expect notices(tab) == if number + level == "" { [] } else { [link_notice(title(tab))] }
+      }
+    }
+  }
+}
+
+test "a link's notice outlasts moves, and ends when it's dismissed or another challenge opens" {
+  ending = each("Dismiss", "Play this one", "New challenge")
+  tab = open_game(address: "/?challenge=4821")
+  tab.click("Ask Noor")
+  tab.press("right")
+  expect notices(tab) == [link_notice("Beginners, no. 1")]
+  tab.click(ending)
+  if ending == "New challenge" {
+    tab.click("Seniors")
+    wait(1s)
+    expect notices(tab).is_empty()
+    tab.back()
+  }
+
+  wait(1s)
+  expect title(tab) == "Beginners, no. 1" and notices(tab).is_empty()
+}
+
 test "a new challenge starts clean, with nothing to undo" {
   tab = open_game()
   tab.click("Ask Noor")
