@@ -1,6 +1,7 @@
 // Keeps the game on the table in step with the page's address, and with what's saved.
 import router
 import storage
+import widgets/toasts
 import ./play
 import ./rules/challenge { ChallengeId, Level, Number, first_challenge, last_number }
 import ./rules/game { Game }
@@ -16,6 +17,9 @@ var in_step: Page? = none
 
 live addressed = challenge_in_address()
 
+// The challenge that a damaged link led to, until another one opens.
+var stand_in: ChallengeId? = none
+
 fn challenge_in_address() -> ChallengeId? {
   number = try Number.of(try (try router.query("challenge")).to_int())
   level = try Level.from_name(try router.query("class"))
@@ -29,10 +33,22 @@ task follow_address {
   restart on @addressed
 
   if @addressed is some(id) {
+    if @stand_in != id { @stand_in = none }
     open(id)
   } else {
-    router.replace(address_of(@notebook.pages.last()?.id else first_challenge))
+    last = @notebook.pages.last()?.id else first_challenge
+    if ["challenge", "class"].any(name => router.query(name) is not none) { @stand_in = last }
+    router.replace(address_of(last))
   }
+}
+
+// A toast that has a button goes when its task is stopped.
+task warn_of_link {
+  restart on @stand_in
+
+  id = @stand_in else return
+  warning = "That link names no challenge. This is {id.label()} instead."
+  _ = await toasts.show_with_button(warning, "Play this one", kind: :warning, duration: 0s)
 }
 
 task save {

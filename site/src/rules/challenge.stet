@@ -25,6 +25,8 @@ pub type BraidIndex = Int where 0 <= it < braid_count
 pub data ChallengeId { number: Number, level: Level }
 ChallengeId is Json
 
+pub fn ChallengeId.label(self) -> Text { "{@level.label}, no. {@number}" }
+
 pub const first_challenge = ChallengeId { number: 1, level: :beginners }
 
 pub type Students = [Habits; 3]

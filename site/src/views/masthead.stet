@@ -10,11 +10,10 @@ import ./help { Help }
 
 pub view Masthead() {
   var shows_help = false
-  live id = play.game.id()
 
   <header>
     <h1>"Whose Hands Braided This"</h1>
-    <p class="challenge">"{@id.level.label}, no. {@id.number}"</p>
+    <p class="challenge">{play.game.id().label()}</p>
     <button class="ghost small" on.click={@shows_help = true}>
       <Icon name={icons.book_open}/>"How to play"
     </button>
