@@ -325,3 +325,25 @@ test "the game can be played when what's saved is damaged, or nothing can be sav
   tab.click("Ask Zuri")
   expect tab.is_visible("4 of 6 left")
 }
+
+fn saved_text(tab: BrowserTab) -> Text {
+  tab.stored(:local, "notebook") else panic("none is saved")
+}
+
+test "one damaged saved game is left out, and the player is told until the next save" {
+  tab = open_game(address: seniors_77)
+  tab.click("Ask Noor")
+  tab.visit("/?challenge=1&class=beginners")
+  tab.click("Ask Zuri")
+  damaged = saved_text(tab).replace("zuri", "zora")
+  tab.store(:local, "notebook", damaged, is_heard: false)
+  tab.visit(seniors_77)
+  expect tab.texts(css(".budget")) == ["4 of 5 left"]
+  expect notices(tab) == ["One saved game couldn't be read, and was left out."]
+  tab.press("right")
+  tab.reload()
+  expect tab.texts(css(".budget")) == ["4 of 5 left"] and notices(tab).is_empty()
+  expect tab.stored(:local, "notebook.unread") == damaged
+  tab.visit("/?challenge=1&class=beginners")
+  expect tab.texts(css(".budget")) == ["6 of 6 left"]
+}
