@@ -7,8 +7,11 @@ import ./rules/challenge { ChallengeId, Level, Number, first_challenge, last_num
 import ./rules/game { Game }
 import ./rules/lens { Lens }
 import ./rules/notebook { Notebook, Page }
+import ./rules/salvage { read_notebook }
 
-live saved = storage.slot("notebook", Notebook {}, on.outside_change: catch_up())
+live saved =
+  storage.slot("notebook", Notebook {}, from_text: read_saved, on.outside_change: catch_up())
+
 pub live notebook = @saved.value
 live page = Page(play.game, play.lens)
 
@@ -19,6 +22,8 @@ live addressed = challenge_in_address()
 
 // The challenge that a damaged link led to, until another one opens.
 var stand_in: ChallengeId? = none
+
+fn read_saved(text: Str) -> Notebook? { read_notebook(text) }
 
 fn challenge_in_address() -> ChallengeId? {
   number = try Number.of(try (try router.query("challenge")).to_int())
@@ -51,6 +56,8 @@ task warn_of_link {
   _ = await toasts.show_with_button(warning, "Play this one", kind: :warning, duration: 0s)
 }
 
+task check_saved_text { warn_of_damage() }
+
 task save {
   restart on @page
 
@@ -59,7 +66,26 @@ task save {
   latest = @page
   if @in_step is none or @in_step == latest { return }
   @in_step = latest
+  set_damage_aside()
   @saved.change(it => it.write(latest))
+}
+
+fn warn_of_damage() {
+  damage = @notebook.damage else return
+  warning = match damage.lost {
+    _ if @notebook.pages.is_empty() => "None of your saved games could be read."
+    ..=0 => return
+    1 => "One saved game couldn't be read, and was left out."
+    else => "{damage.lost} saved games couldn't be read, and were left out."
+  }
+
+  toasts.show(warning, kind: :warning, duration: 0s)
+}
+
+// A save writes over the damaged text, which someone may yet want to mend.
+fn set_damage_aside() {
+  damage = @notebook.damage else return
+  if Storage.set(:local, "notebook.unread", damage.text) { @saved.change(it => it.damage = none) }
 }
 
 fn open(id: ChallengeId) {
@@ -75,6 +101,7 @@ fn fresh_start(id: ChallengeId) -> (Game, Lens) {
 
 // Takes up the moves that another tab has made in this same challenge.
 fn catch_up() {
+  warn_of_damage()
   id = play.game.id()
   if @notebook.page_for(id) is some(theirs) and @in_step != theirs { open(id) }
 }

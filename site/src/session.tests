@@ -371,14 +371,14 @@ test "whichever games are damaged, and however, the rest are kept in their order
     kept = numbers.filter(number => not spoiled.has(number))
     text = notebook_of(numbers.map(number => {
       (good, bad) = damages[rng.below(damages.size)]
-      whole = saved_page(number, `"won"`)
+      whole = saved_page(number, "null")
       if spoiled.has(number) { whole.replace(good, bad) } else { whole }
     }))
 
     tab.store(:local, "notebook", text, is_heard: false)
     tab.visit("/")
     expect title(tab) == "Seniors, no. {kept[kept.size - 1]}"
-    expect tab.texts(css(".tally")) == ["Your recent games: {kept.size} won, 0 drawn, 0 lost."]
+    expect tab.texts(css(".budget")) == ["2 of 5 left"]
     expect notices(tab)
       == if spoiled.size == 1 {
         ["One saved game couldn't be read, and was left out."]
@@ -416,7 +416,8 @@ test "damage that's done while the page is open loses no other game, heard or no
 }
 
 test "the games beside a damaged one are kept though the storage is full for a while" {
-  tab = open_saved([saved_page(11, `"won"`), "3", saved_page(4821, "null")])
+  pages = [saved_page(11, `"won"`), "3", saved_page(4821, "null")]
+  tab = open_saved(pages)
   tab.set_storage_full(true)
   tab.click("Ask Noor")
   tab.click("Hand in my answer")
@@ -425,4 +426,5 @@ test "the games beside a damaged one are kept though the storage is full for a w
   tab.press("right")
   tab.reload()
   expect tab.texts(css(".tally")) == ["Your recent games: 1 won, 0 drawn, 1 lost."]
+  expect tab.stored(:local, "notebook.unread") == notebook_of(pages)
 }

@@ -22,9 +22,12 @@ pub data Page {
 
 Page is Json
 
+// A saved text that couldn't all be read, and how many games were lost with it.
+pub data Damage { text: Text, lost: Int }
+
 // The game that was played last is at the end.
-pub data Notebook { pages: List<Page> = [] }
-Notebook is Json
+pub data Notebook { pages: List<Page> = [], damage: Damage? = none }
+Notebook is Json { skip damage }
 
 pub fn Page.new(game: Game, lens: Lens) -> Page {
   claim match game.verdict {
