@@ -1,9 +1,9 @@
-import test_tabs { TestColor, css, wait }
+import test_tabs { BrowserTab, TestColor, css, wait }
 import ../art/hair { half_width_for, lay_locks }
 import ../art/layout { tracks }
 import ../helpers {
   expected_reading, finish_game, initial_at, mark_as, mark_everything, open_game, position,
-  put_lens, secrets, x_of, y_of,
+  put_lens, secrets, seniors_77, x_of, y_of,
 }
 import ../rules/braid { Braider }
 
@@ -63,6 +63,21 @@ test "the true answer gets every crossing, and wins" {
   tab.click("Hand in my answer")
   expect tab.texts(css(".result b")) == ["144", "30"] and tab.is_visible("Every crossing right!")
   expect tab.texts(css(".tally")) == ["Your recent games: 1 won, 0 drawn, 0 lost."]
+}
+
+fn give_everything_to(tab: BrowserTab, key: Str) {
+  for step in [key, "down", key, "down", key] { tab.press(step) }
+}
+
+test "a win over a rival that has seen no samples is practice, and isn't in the tally" {
+  tab = open_game(address: seniors_77)
+  give_everything_to(tab, "n")
+  tab.click("Hand in my answer")
+  for is_reloaded in [false, true] {
+    if is_reloaded { tab.reload() }
+    expect tab.texts(css(".tally")) == ["Your recent games: 0 won, 0 drawn, 0 lost."]
+    expect tab.texts(css(".result :is(h2, b)")) == ["A practice game.", "57", "33"]
+  }
 }
 
 test "an answer with a gap isn't taken, and the lens goes to the gap" {
