@@ -109,6 +109,16 @@ pub fn Notebook.write(edit self, take page: Page) {
   if @pages.size > most_pages { @pages.remove_range(0, @pages.size - most_pages) }
 }
 
+// A game that's opened gets no more samples than its level allows, whatever its page says.
+spec fn has_seen_two_students(page: Page) -> Bool {
+  orders = page.orders[..min(page.orders.size, page.id.level.sample_budget)]
+  any one in orders {
+    any other in orders { one.braider != other.braider }
+  }
+}
+
 pub fn Notebook.tally(self, outcome: Outcome) -> Size {
+  claim result == @pages.count(page => page.outcome == outcome and has_seen_two_students(page))
+
   @pages.count(page => page.outcome == outcome)
 }
