@@ -254,6 +254,21 @@ test "the tally counts each outcome among the saved games, and not one that's un
   expect tab.texts(css(".tally")) == ["Your recent games: 3 won, 2 drawn, 1 lost."]
 }
 
+test "a game that an earlier version saved as won with no samples is practice, with its scores" {
+  markings = [56, 40, 48].map(
+    size => `{"size": ` + "{size}" + `, "stretches": [{"start": 0, "braider": "noor"}]}`
+  )
+  measured = [56, 40, 48].map(size => List.filled(size, true))
+  tab = open_saved([
+    """
+      \{"id": \{"number": 77, "level": "seniors"}, "orders": [], "markings": [{markings.join(",")}],
+      "lens": \{"braid": 0, "crossing": 2, "measured": {measured}}, "outcome": "won"}
+      """,
+  ])
+  expect tab.texts(css(".result :is(h2, b)")) == ["A practice game.", "57", "33"]
+  expect tab.texts(css(".tally")) == ["Your recent games: 0 won, 0 drawn, 0 lost."]
+}
+
 test "two tabs on one challenge share its samples, and leave a third's alone" {
   set_time_limit(2m)
   (left, right) = (open_game(), open_game())

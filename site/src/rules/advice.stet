@@ -4,10 +4,13 @@ import ./braid { Braider }
 import ./game { Game }
 import ./lens { Lens }
 
-pub type Advice = order | measure | mark | name | next_braid | hand_in
+pub type Advice = order | measure | mark | name | next_braid | practice | hand_in
 
 pub fn advise(game: Game, lens: Lens) -> Advice {
-  if game.markings.all(marking => marking.first_unnamed() is none) { return :hand_in }
+  if game.markings.all(marking => marking.first_unnamed() is none) {
+    return if game.is_practice() { :practice } else { :hand_in }
+  }
+
   if needs_samples(game) { return :order }
 
   marking = game.markings[lens.braid]

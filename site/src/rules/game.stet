@@ -90,6 +90,15 @@ pub fn Game.is_over(self) -> Bool { @verdict is not none }
 
 pub fn Game.samples_left(self) -> Int { @challenge.id.level.sample_budget - @samples.size }
 
+// The rival can't tell apart two students that it has never seen, so beating it then shows nothing.
+pub fn Game.is_practice(self) -> Bool {
+  claim result == every one in @samples { every other in @samples { one.braider == other.braider } }
+
+  not has_two_students(@samples.map(sample => sample.braider))
+}
+
+pub fn has_two_students(asked: [Braider]) -> Bool { asked.any(braider => braider != asked[0]) }
+
 // Does nothing once the samples have run out or the game is over.
 pub fn Game.order(edit self, braider: Braider, setting: Setting) {
   claim identical(self, Game { ..old self, samples: @samples })

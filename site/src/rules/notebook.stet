@@ -3,7 +3,7 @@
 import json { Json }
 import ./braid { Braider, Setting }
 import ./challenge { ChallengeId }
-import ./game { Game, Markings, Outcome }
+import ./game { Game, Markings, Outcome, has_two_students }
 import ./lens { Lens }
 
 pub const most_pages = 50
@@ -11,7 +11,7 @@ pub const most_pages = 50
 pub data Order { braider: Braider, setting: Setting }
 Order is Json
 
-// `outcome` is none until the answer has been handed in.
+// `outcome` is none until the answer has been handed in. A practice game has one too.
 pub data Page {
   id: ChallengeId,
   orders: List<Order>,
@@ -57,12 +57,19 @@ spec fn fits(lens: Lens, game: Game) -> Bool {
   every index, flags in lens.measured { flags.size == game.braid(index).crossings.size }
 }
 
+// A game that's opened gets no more samples than its level allows, whatever its page says.
+fn Page.is_practice(self) -> Bool {
+  orders = @orders[..min(@orders.size, @id.level.sample_budget)]
+  not has_two_students(orders.map(order => order.braider))
+}
+
 // Saved text can be edited, so whatever doesn't fit the challenge is left out.
 pub fn Page.replay(self) -> (Game, Lens) {
   claim result.0.id() == @id and fits(result.1, result.0)
   claim has_ordered(result.0, @orders[..min(@orders.size, @id.level.sample_budget)])
   claim if result.0.fits(@markings) { result.0.markings == @markings }
   claim if fits(@lens, result.0) { result.1 == @lens }
+  claim result.0.is_practice() == @is_practice()
   claim result.0.is_over()
     == (@outcome is not none
       and every marking in result.0.markings { marking.answer() is not none })
@@ -109,7 +116,6 @@ pub fn Notebook.write(edit self, take page: Page) {
   if @pages.size > most_pages { @pages.remove_range(0, @pages.size - most_pages) }
 }
 
-// A game that's opened gets no more samples than its level allows, whatever its page says.
 spec fn has_seen_two_students(page: Page) -> Bool {
   orders = page.orders[..min(page.orders.size, page.id.level.sample_budget)]
   any one in orders {
@@ -120,5 +126,5 @@ spec fn has_seen_two_students(page: Page) -> Bool {
 pub fn Notebook.tally(self, outcome: Outcome) -> Size {
   claim result == @pages.count(page => page.outcome == outcome and has_seen_two_students(page))
 
-  @pages.count(page => page.outcome == outcome)
+  @pages.count(page => page.outcome == outcome and not page.is_practice())
 }

@@ -55,7 +55,8 @@ test "saved marks that are out of order can't be read" {
 test "the notebook has one page for a challenge, and drops the one that was played longest ago" {
   var notebook = Notebook {}
   for number in 1..=50 { notebook.write(blank_page(number)) }
-  notebook.write(Page { ..blank_page(1), outcome: :won })
+  orders = [Order { braider: :noor, setting }, Order { braider: :zuri, setting }]
+  notebook.write(Page { ..blank_page(1), orders, outcome: :won })
   notebook.write(blank_page(51))
   expect notebook.pages.size == 50 and notebook.pages[0].id.number == 3
   expect notebook.page_for(first_challenge)?.outcome == :won

@@ -1,9 +1,11 @@
 .banner { display: flex; flex-wrap: wrap; align-items: center; justify-content: flex-end; gap: 8px 16px; min-height: 64px; padding: 8px 12px 8px 18px }
 .banner.over { border-color: var(--brass); background: linear-gradient(100deg, #4a3a22, var(--cloth) 70%) }
 
-.result { display: flex; flex: 1 1 auto; flex-wrap: wrap; align-items: baseline; gap: 0 22px }
+.result { display: flex; flex: 1 1 260px; flex-wrap: wrap; align-items: baseline; gap: 0 22px }
 .result h2 { font-size: 1.6rem; font-weight: 500; letter-spacing: 0 }
 .result b { color: var(--brass); font-family: var(--font-heading); font-size: 1.6rem }
+
+.why { flex-basis: 100%; color: var(--faint); font-size: .9rem }
 
 .coach { flex: 1 1 260px }
 .coach h2 { color: var(--brass); font-size: 1.2rem; line-height: 1.25 }

@@ -10,13 +10,15 @@ live advice = advise(play.game, play.lens)
 pub view Banner() {
   <section class="panel banner" class.over={play.game.is_over()} aria-label="Progress">
     if play.game.verdict is some(verdict) {
-      <Result score={verdict.score()}/>
+      <Result score={verdict.score()} is_practice={play.game.is_practice()}/>
       <button class="primary" on.click={session.new_challenge(play.game.id().level)}>
         "Another hairstyle"
       </button>
     } else {
       <Coach/>
-      <button class.primary={@advice == :hand_in} on.click={hand_in()}>"Hand in my answer"</button>
+      <button class.primary={@advice is :practice | :hand_in} on.click={hand_in()}>
+        "Hand in my answer"
+      </button>
     }
   </section>
 }
@@ -24,7 +26,7 @@ pub view Banner() {
 view Coach() {
   <div class="coach" role="status">
     <h2>{title(@advice)}</h2>
-    <p>
+    <p class.warning={@advice == :practice}>
       {hint(@advice)}
       if @advice == :order {
         " "
@@ -37,12 +39,12 @@ view Coach() {
 }
 
 table title(advice: Advice) -> Str {
-  :order      => "Three students braided this. Who did what?"
-  :measure    => "Measure the braid"
-  :mark       => "Find the handovers"
-  :name       => "Name each stretch"
-  :next_braid => "Any more handovers here?"
-  :hand_in    => "Every crossing has a name"
+  :order                => "Three students braided this. Who did what?"
+  :measure              => "Measure the braid"
+  :mark                 => "Find the handovers"
+  :name                 => "Name each stretch"
+  :next_braid           => "Any more handovers here?"
+  :practice or :hand_in => "Every crossing has a name"
 }
 
 table hint(advice: Advice) -> Str {
@@ -51,6 +53,7 @@ table hint(advice: Advice) -> Str {
   :mark       => "Put the lens where the dots jump to a new level, and mark a handover."
   :name       => "Put the lens on a stretch. Whose lines lie nearest to its gray bars?"
   :next_braid => "A braid has three to five turns. When you're content, press on another braid."
+  :practice   => "This would be a practice game. To count, it needs samples from at least two students."
   :hand_in    => "Hand it in when you're ready, and see how a statistical reading does."
 }
 
@@ -64,9 +67,11 @@ fn hand_in() {
   }
 }
 
-view Result(score: Score) {
+view Result(score: Score, is_practice: Bool) {
   <div class="result" role="status">
-    <h2>{headline(score)}</h2>
+    <h2>
+      if is_practice { "A practice game." } else { {headline(score)} }
+    </h2>
     <p>
       "You "
       <b>"{score.player}"</b>
@@ -74,6 +79,11 @@ view Result(score: Score) {
       <b>"{score.rival}"</b>
       " · of {score.out_of} crossings"
     </p>
+    if is_practice {
+      <p class="why">
+        "It doesn't count: with samples from fewer than two students, the rival can't tell them apart."
+      </p>
+    }
   </div>
 }
 

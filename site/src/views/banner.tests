@@ -37,6 +37,7 @@ test "the help opens and closes, and the game hears no keys meanwhile" {
   tab = open_game()
   tab.click("How to play")
   expect tab.is_visible("Back to the braids")
+  expect tab.has_text(css(".help"), "samples from fewer than two students")
   for key in ["right", "a", "escape"] { tab.press(key) }
   expect not tab.is_visible("Back to the braids")
   expect position(tab) == "Braid 1, crossing 3 of 48" and tab.is_disabled("Undo")

@@ -39,6 +39,11 @@ pub view Help(on.close) {
       </li>
     </ol>
     <p>
+      <b>"Practice: "</b>
+      "a game that's handed in with samples from fewer than two students is scored, but is left "
+      "out of your tally. The rival can't tell apart two students that it has never seen."
+    </p>
+    <p>
       <b>"What the rival doesn't know: "</b>
       "everyone works on every braid, a braid has three to five turns, and no turn is shorter than "
       "{shortest_turn} crossings."

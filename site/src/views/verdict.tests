@@ -36,21 +36,40 @@ test "the scores count the crossings that each side got right" {
   expect tab.is_visible("The rival read it better.")
 }
 
-// With no samples the rival says Amara everywhere, and she made 30 crossings. So does the player
-// here, but for what the keys do: the first braid's tip is Noor's, and the second's is Amara's.
+// Orders the samples of `finish_game`, and marks the first `right` crossings with their real
+// braiders and all the rest with another.
+fn play_for_score(tab: BrowserTab, right: Int) {
+  for name in ["Amara", "Noor", "Zuri"] { tab.click("Ask {name}") }
+
+  challenge = secrets()
+  var done = 0
+  for braid in 0..3 {
+    var hands = challenge.hands(braid).map(it => it)
+    for edit braider in hands {
+      if done >= right { braider = Braider.all[(Int(braider) + 1) % 3] }
+      done += 1
+    }
+
+    mark_as(tab, braid, hands)
+  }
+
+  tab.click("Hand in my answer")
+}
+
 test "one crossing wins, draws or loses a game, and it's saved that way" {
-  (keys, score, headline, tally) = each(
-    ("end m n", "31", "You out-read the rival!", "1 won, 0 drawn, 0 lost"),
-    ("end m a", "30", "A dead heat.", "0 won, 1 drawn, 0 lost"),
-    ("down end m n", "29", "The rival read it better.", "0 won, 0 drawn, 1 lost"),
+  set_time_limit(3m)
+  (lead, headline, tally) = each(
+    (1, "You out-read the rival!", "1 won, 0 drawn, 0 lost"),
+    (0, "A dead heat.", "0 won, 1 drawn, 0 lost"),
+    (-1, "The rival read it better.", "0 won, 0 drawn, 1 lost"),
   )
 
   tab = open_game()
-  for key in "a down a down a up up {keys}".words() { tab.press(key) }
-  tab.click("Hand in my answer")
+  rival = [0, 1, 2].sum(rival_score)
+  play_for_score(tab, rival + lead)
   for is_reloaded in [false, true] {
     if is_reloaded { tab.reload() }
-    expect tab.texts(css(".result b")) == [score, "30"] and tab.is_visible(headline)
+    expect tab.texts(css(".result b")) == ["{rival + lead}", "{rival}"] and tab.is_visible(headline)
     expect tab.texts(css(".tally")) == ["Your recent games: {tally}."]
   }
 }
@@ -58,12 +77,24 @@ test "one crossing wins, draws or loses a game, and it's saved that way" {
 test "the true answer gets every crossing, and wins" {
   set_time_limit(2m)
   tab = open_game()
+  play_for_score(tab, 144)
+  expect tab.texts(css(".result b")) == ["144", "{[0, 1, 2].sum(rival_score)}"]
+  expect tab.is_visible("Every crossing right!")
+  expect tab.texts(css(".tally")) == ["Your recent games: 1 won, 0 drawn, 0 lost."]
+}
+
+test "even the true answer is practice without samples" {
+  set_time_limit(2m)
+  tab = open_game()
   challenge = secrets()
   for braid in 0..3 { mark_as(tab, braid, challenge.hands(braid)) }
   tab.click("Hand in my answer")
-  expect tab.texts(css(".result b")) == ["144", "30"] and tab.is_visible("Every crossing right!")
-  expect tab.texts(css(".tally")) == ["Your recent games: 1 won, 0 drawn, 0 lost."]
+  expect tab.texts(css(".result :is(h2, b)")) == ["A practice game.", "144", "30"]
+  expect tab.texts(css(".tally")) == ["Your recent games: 0 won, 0 drawn, 0 lost."]
 }
+
+const practice_warning =
+  "This would be a practice game. To count, it needs samples from at least two students."
 
 fn give_everything_to(tab: BrowserTab, key: Str) {
   for step in [key, "down", key, "down", key] { tab.press(step) }
@@ -71,13 +102,37 @@ fn give_everything_to(tab: BrowserTab, key: Str) {
 
 test "a win over a rival that has seen no samples is practice, and isn't in the tally" {
   tab = open_game(address: seniors_77)
+  expect not tab.is_visible(practice_warning)
   give_everything_to(tab, "n")
+  expect tab.is_visible(practice_warning)
   tab.click("Hand in my answer")
   for is_reloaded in [false, true] {
     if is_reloaded { tab.reload() }
     expect tab.texts(css(".tally")) == ["Your recent games: 0 won, 0 drawn, 0 lost."]
     expect tab.texts(css(".result :is(h2, b)")) == ["A practice game.", "57", "33"]
+    expect tab.has_text(css(".result"), "with samples from fewer than two students")
   }
+}
+
+test "a game counts once it has samples from two students, and not for two from one" {
+  (names, result, lost) = each(
+    ("Noor", "A practice game. 33 53", 0),
+    ("Noor Noor", "A practice game. 33 53", 0),
+    ("Noor Zuri", "The rival read it better. 33 82", 1),
+  )
+
+  tab = open_game(address: seniors_77)
+  for name in names.words() {
+    tab.click("Ask {name}")
+    wait(1s)
+  }
+
+  give_everything_to(tab, "a")
+  expect tab.is_visible(practice_warning) == (lost == 0)
+  tab.click("Hand in my answer")
+  expect tab.texts(css(".result :is(h2, b)")).join(" ") == result
+    and tab.count(css(".why")) == 1 - lost
+  expect tab.texts(css(".tally")) == ["Your recent games: 0 won, 0 drawn, {lost} lost."]
 }
 
 test "an answer with a gap isn't taken, and the lens goes to the gap" {
