@@ -1,5 +1,7 @@
-import test_tabs { css }
-import ../helpers { open_game, point_at_crossing, position, put_lens, secrets, stage, x_of, y_of }
+import test_tabs { BrowserTab, css }
+import ../helpers {
+  open_game, point_at_crossing, position, put_lens, secrets, seniors_77, stage, x_of, y_of,
+}
 import ../rules/braid
 
 with test_tabs
@@ -78,4 +80,30 @@ test "the arrow keys leave the lens alone while they choose a sample's setting" 
   tab.click("slow, fine")
   tab.press("right")
   expect tab.is_checked("slow, medium") and position(tab) == "Braid 1, crossing 3 of 48"
+}
+
+// How much of the bright ink lies on a line through the first braid's caption, from `left` to
+// `right`. Ink that's under the lens, or mixed with its colors, doesn't count.
+fn caption_ink(tab: BrowserTab, left: F64, right: F64) -> Int {
+  y = y_of(tab, 0, 0.14)
+  var total = 0
+  for x in left.to_int_clamped()..right.to_int_clamped() {
+    color = tab.color_at(stage(), F64(x), y)
+    if (color.r - 244).abs() + (color.g - 237).abs() + (color.b - 225).abs() < 20 {
+      total += color.a
+    }
+  }
+
+  total
+}
+
+test "all of a braid's caption shows when the lens is at its tip" {
+  set_time_limit(3m)
+  (width, height) = each((1400, 900), (390, 800))
+  tab = open_game(address: seniors_77)
+  tab.resize(width, height)
+  right = tab.bounding_box(stage()).width
+  whole = caption_ink(tab, right - 160.0, right)
+  tab.press("end")
+  expect whole > 5000 and (caption_ink(tab, 0.0, right) - whole).abs() < whole / 20
 }
