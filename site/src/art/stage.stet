@@ -1,4 +1,5 @@
 // What lies over the hairstyle: the captions, the marks and the lens.
+import browser
 import ../rules/game { Markings, Review, Verdict }
 import ../rules/lens { Lens }
 import ./colors { faint, ink }
@@ -13,7 +14,14 @@ pub data Stage { style: Hairstyle, lens: Lens, markings: Markings, verdict: Verd
 pub fn paint_stage(pen: Pen, extent: Extent, stage: Stage) {
   laid = tracks(stage.style.braids, extent.width)
   for index, track in laid {
-    draw_caption(pen, extent, stage, index)
+    caption = caption_for(extent, stage, index)
+    write(
+      pen,
+      caption.text,
+      caption.at,
+      if index == stage.lens.braid { ink } else { faint },
+      align: caption.align,
+    )
     draw_needles(
       pen,
       track,
@@ -35,15 +43,22 @@ pub fn paint_stage(pen: Pen, extent: Extent, stage: Stage) {
 
 fn draw_lens(pen: Pen, extent: Extent, stage: Stage, track: Track) {
   index = stage.lens.braid
-  center = Point { x: track.middle_of(stage.lens.crossing), y: braid_y(extent, index) }
-  radius = min(extent.height / 9.6, extent.width / 15.0)
+  (center, radius) = lens_circle(extent, stage.lens, track)
   draw_loupe(pen, center, radius, () => draw_braid(pen, extent, stage.style, index, track))
 }
 
-fn draw_caption(pen: Pen, extent: Extent, stage: Stage, index: Int) {
-  caption = "Braid {index + 1} · {stage.style.braids[index].setting.label()}"
+// The lens's center and radius. `track` is that of the braid under it.
+fn lens_circle(extent: Extent, lens: Lens, track: Track) -> (Point, F64) {
+  center = Point { x: track.middle_of(lens.crossing), y: braid_y(extent, lens.braid) }
+  (center, min(extent.height / 9.6, extent.width / 15.0))
+}
+
+data Caption { text: Text, at: Point, align: CanvasTextAlign }
+
+fn caption_for(extent: Extent, stage: Stage, index: Int) -> Caption {
+  text = "Braid {index + 1} · {stage.style.braids[index].setting.label()}"
   at = Point { x: extent.width - 14.0, y: braid_y(extent, index) - extent.height * 0.098 }
-  write(pen, caption, at, if index == stage.lens.braid { ink } else { faint }, align: :right)
+  Caption { text, at, align: :right }
 }
 
 fn draw_ribbon(pen: Pen, extent: Extent, stage: Stage, index: Int, track: Track) {
