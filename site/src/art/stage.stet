@@ -9,12 +9,15 @@ import ./loupe { draw_loupe }
 import ./pen { Extent, Pen, Point, write }
 import ./ribbon { draw_attempt, draw_marking, draw_needles }
 
+// The width of the longest caption, and a little to spare.
+const caption_room = 155.0
+
 pub data Stage { style: Hairstyle, lens: Lens, markings: Markings, verdict: Verdict? }
 
 pub fn paint_stage(pen: Pen, extent: Extent, stage: Stage) {
   laid = tracks(stage.style.braids, extent.width)
   for index, track in laid {
-    caption = caption_for(extent, stage, index)
+    caption = caption_for(extent, stage, index, track)
     write(
       pen,
       caption.text,
@@ -55,9 +58,18 @@ fn lens_circle(extent: Extent, lens: Lens, track: Track) -> (Point, F64) {
 
 data Caption { text: Text, at: Point, align: CanvasTextAlign }
 
-fn caption_for(extent: Extent, stage: Stage, index: Int) -> Caption {
+// A caption is over its braid's tip, and goes to the root when the lens comes near. On a phone both
+// ends are near the middle, so it takes the farther one.
+fn caption_for(extent: Extent, stage: Stage, index: Int, track: Track) -> Caption {
   text = "Braid {index + 1} · {stage.style.braids[index].setting.label()}"
-  at = Point { x: extent.width - 14.0, y: braid_y(extent, index) - extent.height * 0.098 }
+  at = Point { x: extent.width - 14.0, y: braid_y(extent, index) - extent.height * 0.103 }
+  if index == stage.lens.braid {
+    (center, radius) = lens_circle(extent, stage.lens, track)
+    if center.x > max(at.x - caption_room - radius, extent.width / 2.0) {
+      return Caption { text, at: Point { ..at, x: track.start() }, align: :left }
+    }
+  }
+
   Caption { text, at, align: :right }
 }
 

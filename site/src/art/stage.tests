@@ -35,7 +35,7 @@ test "every caption is on the stage and clear of the lens, wherever that is, at 
         stage.lens.place(braid, crossing)
         (center, radius) = lens_circle(extent, stage.lens, laid[braid])
         for index in 0..3 {
-          expect_readable(caption_for(extent, stage, index), extent, center, radius)
+          expect_readable(caption_for(extent, stage, index, laid[index]), extent, center, radius)
         }
       }
     }
