@@ -1,7 +1,7 @@
 import random
 import test_tabs { BrowserTab, css }
 import ../art/layout { tracks }
-import ../helpers { first_id, open_game, put_lens, ribbon, stage, x_of, y_of }
+import ../helpers { first_id, open_game, put_lens, ribbon, seniors_77, stage, x_of, y_of }
 import ../rules/game { Game }
 
 with test_tabs
@@ -35,6 +35,12 @@ test "there's no handover at the root" {
   tab = open_game()
   for key in ["home", "m"] { tab.press(key) }
   expect tab.is_disabled("Mark handover") and question(tab) == "Who did 1–48?"
+}
+
+test "a stretch of one crossing is asked about by its one number" {
+  tab = open_game(address: seniors_77)
+  for key in ["end", "m"] { tab.press(key) }
+  expect question(tab) == "Who did 56?"
 }
 
 // The x of the edge between this crossing and the one before it, to within a pixel or two.
