@@ -62,6 +62,16 @@ fn open_with_pins(crossings: [Int]) -> BrowserTab {
   tab
 }
 
+test "the question fits a stretch of one, two or more crossings, at the root, the tip or between" {
+  tab = open_with_pins([1, 3, 20, 21, 47])
+  for (crossing, span) in [
+    (0, "1"), (2, "2–3"), (3, "4–20"), (20, "21"), (46, "22–47"), (47, "48"),
+  ] {
+    put_lens(tab, 0, crossing)
+    expect question(tab) == "Who did {span}?"
+  }
+}
+
 test "a pin can be dragged up to its neighbor, and the whole drag is one step to undo" {
   tab = open_with_pins([10, 30])
   point_at_edge(tab, 10)
