@@ -26,7 +26,9 @@ view Stepper() {
 
 view Marker() {
   live stretch = play.marking.stretches[play.stretch_index]
-  live span = "{@stretch.start + 1}–{play.marking.end_of(play.stretch_index)}"
+  live first = @stretch.start + 1
+  live last = play.marking.end_of(play.stretch_index)
+  live span = if @first == @last { "{@first}" } else { "{@first}–{@last}" }
 
   <button
     class="small handover"

@@ -80,11 +80,11 @@ test "a pin can be dragged up to its neighbor, and the whole drag is one step to
   expect question(tab) == "Who did 16–30?"
   point_at_edge(tab, 40)
   tab.pointer_up()
-  expect question(tab) == "Who did 30–30?"
+  expect question(tab) == "Who did 30?"
   tab.click("Undo")
   expect question(tab) == "Who did 11–30?"
   tab.click("Redo")
-  expect question(tab) == "Who did 30–30?" and tab.is_disabled("Redo")
+  expect question(tab) == "Who did 30?" and tab.is_disabled("Redo")
 }
 
 test "a key that removes the pin in the middle of a drag ends the drag" {
