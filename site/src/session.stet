@@ -3,7 +3,7 @@ import router
 import storage
 import widgets/toasts
 import ./play
-import ./rules/challenge { ChallengeId, Level, Number, first_challenge, last_number }
+import ./rules/challenge { ChallengeId, Level, Number, first_challenge, last_number, other_number }
 import ./rules/game { Game }
 import ./rules/lens { Lens }
 import ./rules/notebook { Notebook, Page }
@@ -107,7 +107,10 @@ fn catch_up() {
 }
 
 pub fn new_challenge(level: Level) {
-  // Counting on from the present number never gives that one again.
-  number = (play.game.id().number + Random.below(last_number - 1)) % last_number + 1
+  // There's one roll, with a side for each of the other numbers.
+  claim Random.below.calls.size == 1
+  claim before Random.below(sides) { sides == last_number - 1 }
+
+  number = other_number(play.game.id().number, Random.below(last_number - 1))
   router.push(address_of(ChallengeId { number, level }))
 }

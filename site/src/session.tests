@@ -100,6 +100,23 @@ test "a new challenge starts clean, with nothing to undo" {
   expect position(tab).starts_with("Braid 1, crossing 3 of") and tab.is_disabled("Undo")
 }
 
+test "twenty new challenges never repeat the last, and are spread over all the numbers" {
+  set_time_limit(3m)
+  tab = open_game()
+  var numbers: List<Int> = [1]
+  for _ in 0..20 {
+    tab.click("New challenge")
+    tab.click("Seniors")
+    number = title(tab).strip_prefix("Seniors, no. ")?.to_int() else panic("it has no number")
+    expect numbers.last() != number
+    numbers.push(number)
+  }
+
+  for quarter in 0..4 {
+    expect numbers[1..].any(number => number / 25_000 == quarter)
+  }
+}
+
 test "each challenge's grid starts on its own first braid" {
   tab = open_game()
   tab.click("New challenge")

@@ -29,6 +29,20 @@ pub fn ChallengeId.label(self) -> Text { "{@level.label}, no. {@number}" }
 
 pub const first_challenge = ChallengeId { number: 1, level: :beginners }
 
+// Counting on from the present number never gives that one again.
+pub fn other_number(present: Number, roll: Int) -> Number {
+  require 0 <= roll < last_number - 1
+  claim result != present
+
+  (present + roll) % last_number + 1
+}
+
+// There are as many rolls as other numbers, so each of those comes from exactly one.
+pub proof fn no_number_is_favored(present: Number, one: Int, other: Int) {
+  require 0 <= one < other < last_number - 1
+  claim other_number(present, one) != other_number(present, other)
+}
+
 pub type Students = [Habits; 3]
 
 // A finished braid, with the secret of who made each crossing.
