@@ -92,7 +92,9 @@ pub fn Game.samples_left(self) -> Int { @challenge.id.level.sample_budget - @sam
 
 // The rival can't tell apart two students that it has never seen, so beating it then shows nothing.
 pub fn Game.is_practice(self) -> Bool {
-  claim result == every one in @samples { every other in @samples { one.braider == other.braider } }
+  claim result == every one in @samples {
+    every other in @samples { one.braider == other.braider }
+  }
 
   not has_two_students(@samples.map(sample => sample.braider))
 }
