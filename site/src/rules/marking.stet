@@ -2,13 +2,15 @@
 import json { Json }
 import ./braid { Braider }
 
-// A stretch runs from its start up to the next one's, or to the tip.
-pub data Stretch { start: Int, braider: Braider? = none }
+// A stretch runs from its start up to the next one's, or to the tip. If the player is sure of its
+// name, the chart's lines learn from it.
+pub data Stretch { start: Int, braider: Braider? = none, is_sure: Bool = false }
 Stretch is Json
 
 pub type Marking { pub readonly size: Size, pub readonly stretches: List<Stretch> }
   claim @stretches.size >= 1 and @stretches[0].start == 0
   claim every stretch in @stretches { 0 <= stretch.start < @size }
+  claim every stretch in @stretches { stretch.braider is not none or not stretch.is_sure }
   // allow(slow-guard): a saved marking has at most one stretch for each of a braid's 56 crossings.
   claim every later in 0..@stretches.size {
     every earlier in 0..later { @stretches[earlier].start < @stretches[later].start }
@@ -49,23 +51,55 @@ pub fn Marking.braider_at(self, crossing: Int) -> Braider? {
   @stretches[@stretch_at(crossing)].braider
 }
 
+pub fn Marking.is_sure_at(self, crossing: Int) -> Bool {
+  require 0 <= crossing < @size
+  claim every index, stretch in @stretches {
+    if stretch.start <= crossing < @end_of(index) { result == stretch.is_sure }
+  }
+
+  @stretches[@stretch_at(crossing)].is_sure
+}
+
 pub fn Marking.has_handover_at(self, crossing: Int) -> Bool {
   claim result == (0 < crossing < @size and @stretch_at(crossing - 1) != @stretch_at(crossing))
 
   crossing > 0 and @stretches.any(stretch => stretch.start == crossing)
 }
 
-// Names the stretch that holds this crossing.
+// Names the stretch that holds this crossing. It stays sure only if it had that name already.
 pub fn Marking.name(edit self, crossing: Int, braider: Braider) {
   require 0 <= crossing < @size
   claim @size == old @size and @stretches.size == old @stretches.size
   claim every index, stretch in old @stretches {
     @stretches[index]
-      == if index == old @stretch_at(crossing) { Stretch { ..stretch, braider } } else { stretch }
+      == if index == old @stretch_at(crossing) {
+        Stretch { ..stretch, braider, is_sure: stretch.is_sure and stretch.braider == braider }
+      } else {
+        stretch
+      }
   }
 
   index = @stretch_at(crossing)
+  if @stretches[index].braider != braider { @stretches[index].is_sure = false }
   @stretches[index].braider = braider
+}
+
+// Turns the stretch that holds this crossing sure, or back. One that has no name stays as it is.
+pub fn Marking.toggle_sure(edit self, crossing: Int) {
+  require 0 <= crossing < @size
+  claim @size == old @size and @stretches.size == old @stretches.size
+  claim every index, stretch in old @stretches {
+    @stretches[index]
+      == if index == old @stretch_at(crossing) and stretch.braider is not none {
+        Stretch { ..stretch, is_sure: not stretch.is_sure }
+      } else {
+        stretch
+      }
+  }
+
+  index = @stretch_at(crossing)
+  if @stretches[index].braider is none { return }
+  @stretches[index].is_sure = not @stretches[index].is_sure
 }
 
 // Marks that someone takes over at this crossing, or takes that mark away. A new stretch has no
@@ -100,11 +134,40 @@ pub fn Marking.toggle_handover(edit self, crossing: Int) {
     }
   }
 
+  // What follows a new handover isn't sure. Joined stretches are sure if both were, with one name.
+  claim if crossing > 0 and not old @has_handover_at(crossing) {
+    every at in 0..@size {
+      @is_sure_at(at) == (old @is_sure_at(at) and not (crossing <= at < end))
+    }
+  }
+
+  claim if old @has_handover_at(crossing) {
+    every at in 0..@size {
+      @is_sure_at(at)
+        == if @stretch_at(at) != @stretch_at(crossing) {
+          old @is_sure_at(at)
+        } else {
+          old @is_sure_at(crossing - 1)
+            and old @is_sure_at(crossing)
+            and old @braider_at(crossing - 1) == old @braider_at(crossing)
+        }
+    }
+  }
+
+  // The lines never learn from a crossing, or under a name, that the player hadn't been sure of.
+  claim every at in 0..@size {
+    if @is_sure_at(at) {
+      old @is_sure_at(at) and @braider_at(at) == old @braider_at(at)
+    }
+  }
+
   if crossing == 0 { return }
   index = @stretch_at(crossing)
   if @stretches[index].start == crossing {
     removed = @stretches.remove(index)
-    if @stretches[index - 1].braider is none { @stretches[index - 1].braider = removed.braider }
+    edit joined = @stretches[index - 1]
+    joined.is_sure = joined.is_sure and removed.is_sure and joined.braider == removed.braider
+    if joined.braider is none { joined.braider = removed.braider }
   } else {
     @stretches.insert(index + 1, Stretch { start: crossing })
   }
@@ -116,6 +179,7 @@ pub fn Marking.move_handover(edit self, index: Int, to: Int) {
   claim @size == old @size and @stretches.size == old @stretches.size
   claim every i, stretch in old @stretches {
     @stretches[i].braider == stretch.braider
+      and @stretches[i].is_sure == stretch.is_sure
       and (i == index or @stretches[i].start == stretch.start)
   }
 

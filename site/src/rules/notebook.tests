@@ -13,6 +13,7 @@ test "a game comes back from its saved text just as it was" (
   id: ChallengeId,
   orders: List<Order>,
   is_over: Bool,
+  is_sure: Bool,
 ) {
   var game = Game(id), lens = Lens(game.braids())
   for order in orders { game.order(order.braider, order.setting) }
@@ -20,6 +21,7 @@ test "a game comes back from its saved text just as it was" (
   var markings = copy game.markings
   for edit marking in markings {
     marking.name(0, :zuri)
+    if is_sure { marking.toggle_sure(0) }
     marking.toggle_handover(17)
     if is_over { marking.name(17, :noor) }
   }
@@ -50,6 +52,12 @@ test "a page that was tampered with gives no extra samples, stray marks or early
 test "saved marks that are out of order can't be read" {
   expect json.try_decode<Marking>(`{"size":9,"stretches":[{"start":0},{"start":4}]}`) is not none
   expect json.try_decode<Marking>(`{"size":9,"stretches":[{"start":4},{"start":0}]}`) is none
+}
+
+test "a saved stretch that's sure can't be read without its name" {
+  named = `{"size":9,"stretches":[{"start":0,"braider":"noor","is_sure":true}]}`
+  expect json.try_decode<Marking>(named)?.is_sure_at(0) == true
+  expect json.try_decode<Marking>(named.replace(`"braider":"noor",`, "")) is none
 }
 
 test "the notebook has one page for a challenge, and drops the one that was played longest ago" {
