@@ -9,6 +9,7 @@ pub type Action =
   | toggle_handover
   | nudge_pin(Int)
   | name(Braider)
+  | toggle_sure
   | undo
   | redo
 
@@ -25,6 +26,7 @@ pub const commands: List<Command<Action>> = [
   Command { id: :name(:amara), label: "Amara did this stretch", keys: "a" },
   Command { id: :name(:noor), label: "Noor did this stretch", keys: "n" },
   Command { id: :name(:zuri), label: "Zuri did this stretch", keys: "z" },
+  Command { id: :toggle_sure, label: "I'm sure of this stretch, or no longer", keys: "s" },
   Command { id: :undo, label: "Undo a mark", keys: "mod+z" },
   Command { id: :redo, label: "Redo a mark", keys: "mod+shift+z" },
 ]
@@ -35,6 +37,7 @@ pub fn run(chosen: Action) {
     :change_braid(by) => play.change_braid(by)
     :toggle_handover => play.toggle_handover()
     :name(braider) => play.name(braider)
+    :toggle_sure => play.toggle_sure()
     :nudge_pin(by) => play.nudge_pin(by)
     :undo => play.undo()
     :redo => play.redo()

@@ -110,3 +110,9 @@ pub fn expected_reading(braid: Int) -> Reading {
   challenge = secrets()
   read_braid(finished_samples(), challenge.braid(braid))
 }
+
+pub fn press_all(tab: BrowserTab, keys: Str) {
+  for key in keys.words() { tab.press(key) }
+}
+
+pub fn is_sure(tab: BrowserTab) -> Bool { tab.attribute("I'm sure", "aria-pressed") == "true" }

@@ -101,6 +101,11 @@ pub fn name(braider: Braider) {
   as_one_step(() => change_marking(it => it.name(crossing, braider)))
 }
 
+pub fn toggle_sure() {
+  crossing = @lens.crossing
+  as_one_step(() => change_marking(it => it.toggle_sure(crossing)))
+}
+
 pub fn undo() {
   let_go()
   var markings = copy @game.markings

@@ -1,7 +1,7 @@
 // The ribbons below each braid, which show the player's marks and later how both sides did.
 import browser
 import ../rules/braid { Braider }
-import ../rules/marking { Marking }
+import ../rules/marking { Marking, Stretch }
 import ./colors { brass, cloth, color_of, faint, ink }
 import ./layout { Track }
 import ./pen { Pen, Point, fill_circle, stroke_line, stroke_path, write }
@@ -13,28 +13,44 @@ const cell_height = 12.0
 pub fn draw_marking(pen: Pen, track: Track, y: F64, marking: Marking, chosen: Int?) {
   for index, stretch in marking.stretches {
     (left, right) = (track.edges[stretch.start], track.edges[marking.end_of(index)])
-    draw_band(pen, left, right, y, stretch.braider)
+    draw_band(pen, left, right, y, stretch)
     if chosen == index { stroke_path(pen, ink, 1.5) }
   }
+
+  draw_sure_rules(pen, track, y + 10.5, marking)
 
   for stretch in marking.stretches[1..] {
     draw_pinhead(pen, Point { x: track.edges[stretch.start], y })
   }
 }
 
+// A rule along each sure stretch shows even where pins hide the band, or no word would fit.
+pub fn draw_sure_rules(pen: Pen, track: Track, y: F64, marking: Marking) {
+  for index, stretch in marking.stretches {
+    if not stretch.is_sure { continue }
+    (left, right) = (track.edges[stretch.start], track.edges[marking.end_of(index)])
+    stroke_line(pen, Point { x: left + 0.5, y }, Point { x: right - 0.5, y }, ink, 2.5)
+  }
+}
+
 // This leaves the band's outline as the pen's path.
-fn draw_band(pen: Pen, left: F64, right: F64, y: F64, braider: Braider?) {
+fn draw_band(pen: Pen, left: F64, right: F64, y: F64, stretch: Stretch) {
+  braider = stretch.braider
   pen.begin_path()
   pen.round_rect(left + 1.0, y - ribbon_height / 2.0, right - left - 2.0, ribbon_height, [4.0])
   pen.fill_style = if braider is some(named) { color_of(named) } else { "#332e57" }
   pen.fill()
 
   center = Point { x: (left + right) / 2.0, y: y + 0.5 }
-  (long, short) = (braider?.label else "Whose?", braider?.initial() else "?")
-  if right - left > 12.0 {
-    color = if braider is none { faint } else { cloth }
-    write(pen, if right - left > 64.0 { long } else { short }, center, color, align: :center)
-  }
+  color = if braider is none { faint } else { cloth }
+  write(pen, band_label(stretch, right - left), center, color, align: :center)
+}
+
+fn band_label(stretch: Stretch, room: F64) -> Text {
+  (long, short) = (stretch.braider?.label else "Whose?", stretch.braider?.initial() else "?")
+  if stretch.is_sure and room > 96.0 { return "{long} · sure" }
+  if stretch.is_sure and room > 64.0 { return "{short} · sure" }
+  if room > 64.0 { long } else if room > 12.0 { short } else { "" }
 }
 
 fn draw_pinhead(pen: Pen, head: Point) {

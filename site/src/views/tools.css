@@ -19,6 +19,7 @@
 .name { border: 1px solid var(--student); background: none; color: var(--student); font-weight: 600 }
 .name:hover { background: #ffffff1a }
 .name[aria-pressed="true"] { background: var(--student); color: var(--night) }
+.sure[aria-pressed="true"] { background: var(--ink); color: var(--night) }
 
 .judgment { display: flex; flex-wrap: wrap; gap: 0 22px; margin: 0; padding: 0 6px; color: var(--faint); font-size: .9rem; list-style: none }
 .judgment li { margin: 0 }
@@ -26,6 +27,6 @@
 @container (width < 640px) {
   .tools button { min-height: 40px }
   .stepper, .names { flex: 1 0 100% }
-  .handover, .name { flex: 1 }
+  .handover, .name, .sure { flex: 1 }
   #stretch { text-align: left }
 }

@@ -73,6 +73,14 @@ view Marker() {
       </button>
     }
   </div>
+  <button
+    class="small sure"
+    aria-pressed={@stretch.is_sure}
+    disabled={@stretch.braider is none}
+    on.click={play.toggle_sure()}
+  >
+    <Icon name={if @stretch.is_sure { icons.square_check } else { icons.square }}/>"I'm sure"
+  </button>
 }
 
 view Judgment(review: Review) {

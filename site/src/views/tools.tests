@@ -1,7 +1,9 @@
 import random
 import test_tabs { BrowserTab, css }
 import ../art/layout { tracks }
-import ../helpers { first_id, open_game, put_lens, ribbon, seniors_77, stage, x_of, y_of }
+import ../helpers {
+  first_id, is_sure, open_game, press_all, put_lens, ribbon, seniors_77, stage, x_of, y_of,
+}
 import ../rules/game { Game }
 
 with test_tabs
@@ -249,4 +251,59 @@ test "a pin stops following the mouse when the page has lost the pointer" {
   tab.fire_event(stage(), "lostpointercapture")
   point_at_edge(tab, 40)
   expect question(tab) == "Who did 16–48?"
+}
+
+// Has "!" for each of these crossings of the first braid whose ribbon is underlined.
+fn underlines(tab: BrowserTab, crossings: [Int]) -> Text {
+  y = y_of(tab, 0, 0.85) + 10.5
+  crossings
+    .map(at => tab.color_at(stage(), x_of(tab, 0, at), y))
+    .map(color => if color.a == 255 and color.r == 244 and color.b == 225 { "!" } else { "." })
+    .join("")
+}
+
+test "the button and the key turn a named stretch sure and back, and its ribbon shows it" {
+  tab = open_with_pins([10, 30])
+  put_lens(tab, 0, 20)
+  tab.press("s")
+  expect tab.is_disabled("I'm sure") and not is_sure(tab) and underlines(tab, [12]) == "."
+  tab.press("n")
+  tab.click("I'm sure")
+  expect is_sure(tab) and underlines(tab, [9, 10, 29, 30]) == ".!!."
+  tab.press("s")
+  expect not is_sure(tab) and underlines(tab, [9, 10, 29, 30]) == "...."
+}
+
+test "on a phone, a sure stretch of one crossing shows, though its pins hide its band" {
+  tab = open_with_pins([20, 21])
+  tab.resize(390, 800)
+  press_all(tab, "left z s end")
+  expect underlines(tab, [19, 20, 21]) == ".!."
+}
+
+test "being sure is one step to undo, and undoing any move brings it back" {
+  set_time_limit(2m)
+  tab = open_with_pins([10])
+  press_all(tab, "s z s ctrl+z")
+  expect not is_sure(tab) and ribbon(tab, 0, [20]) == "Z"
+  tab.press("ctrl+shift+z")
+  for move in ["s", "a", "m", "right m"] {
+    expect is_sure(tab)
+    press_all(tab, move)
+    expect not is_sure(tab)
+    tab.press("ctrl+z")
+  }
+
+  tab.reload()
+  expect is_sure(tab) and underlines(tab, [5, 20]) == ".!"
+}
+
+test "the keys still work once the focused button has been disabled by an unnamed stretch" {
+  tab = open_with_pins([10])
+  tab.press("z")
+  tab.click("I'm sure")
+  press_all(tab, "left left")
+  expect tab.is_disabled("I'm sure")
+  press_all(tab, "right right")
+  expect is_sure(tab)
 }
