@@ -116,3 +116,16 @@ pub fn press_all(tab: BrowserTab, keys: Str) {
 }
 
 pub fn is_sure(tab: BrowserTab) -> Bool { tab.attribute("I'm sure", "aria-pressed") == "true" }
+
+// Each student's figures in the legend, and what they rest on.
+pub fn legend(tab: BrowserTab) -> List<Text> {
+  tab.texts(css(".legend .guide"))
+}
+
+// Ask everyone for quick and fine, measure braid 2, and give its first eight crossings to Zuri.
+pub fn open_with_zuris_stretch() -> BrowserTab {
+  tab = open_game(address: seniors_77)
+  for name in ["Amara", "Noor", "Zuri"] { tab.click("Ask {name}") }
+  press_all(tab, "down end home " + "right ".repeat(8) + "m left z")
+  tab
+}

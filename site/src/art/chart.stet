@@ -32,7 +32,7 @@ fn Row.y_of(self, points: F64) -> F64 {
 // A row's scale is set by the whole braid, so that the dots stay put as more are measured.
 fn Chart.row(self, measure: Measure, width: F64, height: F64) -> Row {
   shown = @crossings().map(crossing => F64(crossing.points(measure)))
-    + @guides.filter_map(guide => average(guide.crossings, measure))
+    + @guides.map(guide => guide.line(measure).points)
   (some(lowest), some(highest)) = (shown.min(), shown.max()) else panic("the braid is empty")
   Row {
     measure,
@@ -108,9 +108,9 @@ fn draw_frame(pen: Pen, extent: Extent, track: Track, row: Row) {
   }
 }
 
-// The line is dashed if the sample wasn't made in the same way as the braid.
+// The line is dashed if none of its evidence was made in the same way as the braid.
 fn draw_guide(pen: Pen, extent: Extent, track: Track, row: Row, guide: Guide) {
-  y = row.y_of(average(guide.crossings, row.measure) else panic("a guide has crossings"))
+  y = row.y_of(guide.line(row.measure).points)
   color = color_of(guide.braider)
 
   // Each initial has a column of its own, since two lines may nearly meet.

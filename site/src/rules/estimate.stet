@@ -16,6 +16,9 @@ pub type Estimate { mean: Weights, covariance: [Weights; 3] }
 // A bell curve for the next crossing.
 pub data Forecast { mean: F64, variance: F64 }
 
+// Where a student's crossings center, and the standard deviation of that. Both are in points.
+pub data Line { points: F64, doubt: F64 }
+
 pub fn Estimate.new(samples: [Sample], braider: Braider, measure: Measure) -> Estimate {
   var estimate = Estimate {
     mean: [0.0; 3],
@@ -42,6 +45,14 @@ pub fn Estimate.forecast(self, setting: Setting) -> Forecast {
   Forecast {
     mean: math.dot(@mean, inputs(setting)),
     variance: math.dot(@leverage(setting), inputs(setting)) + wobble * wobble,
+  }
+}
+
+// The doubt is only what the samples have left unknown, without the student's wobble.
+pub fn Estimate.line(self, setting: Setting) -> Line {
+  Line {
+    points: @forecast(setting).mean,
+    doubt: math.dot(@leverage(setting), inputs(setting)).sqrt(),
   }
 }
 

@@ -1,33 +1,48 @@
-// What the player has to compare a braid with. Unlike the rival's forecast, a guide is just the
-// samples, with no allowance for a different speed or thickness.
-import ./braid { Braider, Crossing, Sample, Setting }
+// What the player has to compare a braid with. A guide is fitted as the rival's forecast is, but it
+// also learns from the stretches that the player is sure of.
+import ./braid { Braid, Braider, Crossing, Measure, Sample, Setting }
+import ./challenge { BraidIndex, braid_count }
+import ./estimate { Estimate, Line }
+import ./game { Game }
+import ./lens { Lens }
 
-// One student's samples that come nearest to a braid's setting, taken together.
-pub data Guide {
-  braider: Braider,
-  settings: List<Setting>,
-  crossings: List<Crossing>,
-  is_exact: Bool,
+// One student's lines, in the order of `Measure.all`, and how many crossings they rest on. It's
+// exact if some of those were made like the braid.
+pub data Guide { braider: Braider, lines: List<Line>, crossings: Int, is_exact: Bool }
+
+pub fn Guide.line(self, measure: Measure) -> Line { @lines[Int(measure)] }
+
+// The guides for the braid under the lens. There's one for each student who has any evidence.
+pub fn guides_for(game: Game, lens: Lens) -> List<Guide> {
+  setting = game.braid(lens.braid).setting
+  Braider.all.filter_map(braider => guide_for(braider, evidence_of(braider, game, lens), setting))
 }
 
-// There's a guide for each student who has given a sample.
-pub fn guides_for(samples: [Sample], setting: Setting) -> List<Guide> {
-  Braider.all.filter_map(braider => guide_for(braider, samples, setting))
+// Her samples, and then what's surely hers on each braid, as if that were one more sample.
+fn evidence_of(braider: Braider, game: Game, lens: Lens) -> List<Sample> {
+  game.samples.filter(sample => sample.braider == braider)
+    + List.filled_by(braid_count, index => surely_hers(braider, game, lens, index))
 }
 
-fn guide_for(braider: Braider, samples: [Sample], setting: Setting) -> Guide? {
-  hers = samples.filter(sample => sample.braider == braider).map(sample => sample.braid)
-  least = try hers.map(braid => distance(braid.setting, setting)).min()
-  var guide = Guide { braider, settings: [], crossings: [], is_exact: least == 0 }
-  for braid in hers {
-    if distance(braid.setting, setting) != least { continue }
-    if not guide.settings.has(braid.setting) { guide.settings.push(braid.setting) }
-    guide.crossings.extend(braid.crossings)
+fn surely_hers(braider: Braider, game: Game, lens: Lens, index: BraidIndex) -> Sample {
+  (braid, marking) = (game.braid(index), game.markings[index])
+  var crossings = List<Crossing>()
+  for at, crossing in braid.crossings {
+    if lens.measured[index][at] and marking.is_sure_at(at) and marking.braider_at(at) == braider {
+      crossings.push(crossing)
+    }
   }
 
-  guide
+  Sample { braider, braid: Braid { setting: braid.setting, crossings } }
 }
 
-fn distance(a: Setting, b: Setting) -> Int {
-  (a.speed.notch - b.speed.notch).pow(2) + (a.thickness.notch - b.thickness.notch).pow(2)
+fn guide_for(braider: Braider, evidence: [Sample], setting: Setting) -> Guide? {
+  crossings = evidence.sum(it => it.braid.crossings.size)
+  if crossings == 0 { return none }
+  Guide {
+    braider,
+    lines: Measure.all.map(measure => Estimate(evidence, braider, measure).line(setting)),
+    crossings,
+    is_exact: evidence.any(it => it.braid.setting == setting and not it.braid.crossings.is_empty()),
+  }
 }

@@ -10,12 +10,13 @@ dd { margin: 0; font-variant-numeric: tabular-nums }
 .here { font-family: var(--font-heading); font-size: 1.6rem; line-height: 1.15 }
 .average { color: var(--faint); font-size: .8rem }
 
-.legend { display: flex; flex-wrap: wrap; gap: 2px 22px; margin: 0; padding: 8px 18px; color: var(--faint); font-size: .8rem; list-style: none }
+.legend { display: grid; grid-template-columns: repeat(auto-fit, minmax(250px, 1fr)); gap: 4px 12px; margin: 0; padding: 8px 18px; color: var(--faint); font-size: .8rem; list-style: none }
 .legend li { display: flex; align-items: center; gap: 7px; margin: 0 }
 .legend b { margin-right: 3px; color: var(--student) }
 .legend i { flex: none; width: 22px; border-top: 2px solid var(--student) }
-.legend .nearest { border-top-style: dashed }
+.legend .dashed { border-top-style: dashed }
 .legend .bar i { border-top: 6px solid #ffffff66 }
+.figures { color: var(--ink); font-variant-numeric: tabular-nums }
 
 @container (width < 640px) {
   .readout { position: static; grid-auto-flow: column; align-items: start; padding: 6px 0; border-bottom: 1px solid var(--line) }

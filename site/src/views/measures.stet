@@ -3,11 +3,11 @@ import ../art/chart { Chart, paint_chart }
 import ../art/colors { color_of }
 import ../play
 import ../rules/braid { Braider, Measure, average }
-import ../rules/guide { guides_for }
+import ../rules/guide { Guide, guides_for }
 import ./canvas { Canvas }
 import ./pointer
 
-live guides = guides_for(play.game.samples, play.braid.setting)
+live guides = guides_for(play.game, play.lens)
 
 pub view Measures() {
   live scene = Chart {
@@ -24,7 +24,7 @@ pub view Measures() {
       class="chart"
       class.with-odds={play.game.is_over()}
       role="img"
-      aria-label="The measured crossings of braid {play.lens.braid + 1}, beside the samples"
+      aria-label="The measured crossings of braid {play.lens.braid + 1}, beside the students' lines"
       scene={@scene}
       on.paint={paint_chart(value.pen, value.extent, @scene)}
       on.pointerdown={pointer.press_chart(event)}
@@ -68,19 +68,27 @@ view Readout() {
 view Legend() {
   <ul class="legend" aria-label="The chart's lines">
     for braider in Braider.all {
-      <li style.--student={color_of(braider)}>
+      <li class="guide" style.--student={color_of(braider)}>
         if @guides.first_where(guide => guide.braider == braider) is some(guide) {
-          made = guide.settings.map(setting => setting.label()).join(" and ")
-          <i class.nearest={not guide.is_exact}></i>
-          <span>
-            <b>{braider.label}</b>
-            if guide.is_exact { " matching sample" } else { " nearest is {made}" }
-          </span>
+          <GuideKey guide={guide}/>
         } else {
-          <span><b>{braider.label}</b>" no sample"</span>
+          <span><b>{braider.label}</b>" no evidence"</span>
         }
       </li>
     }
     <li class="bar"><i></i>"Average of a stretch"</li>
   </ul>
+}
+
+view GuideKey(guide: Guide) {
+  figures = Measure.all.map(it => it.show(guide.line(it).points)).join(", ")
+
+  <i class.dashed={not guide.is_exact}></i>
+  <span>
+    <b>{guide.braider.label}</b>
+    " "
+    <span class="figures">{figures}</span>
+    " "
+    <small>"on {guide.crossings.with_noun("crossing", "crossings")}"</small>
+  </span>
 }

@@ -1,8 +1,11 @@
 import math
 import test_tabs { BrowserTab, TestColor, css }
 import ../helpers {
-  finish_game, finished_samples, initial_of, open_game, position, put_lens, secrets, x_of,
+  finish_game, finished_samples, initial_of, is_sure, legend, open_game, open_with_zuris_stretch,
+  position, press_all, put_lens, secrets, seniors_77, x_of,
 }
+import ../rules/braid { Sample }
+import ../rules/estimate { Estimate }
 
 with test_tabs
 
@@ -17,6 +20,11 @@ fn height_of(tab: BrowserTab, row: Int, points: F64, shown: [F64], rows: F64 = 3
 
 fn values(braid: Int, measure: Measure) -> List<F64> {
   secrets().braid(braid).crossings.map(crossing => F64(crossing.points(measure)))
+}
+
+// What the rival would expect of a sample's student on a braid, from that sample alone.
+fn predicted(sample: Sample, braid: Int, measure: Measure) -> F64 {
+  Estimate([sample], sample.braider, measure).forecast(secrets().braid(braid).setting).mean
 }
 
 fn has_dot(tab: BrowserTab, braid: Int, crossing: Int, measure: Measure) -> Bool {
@@ -39,28 +47,16 @@ test "a crossing gets its three dots only once the lens has passed over it" {
   }
 }
 
-test "a sample's line is at its average, in its student's color" {
+test "a sample's line is at what it predicts, in its student's color" {
   tab = open_game()
   tab.click("Ask Noor")
   sample = secrets().sample(:noor, secrets().braid(0).setting, 0)
   for measure in Measure.all {
-    mean = F64(sample.braid.crossings.sum(it => it.points(measure))) / 8.0
+    mean = predicted(sample, 0, measure)
     y = height_of(tab, Int(measure), mean, values(0, measure) + [mean])
     color = tab.color_at(chart(), x_of(tab, 0, 30), y)
     expect color.a > 100 and color.b > 240 and color.r < 140
   }
-}
-
-test "the legend says which sample each line stands for, on the braid under the lens" {
-  tab = open_game()
-  tab.click("Ask Amara")
-  tab.click("slow, fine")
-  tab.click("Ask Zuri")
-  expect tab.texts(css(".legend li:not(.bar)"))
-    == ["Amara matching sample", "Noor no sample", "Zuri nearest is slow, fine"]
-  put_lens(tab, 1, 3)
-  expect tab.texts(css(".legend li:not(.bar)"))
-    == ["Amara nearest is quick, medium", "Noor no sample", "Zuri matching sample"]
 }
 
 test "pressing on the chart moves the lens along its braid" {
@@ -98,10 +94,9 @@ test "a sample's line is solid only on the braid that was made like it" {
   tab = open_game()
   tab.click("Ask Noor")
   sample = secrets().sample(:noor, secrets().braid(0).setting, 0)
-  mean = F64(sample.braid.crossings.sum(it => it.tension)) / 8.0
-  expect is_solid(tab, 0, mean)
+  expect is_solid(tab, 0, predicted(sample, 0, :tension))
   tab.press("down")
-  expect not is_solid(tab, 1, mean)
+  expect not is_solid(tab, 1, predicted(sample, 1, :tension))
 }
 
 test "before the verdict every dot is the same color, whoever made its crossing" {
@@ -124,10 +119,91 @@ test "after the verdict every crossing has a dot, in its real braider's color" {
   finish_game(tab)
   put_lens(tab, 1, 0)
   (challenge, drifts) = (secrets(), values(1, :drift))
-  means = finished_samples().map(sample => F64(sample.braid.crossings.sum(it => it.drift)) / 8.0)
+  means = finished_samples().map(sample => predicted(sample, 1, :drift))
   for at in 5..56 by 5 {
     y = height_of(tab, 2, drifts[at], drifts + means, rows: 4.0)
     color = tab.color_at(chart(), x_of(tab, 1, at), y)
     expect initial_of(color) == challenge.hands(1)[at].initial()
   }
+}
+
+// The initials of the students whose lines the legend shows as dashed.
+fn dashed(tab: BrowserTab) -> Text {
+  tab.texts(css(".legend li:has(.dashed) b")).map(name => name.first_bytes(1)).join("")
+}
+
+fn zuri(tab: BrowserTab) -> Text { legend(tab)[2] }
+
+const zuri_by_her_sample = "Zuri 198 g, 100.9%, −1.4° on 8 crossings"
+const zuri_when_sure = "Zuri 217 g, 92.1%, −1.9° on 16 crossings"
+
+test "the lines allow for each braid's setting, and a stretch that isn't sure doesn't move them" {
+  set_time_limit(2m)
+  tab = open_game(address: seniors_77)
+  for name in ["Amara", "Noor", "Zuri"] { tab.click("Ask {name}") }
+  expect dashed(tab) == ""
+    and legend(tab) == [
+      "Amara 186 g, 94.3%, −0.1° on 8 crossings",
+      "Noor 203 g, 108.7%, +0.8° on 8 crossings",
+      "Zuri 197 g, 101.3%, −2.2° on 8 crossings",
+    ]
+
+  tab.press("down")
+  before = legend(tab)
+  expect dashed(tab) == "ANZ" and before[2] == zuri_by_her_sample
+  press_all(tab, "end home " + "right ".repeat(8) + "m left z right s")
+  expect legend(tab) == before and not is_sure(tab)
+}
+
+test "a sure stretch teaches its student's lines on every braid, until it's undone" {
+  set_time_limit(2m)
+  tab = open_with_zuris_stretch()
+  on_braid_2 = legend(tab)
+  tab.press("down")
+  on_braid_3 = legend(tab)
+  press_all(tab, "up home s")
+  expect dashed(tab) == "AN" and legend(tab) == on_braid_2[..2] + [zuri_when_sure]
+  tab.press("down")
+  expect dashed(tab) == "ANZ" and legend(tab)[..2] == on_braid_3[..2]
+  expect zuri(tab) == "Zuri 212 g, 94.2%, −1.8° on 16 crossings"
+  press_all(tab, "ctrl+z up")
+  expect dashed(tab) == "ANZ" and legend(tab) == on_braid_2
+  tab.press("ctrl+shift+z")
+  tab.reload()
+  expect zuri(tab) == zuri_when_sure
+}
+
+test "the lines follow a sure stretch as its pin is moved, and as it's cut and joined" {
+  set_time_limit(2m)
+  tab = open_with_zuris_stretch()
+  press_all(tab, "s right shift+right shift+right")
+  expect zuri(tab) == "Zuri 211 g, 94.4%, −1.6° on 18 crossings"
+  press_all(tab, "left ".repeat(5) + "m")
+  expect tab.is_visible("Who did 6–10?") and tab.is_disabled("I'm sure")
+  expect zuri(tab) == "Zuri 215 g, 93.8%, −2.1° on 13 crossings"
+  tab.press("m")
+  expect tab.is_visible("Who did 1–10?") and tab.texts(css(".name[aria-pressed=true]")) == ["Zuri"]
+  expect not is_sure(tab) and zuri(tab) == zuri_by_her_sample
+}
+
+test "another name takes a sure stretch's evidence away, and a wrong one misleads the lines" {
+  set_time_limit(2m)
+  tab = open_with_zuris_stretch()
+  before = legend(tab)
+  press_all(tab, "s z")
+  expect is_sure(tab) and zuri(tab) == zuri_when_sure
+  tab.press("a")
+  expect not is_sure(tab) and legend(tab) == before
+  tab.press("s")
+  expect legend(tab)[0] == "Amara 216 g, 91.7%, −1.8° on 16 crossings"
+  expect legend(tab)[1..] == before[1..]
+}
+
+test "with no samples, the lines learn from a sure stretch as it's measured" {
+  tab = open_game(address: seniors_77)
+  press_all(tab, "n s")
+  expect legend(tab)
+    == ["Amara no evidence", "Noor 197 g, 97.3%, −2.2° on 5 crossings", "Zuri no evidence"]
+  tab.press("end")
+  expect legend(tab)[1] == "Noor 201 g, 102.7%, −0.8° on 56 crossings"
 }
