@@ -119,7 +119,7 @@ pub fn is_sure(tab: BrowserTab) -> Bool { tab.attribute("I'm sure", "aria-presse
 
 // Each student's figures in the legend, and what they rest on.
 pub fn legend(tab: BrowserTab) -> List<Text> {
-  tab.texts(css(".legend .guide"))
+  [1, 2, 3].map(row => tab.texts(css(".guide:nth-child({row}) :is(b, .figures, .basis)")).join(" "))
 }
 
 // Ask everyone for quick and fine, measure braid 2, and give its first eight crossings to Zuri.

@@ -41,15 +41,18 @@ fn stretch_of(crossing: Crossing) -> F64 { Measure.spacing.in_units(F64(crossing
 
 pub fn is_narrow(width: F64) -> Bool { width < narrow_width }
 
-// The braids begin here, and the head fills the space before.
+// The braids begin here. Before that come the chart's scale, and the head if there's room.
 pub fn root_x(width: F64) -> F64 {
-  if is_narrow(width) { 14.0 } else { width * 0.25 }
+  if is_narrow(width) { 40.0 } else { width * 0.25 }
 }
+
+// The longest braid ends here. After that come its tassel, and the chart's whiskers.
+pub fn tip_x(width: F64) -> F64 { width - max(width * 0.07, 46.0) }
 
 // Lays the braids out across a canvas, so that the longest leaves just enough room for its tassel.
 pub fn tracks(braids: [Braid], width: F64) -> List<Track> {
   start = root_x(width)
-  room = width - max(width * 0.07, 38.0) - start
+  room = tip_x(width) - start
   longest = braids.map(braid => unit_track(braid).end()).max() else panic("there are no braids")
   braids.map(braid => Track(braid.crossings, start, unit_track(braid).step * room / longest))
 }

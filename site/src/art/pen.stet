@@ -48,8 +48,15 @@ pub fn gradient(pen: Pen, from: Point, to: Point, colors: [Str]) -> CanvasGradie
 pub fn scatter(index: Int) -> F64 { ((F64(index) * 12.9898).sin() * 43758.5453).floor_mod(1.0) }
 
 // Writes a small label, centered on `at.y`.
-pub fn write(pen: Pen, text: Str, at: Point, color: Str, align: CanvasTextAlign = :left) {
-  pen.font = "600 11.5px -apple-system, 'Segoe UI', Roboto, Arial, sans-serif"
+pub fn write(
+  pen: Pen,
+  text: Str,
+  at: Point,
+  color: Str,
+  align: CanvasTextAlign = :left,
+  size: F64 = 11.5,
+) {
+  pen.font = "600 {size}px -apple-system, 'Segoe UI', Roboto, Arial, sans-serif"
   pen.text_align = align
   pen.text_baseline = :middle
   pen.fill_style = color

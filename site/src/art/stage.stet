@@ -4,7 +4,7 @@ import ../rules/game { Markings, Review, Verdict }
 import ../rules/lens { Lens }
 import ./colors { faint, ink }
 import ./hairstyle { Hairstyle, draw_braid }
-import ./layout { Track, braid_y, ribbon_y, tracks }
+import ./layout { Track, braid_y, is_narrow, ribbon_y, tracks }
 import ./loupe { draw_loupe }
 import ./pen { Extent, Pen, Point, write }
 import ./ribbon { draw_attempt, draw_marking, draw_needles }
@@ -66,7 +66,8 @@ fn caption_for(extent: Extent, stage: Stage, index: Int, track: Track) -> Captio
   if index == stage.lens.braid {
     (center, radius) = lens_circle(extent, stage.lens, track)
     if center.x > max(at.x - caption_room - radius, extent.width / 2.0) {
-      return Caption { text, at: Point { ..at, x: track.start() }, align: :left }
+      x = if is_narrow(extent.width) { 14.0 } else { track.start() }
+      return Caption { text, at: Point { ..at, x }, align: :left }
     }
   }
 

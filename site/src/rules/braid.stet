@@ -52,6 +52,18 @@ pub fn Measure.show(self, points: F64) -> Text {
   }
 }
 
+// A mark on the chart's scale. Every ten points is a whole number of each unit.
+pub fn Measure.show_whole(self, points: Int) -> Text { @show(F64(points)).replace(".0", "") }
+
+// How far either side of a figure its doubt reaches.
+pub fn Measure.show_doubt(self, points: F64) -> Text {
+  (points * @per_point).to_fixed(1) + match self {
+    :tension => " g"
+    :spacing => "%"
+    :drift => "°"
+  }
+}
+
 pub data Crossing { tension: Int, spacing: Int, drift: Int }
 
 pub fn Crossing.points(self, measure: Measure) -> Int {

@@ -7,6 +7,12 @@ test "each measure is shown in its own unit" {
 
 test "a drift that rounds to nothing has no sign" { expect Measure.drift.show(-0.1) == "0.0°" }
 
+test "a scale's marks and a line's doubt are in their measure's unit too" {
+  expect Measure.all.map(it => it.show_whole(-10)) == ["190 g", "95%", "−2°"]
+  expect Measure.all.map(it => it.show_whole(0)) == ["200 g", "100%", "0°"]
+  expect Measure.all.map(it => it.show_doubt(11.2)) == ["11.2 g", "5.6%", "2.2°"]
+}
+
 test "an average is of one measure, and needs a crossing" {
   crossings = [
     Crossing { tension: 1, spacing: 10, drift: -4 },

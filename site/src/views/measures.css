@@ -10,13 +10,21 @@ dd { margin: 0; font-variant-numeric: tabular-nums }
 .here { font-family: var(--font-heading); font-size: 1.6rem; line-height: 1.15 }
 .average { color: var(--faint); font-size: .8rem }
 
-.legend { display: grid; grid-template-columns: repeat(auto-fit, minmax(250px, 1fr)); gap: 4px 12px; margin: 0; padding: 8px 18px; color: var(--faint); font-size: .8rem; list-style: none }
-.legend li { display: flex; align-items: center; gap: 7px; margin: 0 }
+.legend { display: grid; grid-template-columns: repeat(3, 1fr) auto; gap: 6px 12px; margin: 0; padding: 8px 18px; color: var(--faint); font-size: .8rem; line-height: 1.25; list-style: none }
+.legend li, .signs span { display: flex; align-items: center; gap: 7px; margin: 0 }
 .legend b { margin-right: 3px; color: var(--student) }
+.legend small { display: block; font-size: .75rem }
 .legend i { flex: none; width: 22px; border-top: 2px solid var(--student) }
 .legend .dashed { border-top-style: dashed }
-.legend .bar i { border-top: 6px solid #ffffff66 }
-.figures { color: var(--ink); font-variant-numeric: tabular-nums }
+.figures { color: var(--ink) }
+.figures, .doubts { font-variant-numeric: tabular-nums }
+.legend .signs { display: grid; gap: 0; font-size: .75rem }
+.bar i { border-top: 6px solid #ffffff66 }
+.whisker i { width: 6px; height: 11px; margin-inline: 8px; border-block: 1px solid; background: linear-gradient(var(--faint) 0 0) center / 2px 100% no-repeat }
+
+@container (width < 960px) {
+  .legend { grid-template-columns: repeat(auto-fit, minmax(250px, 1fr)) }
+}
 
 @container (width < 640px) {
   .readout { position: static; grid-auto-flow: column; align-items: start; padding: 6px 0; border-bottom: 1px solid var(--line) }

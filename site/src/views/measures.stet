@@ -72,16 +72,20 @@ view Legend() {
         if @guides.first_where(guide => guide.braider == braider) is some(guide) {
           <GuideKey guide={guide}/>
         } else {
-          <span><b>{braider.label}</b>" no evidence"</span>
+          <span><b>{braider.label}</b>" " <span class="basis">"no evidence"</span></span>
         }
       </li>
     }
-    <li class="bar"><i></i>"Average of a stretch"</li>
+    <li class="signs">
+      <span class="bar"><i></i>"Average of a stretch"</span>
+      <span class="whisker"><i></i>"Doubt in a line, ±1 s.d."</span>
+    </li>
   </ul>
 }
 
 view GuideKey(guide: Guide) {
   figures = Measure.all.map(it => it.show(guide.line(it).points)).join(", ")
+  doubts = Measure.all.map(it => it.show_doubt(guide.line(it).doubt)).join(", ")
 
   <i class.dashed={not guide.is_exact}></i>
   <span>
@@ -89,6 +93,10 @@ view GuideKey(guide: Guide) {
     " "
     <span class="figures">{figures}</span>
     " "
-    <small>"on {guide.crossings.with_noun("crossing", "crossings")}"</small>
+    <small>
+      <span class="basis">"on {guide.crossings.with_noun("crossing", "crossings")}"</span>
+      " · "
+      <span class="doubts">"± {doubts}"</span>
+    </small>
   </span>
 }

@@ -1,5 +1,7 @@
 import math
 import test_tabs { BrowserTab, TestColor, css }
+import ../art/chart { whisker_x }
+import ../art/layout { root_x }
 import ../helpers {
   finish_game, finished_samples, initial_of, is_sure, legend, open_game, open_with_zuris_stretch,
   position, press_all, put_lens, secrets, seniors_77, x_of,
@@ -25,6 +27,14 @@ fn values(braid: Int, measure: Measure) -> List<F64> {
 // What the rival would expect of a sample's student on a braid, from that sample alone.
 fn predicted(sample: Sample, braid: Int, measure: Measure) -> F64 {
   Estimate([sample], sample.braider, measure).forecast(secrets().braid(braid).setting).mean
+}
+
+// The two ends of that prediction's whisker, which its row's scale has to hold.
+fn whisker_ends(sample: Sample, braid: Int, measure: Measure) -> List<F64> {
+  setting = secrets().braid(braid).setting
+  forecast = Estimate([sample], sample.braider, measure).forecast(setting)
+  doubt = (forecast.variance - F64(setting.speed.wobble.pow(2))).sqrt()
+  [forecast.mean - doubt, forecast.mean + doubt]
 }
 
 fn has_dot(tab: BrowserTab, braid: Int, crossing: Int, measure: Measure) -> Bool {
@@ -53,7 +63,7 @@ test "a sample's line is at what it predicts, in its student's color" {
   sample = secrets().sample(:noor, secrets().braid(0).setting, 0)
   for measure in Measure.all {
     mean = predicted(sample, 0, measure)
-    y = height_of(tab, Int(measure), mean, values(0, measure) + [mean])
+    y = height_of(tab, Int(measure), mean, values(0, measure) + whisker_ends(sample, 0, measure))
     color = tab.color_at(chart(), x_of(tab, 0, 30), y)
     expect color.a > 100 and color.b > 240 and color.r < 140
   }
@@ -85,8 +95,9 @@ test "a stretch's average is of its own crossings that have been measured" {
 }
 
 // Whether Noor's line in the tension row is unbroken for a dozen pixels.
-fn is_solid(tab: BrowserTab, braid: Int, mean: F64) -> Bool {
-  (x, y) = (x_of(tab, braid, 30), height_of(tab, 0, mean, values(braid, :tension) + [mean]))
+fn is_solid(tab: BrowserTab, braid: Int, sample: Sample) -> Bool {
+  shown = values(braid, :tension) + whisker_ends(sample, braid, :tension)
+  (x, y) = (x_of(tab, braid, 30), height_of(tab, 0, predicted(sample, braid, :tension), shown))
   [0.0, 3.0, 6.0, 9.0].all(offset => tab.color_at(chart(), x + offset, y).b > 240)
 }
 
@@ -94,9 +105,34 @@ test "a sample's line is solid only on the braid that was made like it" {
   tab = open_game()
   tab.click("Ask Noor")
   sample = secrets().sample(:noor, secrets().braid(0).setting, 0)
-  expect is_solid(tab, 0, predicted(sample, 0, :tension))
+  expect is_solid(tab, 0, sample)
   tab.press("down")
-  expect not is_solid(tab, 1, predicted(sample, 1, :tension))
+  expect not is_solid(tab, 1, sample)
+}
+
+test "a line's whisker reaches one standard deviation either side, and no further" {
+  tab = open_game()
+  tab.click("Ask Noor")
+  tab.press("down")
+  sample = secrets().sample(:noor, secrets().braid(0).setting, 0)
+  x = whisker_x(tab.bounding_box(chart()).width, :noor)
+  for measure in Measure.all {
+    ends = whisker_ends(sample, 1, measure)
+    heights = ends.map(end => height_of(tab, Int(measure), end, values(1, measure) + ends))
+
+    // These are two pixels either side of each end, since a cap's edge blurs the one next to it.
+    along = [heights[0] + 2.0, heights[0] - 2.0, heights[1] + 2.0, heights[1] - 2.0]
+    expect along.map(y => initial_of(tab.color_at(chart(), x, y))).join("") == "?NN?"
+  }
+}
+
+test "each row's scale has a mark level with a textbook crossing" {
+  tab = open_game()
+  x = root_x(tab.bounding_box(chart()).width) - 3.0
+  for measure in Measure.all {
+    y = height_of(tab, Int(measure), 0.0, values(0, measure))
+    expect tab.color_at(chart(), x, y).a > 100 and tab.color_at(chart(), x, y + 4.0).a == 0
+  }
 }
 
 test "before the verdict every dot is the same color, whoever made its crossing" {
@@ -119,9 +155,9 @@ test "after the verdict every crossing has a dot, in its real braider's color" {
   finish_game(tab)
   put_lens(tab, 1, 0)
   (challenge, drifts) = (secrets(), values(1, :drift))
-  means = finished_samples().map(sample => predicted(sample, 1, :drift))
+  ends = finished_samples().flat_map(sample => whisker_ends(sample, 1, :drift))
   for at in 5..56 by 5 {
-    y = height_of(tab, 2, drifts[at], drifts + means, rows: 4.0)
+    y = height_of(tab, 2, drifts[at], drifts + ends, rows: 4.0)
     color = tab.color_at(chart(), x_of(tab, 1, at), y)
     expect initial_of(color) == challenge.hands(1)[at].initial()
   }
@@ -133,6 +169,8 @@ fn dashed(tab: BrowserTab) -> Text {
 }
 
 fn zuri(tab: BrowserTab) -> Text { legend(tab)[2] }
+
+fn zuris_doubts(tab: BrowserTab) -> Text { tab.texts(css(".doubts"))[2] }
 
 const zuri_by_her_sample = "Zuri 198 g, 100.9%, −1.4° on 8 crossings"
 const zuri_when_sure = "Zuri 217 g, 92.1%, −1.9° on 16 crossings"
@@ -151,6 +189,7 @@ test "the lines allow for each braid's setting, and a stretch that isn't sure do
   tab.press("down")
   before = legend(tab)
   expect dashed(tab) == "ANZ" and before[2] == zuri_by_her_sample
+  expect zuris_doubts(tab) == "± 11.2 g, 5.6%, 2.2°"
   press_all(tab, "end home " + "right ".repeat(8) + "m left z right s")
   expect legend(tab) == before and not is_sure(tab)
 }
@@ -163,6 +202,7 @@ test "a sure stretch teaches its student's lines on every braid, until it's undo
   on_braid_3 = legend(tab)
   press_all(tab, "up home s")
   expect dashed(tab) == "AN" and legend(tab) == on_braid_2[..2] + [zuri_when_sure]
+  expect zuris_doubts(tab) == "± 3.4 g, 1.7%, 0.7°"
   tab.press("down")
   expect dashed(tab) == "ANZ" and legend(tab)[..2] == on_braid_3[..2]
   expect zuri(tab) == "Zuri 212 g, 94.2%, −1.8° on 16 crossings"

@@ -28,5 +28,6 @@
   .tools button { min-height: 40px }
   .stepper, .names { flex: 1 0 100% }
   .handover, .name, .sure { flex: 1 }
+  .names { order: 1 }
   #stretch { text-align: left }
 }
