@@ -11,10 +11,12 @@ import ./colors { color_of, dye_of, faint, ink, line }
 import ./layout { Track, tip_x, tracks }
 import ./pen { Extent, Pen, Point, fill_circle, stroke_line, write }
 
+// `guides` are drawn. The scales hold all of `in_scale`, so that a switch of guides moves no dot.
 pub data Chart {
   braids: List<Braid>,
   lens: Lens,
   guides: List<Guide>,
+  in_scale: List<Guide>,
   marking: Marking,
   review: Review?,
 }
@@ -50,7 +52,7 @@ fn Row.ticks(self) -> List<Int> {
 // widens only for a whisker that reaches past them all.
 fn Chart.row(self, measure: Measure, width: F64, height: F64) -> Row {
   shown = @crossings().map(crossing => F64(crossing.points(measure)))
-    + @guides
+    + @in_scale
       .map(guide => guide.line(measure))
       .flat_map(it => [it.points - it.doubt, it.points + it.doubt])
   (some(lowest), some(highest)) = (shown.min(), shown.max()) else panic("the braid is empty")

@@ -7,7 +7,7 @@ import ./hairstyle { Hairstyle, draw_braid }
 import ./layout { Track, braid_y, is_narrow, ribbon_y, tracks }
 import ./loupe { draw_loupe }
 import ./pen { Extent, Pen, Point, write }
-import ./ribbon { draw_attempt, draw_marking, draw_needles }
+import ./ribbon { draw_attempt, draw_marking, draw_needles, draw_sure_rules }
 
 // The width of the longest caption, and a little to spare.
 const caption_room = 155.0
@@ -38,6 +38,7 @@ pub fn paint_stage(pen: Pen, extent: Extent, stage: Stage) {
   for index, track in laid {
     if stage.verdict is some(verdict) {
       draw_review(pen, extent, verdict.reviews[index], index, track)
+      draw_sure_rules(pen, track, ribbon_y(extent, index) - 16.0, stage.markings[index])
     } else {
       draw_ribbon(pen, extent, stage, index, track)
     }

@@ -14,6 +14,10 @@ pub data Review { truth: List<Braider>, answer: List<Braider>, reading: Reading 
   where answer.size == truth.size and reading.hands.size == truth.size
 
 pub data Score { player: Int, rival: Int, out_of: Int }
+
+// How many crossings the player was sure of, and how many of those had the right name.
+pub data Sureness { sure: Int, right: Int }
+
 pub type Outcome = won | drawn | lost
 
 // There's a review for each braid, and a student for each braider.
@@ -147,6 +151,26 @@ pub fn Game.hand_in(edit self) {
   }
 
   @verdict = Verdict { reviews, students: Braider.all.map(braider => @challenge.habits(braider)) }
+}
+
+// This is none until the verdict.
+pub fn Game.sureness(self) -> Sureness? {
+  verdict = try @verdict
+  parts = List.filled_by(braid_count, index => sureness_in(@markings[index], verdict.reviews[index].truth))
+  Sureness { sure: parts.sum(part => part.sure), right: parts.sum(part => part.right) }
+}
+
+fn sureness_in(marking: Marking, truth: [Braider]) -> Sureness {
+  require marking.size == truth.size
+
+  var sure = 0, right = 0
+  for at in 0..truth.size {
+    if not marking.is_sure_at(at) { continue }
+    sure += 1
+    if marking.braider_at(at) == truth[at] { right += 1 }
+  }
+
+  Sureness { sure, right }
 }
 
 pub fn Review.score(self) -> Score {

@@ -3,12 +3,12 @@
 import ./braid { Braid, Braider, Crossing, Measure, Sample, Setting }
 import ./challenge { BraidIndex, braid_count }
 import ./estimate { Estimate, Line }
-import ./game { Game }
+import ./game { Game, Verdict }
 import ./lens { Lens }
 
-// One student's lines, in the order of `Measure.all`, and how many crossings they rest on. It's
-// exact if some of those were made like the braid.
-pub data Guide { braider: Braider, lines: List<Line>, crossings: Int, is_exact: Bool }
+// One student's lines, in the order of `Measure.all`, and how many crossings they rest on, which is
+// none for her real habits. It's exact unless all its evidence was made unlike the braid.
+pub data Guide { braider: Braider, lines: List<Line>, crossings: Int?, is_exact: Bool }
 
 pub fn Guide.line(self, measure: Measure) -> Line { @lines[Int(measure)] }
 
@@ -45,4 +45,13 @@ fn guide_for(braider: Braider, evidence: [Sample], setting: Setting) -> Guide? {
     crossings,
     is_exact: evidence.any(it => it.braid.setting == setting and not it.braid.crossings.is_empty()),
   }
+}
+
+// Every student's real habits at this setting, which leave no doubt.
+pub fn real_guides(verdict: Verdict, setting: Setting) -> List<Guide> {
+  Braider.all.map(braider => {
+    habits = verdict.students[Int(braider)]
+    lines = Measure.all.map(it => Line { points: F64(habits.of(it).center(setting)), doubt: 0.0 })
+    Guide { braider, lines, crossings: none, is_exact: true }
+  })
 }

@@ -18,9 +18,10 @@ test "a student has no guide until she has a sample, or a sure crossing that's b
   be_sure_of(edit game, 2, :noor)
   expect guides_for(game, lens).is_empty()
   game.order(:zuri, Setting { speed: :slow, thickness: :fine })
-  expect guides_for(game, lens).map(it => (it.braider, it.crossings)) == [(:zuri, 8)]
+  expect guides_for(game, lens).map(it => (it.braider, it.crossings)) == [(:zuri, some(8))]
   lens.place(2, 0)
-  expect guides_for(game, lens).map(it => (it.braider, it.crossings)) == [(:noor, 3), (:zuri, 8)]
+  expect guides_for(game, lens).map(it => (it.braider, it.crossings))
+    == [(:noor, some(3)), (:zuri, some(8))]
 }
 
 test "a guide isn't exact for a sample that has only the braid's speed, or only its thickness" {

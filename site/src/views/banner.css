@@ -6,6 +6,7 @@
 .result b { color: var(--brass); font-family: var(--font-heading); font-size: 1.6rem }
 
 .why { flex-basis: 100%; color: var(--faint); font-size: .9rem }
+.lesson { flex-basis: 100%; font-size: .9rem }
 
 .coach { flex: 1 1 260px }
 .coach h2 { color: var(--brass); font-size: 1.2rem; line-height: 1.25 }

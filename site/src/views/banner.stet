@@ -2,7 +2,7 @@
 import widgets/toasts
 import ../play
 import ../rules/advice { Advice, advise }
-import ../rules/game { Score }
+import ../rules/game { Score, Sureness }
 import ../session
 
 live advice = advise(play.game, play.lens)
@@ -10,7 +10,11 @@ live advice = advise(play.game, play.lens)
 pub view Banner() {
   <section class="panel banner" class.over={play.game.is_over()} aria-label="Progress">
     if play.game.verdict is some(verdict) {
-      <Result score={verdict.score()} is_practice={play.game.is_practice()}/>
+      <Result
+        score={verdict.score()}
+        is_practice={play.game.is_practice()}
+        sureness={play.game.sureness()}
+      />
       <button class="primary" on.click={session.new_challenge(play.game.id().level)}>
         "Another hairstyle"
       </button>
@@ -67,7 +71,7 @@ fn hand_in() {
   }
 }
 
-view Result(score: Score, is_practice: Bool) {
+view Result(score: Score, is_practice: Bool, sureness: Sureness?) {
   <div class="result" role="status">
     <h2>
       if is_practice { "A practice game." } else { {headline(score)} }
@@ -84,8 +88,17 @@ view Result(score: Score, is_practice: Bool) {
         "It doesn't count: with samples from fewer than two students, the rival can't tell them apart."
       </p>
     }
+    if sureness is some(counts) and counts.sure > 0 { <p class="lesson">{lesson(counts)}</p> }
   </div>
 }
+
+fn lesson(sureness: Sureness) -> Text {
+  verb = if sureness.right == 1 { "was" } else { "were" }
+  "You were sure of {sureness.sure.with_noun("crossing", "crossings")}, and {sureness.right} {verb} right."
+}
+
+expect lesson(Sureness { sure: 1, right: 1 }) == "You were sure of 1 crossing, and 1 was right."
+expect lesson(Sureness { sure: 2, right: 0 }) == "You were sure of 2 crossings, and 0 were right."
 
 fn headline(score: Score) -> Str {
   if score.player == score.out_of { return "Every crossing right!" }

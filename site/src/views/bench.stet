@@ -43,7 +43,7 @@ pub view Bench() {
       <LensLayer/>
     </div>
     <Tools/>
-    <Measures/>
+    <Measures key={play.game.id()}/>
   </section>
 }
 

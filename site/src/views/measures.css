@@ -10,6 +10,8 @@ dd { margin: 0; font-variant-numeric: tabular-nums }
 .here { font-family: var(--font-heading); font-size: 1.6rem; line-height: 1.15 }
 .average { color: var(--faint); font-size: .8rem }
 
+.switch { display: flex; flex-wrap: wrap; align-items: center; gap: 4px 10px; padding: 8px 18px 0; color: var(--faint); font-size: .8rem }
+
 .legend { display: grid; grid-template-columns: repeat(3, 1fr) auto; gap: 6px 12px; margin: 0; padding: 8px 18px; color: var(--faint); font-size: .8rem; line-height: 1.25; list-style: none }
 .legend li, .signs span { display: flex; align-items: center; gap: 7px; margin: 0 }
 .legend b { margin-right: 3px; color: var(--student) }
@@ -30,5 +32,6 @@ dd { margin: 0; font-variant-numeric: tabular-nums }
   .readout { position: static; grid-auto-flow: column; align-items: start; padding: 6px 0; border-bottom: 1px solid var(--line) }
   .readout > div { padding-left: 12px }
   .here { font-size: 1.1rem }
+  .switch button { min-height: 40px }
   dt, .average { font-size: .68rem; letter-spacing: 0 }
 }

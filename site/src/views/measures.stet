@@ -3,17 +3,21 @@ import ../art/chart { Chart, paint_chart }
 import ../art/colors { color_of }
 import ../play
 import ../rules/braid { Braider, Measure, average }
-import ../rules/guide { Guide, guides_for }
+import ../rules/guide { Guide, guides_for, real_guides }
 import ./canvas { Canvas }
 import ./pointer
 
-live guides = guides_for(play.game, play.lens)
+live estimated = guides_for(play.game, play.lens)
+live real = play.game.verdict.map(verdict => real_guides(verdict, play.braid.setting)) else []
 
 pub view Measures() {
+  var shows_real = false
+  live guides = if @shows_real and play.game.is_over() { @real } else { @estimated }
   live scene = Chart {
     braids: play.braids,
     lens: play.lens,
     guides: @guides,
+    in_scale: @estimated + @real,
     marking: play.marking,
     review: play.review,
   }
@@ -34,7 +38,22 @@ pub view Measures() {
       on.lostpointercapture={pointer.release(event)}
     />
   </div>
-  <Legend/>
+  if play.game.is_over() { <LineSwitch shows_real={edit @shows_real}/> }
+  <Legend guides={@guides}/>
+}
+
+view LineSwitch(edit shows_real: Bool) {
+  <div class="switch">
+    <span id="lines-show">"The lines show"</span>
+    <div class="segmented" role="group" aria-labelledby="lines-show">
+      <button class="small" aria-pressed={not @shows_real} on.click={@shows_real = false}>
+        "Your estimate"
+      </button>
+      <button class="small" aria-pressed={@shows_real} on.click={@shows_real = true}>
+        "Real habits"
+      </button>
+    </div>
+  </div>
 }
 
 view Readout() {
@@ -65,11 +84,11 @@ view Readout() {
   </dl>
 }
 
-view Legend() {
+view Legend(guides: List<Guide>) {
   <ul class="legend" aria-label="The chart's lines">
     for braider in Braider.all {
       <li class="guide" style.--student={color_of(braider)}>
-        if @guides.first_where(guide => guide.braider == braider) is some(guide) {
+        if guides.first_where(guide => guide.braider == braider) is some(guide) {
           <GuideKey guide={guide}/>
         } else {
           <span><b>{braider.label}</b>" " <span class="basis">"no evidence"</span></span>
@@ -94,9 +113,13 @@ view GuideKey(guide: Guide) {
     <span class="figures">{figures}</span>
     " "
     <small>
-      <span class="basis">"on {guide.crossings.with_noun("crossing", "crossings")}"</span>
-      " · "
-      <span class="doubts">"± {doubts}"</span>
+      if guide.crossings is some(count) {
+        <span class="basis">"on {count.with_noun("crossing", "crossings")}"</span>
+        " · "
+        <span class="doubts">"± {doubts}"</span>
+      } else {
+        <span class="basis">"her real habits"</span>
+      }
     </small>
   </span>
 }

@@ -1,7 +1,7 @@
 import math
 import test_tabs { BrowserTab, TestColor, css }
 import ../art/chart { whisker_x }
-import ../art/layout { root_x }
+import ../art/layout { root_x, tip_x }
 import ../helpers {
   finish_game, finished_samples, initial_of, is_sure, legend, open_game, open_with_zuris_stretch,
   position, press_all, put_lens, secrets, seniors_77, x_of,
@@ -160,6 +160,28 @@ test "after the verdict every crossing has a dot, in its real braider's color" {
     y = height_of(tab, 2, drifts[at], drifts + ends, rows: 4.0)
     color = tab.color_at(chart(), x_of(tab, 1, at), y)
     expect initial_of(color) == challenge.hands(1)[at].initial()
+  }
+}
+
+test "after the verdict the lines can be put at the real habits, at each braid's setting" {
+  set_time_limit(2m)
+  tab = open_game()
+  finish_game(tab)
+  tab.click("Real habits")
+  challenge = secrets()
+  for braid in 0..3 {
+    put_lens(tab, braid, 0)
+    setting = challenge.braid(braid).setting
+    for measure in Measure.all {
+      centers = Braider.all.map(it => F64(challenge.habits(it).of(measure).center(setting)))
+      ends = finished_samples().flat_map(sample => whisker_ends(sample, braid, measure))
+      shown = values(braid, measure) + ends + centers
+
+      // Zuri's line is drawn last, so no other covers it.
+      y = height_of(tab, Int(measure), centers[2], shown, rows: 4.0)
+      x = tip_x(tab.bounding_box(chart()).width) - 2.0
+      expect initial_of(tab.color_at(chart(), x, y)) == "Z"
+    }
   }
 }
 

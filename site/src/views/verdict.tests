@@ -2,8 +2,8 @@ import test_tabs { BrowserTab, TestColor, css, wait }
 import ../art/hair { half_width_for, lay_locks }
 import ../art/layout { tracks }
 import ../helpers {
-  expected_reading, finish_game, initial_at, mark_as, mark_everything, open_game, position,
-  put_lens, secrets, seniors_77, x_of, y_of,
+  expected_reading, finish_game, initial_at, legend, mark_as, mark_everything, open_game,
+  open_with_zuris_stretch, position, press_all, put_lens, secrets, seniors_77, x_of, y_of,
 }
 import ../rules/braid { Braider }
 
@@ -295,4 +295,82 @@ test "the chart's last row gives most of each column to the rival's favorite" {
     if reading.odds[at].all(chance => chance < 0.6) { continue }
     expect whose_dye(tab.color_at(css(".chart"), x_of(tab, 0, at), y)) == reading.hands[at]
   }
+}
+
+// Moves the pin to crossing 11, gives all the rest to Amara, and hands in with the lens on braid 2.
+fn hand_in_the_rest_as_amaras(tab: BrowserTab) {
+  press_all(tab, "right shift+right shift+right a up a down down a up home")
+  tab.click("Hand in my answer")
+}
+
+test "being sure changes neither score, and the verdict says how much of it was right" {
+  set_time_limit(2m)
+  (keys, lessons) =
+    each(("", List<Text>()), ("s", ["You were sure of 10 crossings, and 8 were right."]))
+  tab = open_with_zuris_stretch()
+  press_all(tab, keys)
+  expect tab.count(css(".lesson")) == 0 and not tab.is_visible("Real habits")
+  hand_in_the_rest_as_amaras(tab)
+  before = legend(tab)
+  for is_reloaded in [false, true] {
+    if is_reloaded { tab.reload() }
+    press_all(tab, "s ctrl+z")
+    expect tab.texts(css(".result b")) == ["39", "81"] and tab.texts(css(".lesson")) == lessons
+    expect legend(tab) == before and not tab.is_visible("I'm sure")
+  }
+}
+
+test "after the verdict the legend switches from the estimate to the real habits, and back" {
+  set_time_limit(2m)
+  tab = open_with_zuris_stretch()
+  tab.press("s")
+  hand_in_the_rest_as_amaras(tab)
+  estimate = legend(tab)
+  expect estimate[2] == "Zuri 211 g, 94.4%, −1.6° on 18 crossings"
+  tab.click("Real habits")
+  expect tab.count(css(".dashed, .doubts")) == 0
+    and legend(tab) == [
+      "Amara 189 g, 101.0%, +1.4° her real habits",
+      "Noor 204 g, 97.5%, −3.8° her real habits",
+      "Zuri 215 g, 90.0%, −1.2° her real habits",
+    ]
+
+  tab.click("Your estimate")
+  expect legend(tab) == estimate
+}
+
+test "each game's lines start as the estimate, whatever the last one showed" {
+  set_time_limit(2m)
+  tab = open_game()
+  finish_game(tab)
+  tab.click("Real habits")
+  tab.click("Another hairstyle")
+  expect legend(tab) == ["Amara no evidence", "Noor no evidence", "Zuri no evidence"]
+  give_everything_to(tab, "a")
+  tab.click("Hand in my answer")
+  expect tab.texts(css(".switch [aria-pressed=true]")) == ["Your estimate"]
+}
+
+test "a sure stretch is no sample, and after the verdict all of it counts" {
+  set_time_limit(2m)
+  tab = open_game(address: seniors_77)
+  press_all(tab, "n s end down z s down n")
+  expect tab.is_visible(practice_warning) and legend(tab)[2].ends_with("on 3 crossings")
+  tab.click("Hand in my answer")
+  expect tab.texts(css(".result :is(h2, b)")) == ["A practice game.", "65", "33"]
+  expect tab.is_visible("You were sure of 96 crossings, and 36 were right.")
+  expect tab.texts(css(".tally")) == ["Your recent games: 0 won, 0 drawn, 0 lost."]
+  expect legend(tab)[0] == "Amara no evidence" and legend(tab)[2].ends_with("on 40 crossings")
+  tab.click("Real habits")
+  expect legend(tab).all(it => it.ends_with("her real habits"))
+}
+
+test "a sure stretch keeps its rule after the verdict, above the player's ribbon" {
+  tab = open_game()
+  mark_everything(tab)
+  put_lens(tab, 2, 0)
+  tab.press("s")
+  tab.click("Hand in my answer")
+  y = y_of(tab, 2, 0.85) - 16.0
+  expect [19, 21].map(at => tab.color_at(css(".stage"), x_of(tab, 2, at), y).a) == [255, 0]
 }
