@@ -2,8 +2,8 @@ import json
 import random
 import test_tabs { BrowserTab, css, wait }
 import ./helpers {
-  finish_game, open_game, point_at_crossing, position, put_lens, ribbon, seniors_77, stage, x_of,
-  y_of,
+  finish_game, is_sure, legend, open_game, point_at_crossing, position, press_all, put_lens, ribbon,
+  seniors_77, stage, x_of, y_of,
 }
 import ./rules/challenge { Challenge }
 
@@ -284,6 +284,59 @@ test "a game that an earlier version saved as won with no samples is practice, w
   ])
   expect tab.texts(css(".result :is(h2, b)")) == ["A practice game.", "57", "33"]
   expect tab.texts(css(".tally")) == ["Your recent games: 0 won, 0 drawn, 0 lost."]
+}
+
+// Seniors no. 77 with a sample from everyone, as it was saved before a stretch could be sure. The
+// marks and the figures in these tests are that version's own.
+fn saved_before_sureness(rest: Str, lens: Str, measured: [List<Bool>], outcome: Str) -> Text {
+  """
+    \{"id": \{"number": 77, "level": "seniors"},
+    "orders": [
+      \{"braider": "amara", "setting": \{"speed": "quick", "thickness": "fine"}},
+      \{"braider": "noor", "setting": \{"speed": "quick", "thickness": "fine"}},
+      \{"braider": "zuri", "setting": \{"speed": "quick", "thickness": "fine"}}],
+    "markings": [
+      \{"size": 56, "stretches": [\{"start": 0{rest}}]},
+      \{"size": 40, "stretches": [\{"start": 0, "braider": "zuri"}, \{"start": 8{rest}}]},
+      \{"size": 48, "stretches": [\{"start": 0{rest}}]}],
+    "lens": \{{lens}, "measured": {measured}}{outcome}}
+    """
+}
+
+test "a game that was saved before sureness opens whole, with nothing sure" {
+  measured = [List.filled_by(56, at => at < 5), List.filled(40, true), List.filled(48, false)]
+  tab = open_saved([saved_before_sureness("", `"braid": 1, "crossing": 7`, measured, "")])
+  expect notices(tab).is_empty() and tab.is_visible("2 of 5 left")
+  expect tab.is_visible("Who did 1–8?") and tab.texts(css(".name[aria-pressed=true]")) == ["Zuri"]
+  expect not is_sure(tab) and legend(tab)[2] == "Zuri 198 g, 100.9%, −1.4° on 8 crossings"
+  tab.press("s")
+  tab.reload()
+  expect notices(tab).is_empty() and is_sure(tab)
+}
+
+test "one that was finished keeps its scores and its place in the tally, and has no lesson" {
+  measured = [56, 40, 48].map(size => List.filled(size, true))
+  tab = open_saved([
+    saved_before_sureness(
+      `, "braider": "amara"`,
+      `"braid": 2, "crossing": 10`,
+      measured,
+      `, "outcome": "lost"`,
+    ),
+  ])
+  expect notices(tab).is_empty() and tab.texts(css(".result b")) == ["41", "81"]
+  expect tab.texts(css(".tally")) == ["Your recent games: 0 won, 0 drawn, 1 lost."]
+  expect not tab.screen().contains("sure of")
+}
+
+test "two tabs on one challenge share what's sure, and the lines that it gives" {
+  (left, right) = (open_game(address: seniors_77), open_game(address: seniors_77))
+  press_all(left, "n s")
+  wait(100ms)
+  expect is_sure(right) and legend(right)[1] == "Noor 197 g, 97.3%, −2.2° on 5 crossings"
+  right.press("s")
+  wait(100ms)
+  expect not is_sure(left) and legend(left)[1] == "Noor no evidence"
 }
 
 test "two tabs on one challenge share its samples, and leave a third's alone" {

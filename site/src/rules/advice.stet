@@ -21,6 +21,12 @@ pub fn advise(game: Game, lens: Lens) -> Advice {
   if marking.first_unnamed() is none { :next_braid } else { :name }
 }
 
+// Being sure is optional, so this goes beside the advice, and never takes its place.
+pub fn suggests_being_sure(game: Game) -> Bool {
+  game.markings.any(marking => marking.first_unnamed() is none)
+    and not game.markings.any(marking => marking.stretches.any(stretch => stretch.is_sure))
+}
+
 // Someone who has begun marking without a sample from everyone isn't nagged about it.
 fn needs_samples(game: Game) -> Bool {
   game.samples_left() > 0

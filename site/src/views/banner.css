@@ -12,7 +12,12 @@
 .coach h2 { color: var(--brass); font-size: 1.2rem; line-height: 1.25 }
 .coach p { font-size: .9rem }
 
-/* On a wide screen the samples are already in sight. */
+.coach .tip { color: var(--faint); font-size: .85rem }
+
+/* On a wide screen the samples are already in sight, and the tip fits beside the title. */
 @media (min-width: 1061px) {
   .to-samples { display: none }
+  .coach { display: grid; grid-template-columns: auto 1fr; align-items: baseline; column-gap: 18px }
+  .coach p { grid-column: 1 / -1 }
+  .coach .tip { grid-area: 1 / 2 }
 }

@@ -1,7 +1,7 @@
 // The strip above the hairstyle, which says what to do next, and in the end gives the result.
 import widgets/toasts
 import ../play
-import ../rules/advice { Advice, advise }
+import ../rules/advice { Advice, advise, suggests_being_sure }
 import ../rules/game { Score, Sureness }
 import ../session
 
@@ -39,6 +39,9 @@ view Coach() {
         </button>
       }
     </p>
+    if suggests_being_sure(play.game) {
+      <p class="tip">"Sure of a stretch? Press “I'm sure”, and the lines learn from it."</p>
+    }
   </div>
 }
 

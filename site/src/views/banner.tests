@@ -1,5 +1,5 @@
 import test_tabs { BrowserTab, css }
-import ../helpers { ask_again_and_again, mark_everything, open_game, position, put_lens }
+import ../helpers { ask_again_and_again, mark_everything, open_game, position, press_all, put_lens }
 
 with test_tabs
 
@@ -33,11 +33,36 @@ test "the advice stops asking for samples when none are left" {
   expect heading(tab) == "Measure the braid"
 }
 
+fn has_tip(tab: BrowserTab) -> Bool { tab.has_text(css(".coach"), "Sure of a stretch?") }
+
+test "being sure is suggested while any braid is fully named and nothing is sure" {
+  set_time_limit(2m)
+  tab = open_game()
+  for (keys, is_suggested) in [
+    ("", false), ("m a", false), ("left n", true), ("down", true), ("m z s", false), ("s", true),
+    ("up end m", false),
+  ] {
+    press_all(tab, keys)
+    expect has_tip(tab) == is_suggested
+  }
+}
+
+test "the suggestion displaces neither the practice warning nor the call to hand in" {
+  tab = open_game()
+  mark_everything(tab)
+  expect has_tip(tab) and tab.has_text(css(".coach .warning"), "This would be a practice game.")
+  for name in ["Amara", "Noor"] { tab.click("Ask {name}") }
+  expect has_tip(tab) and tab.has_text(css(".coach"), "Hand it in when you're ready")
+  tab.click(css(".banner .primary"))
+  expect tab.count(css(".result")) == 1
+}
+
 test "the help opens and closes, and the game hears no keys meanwhile" {
   tab = open_game()
   tab.click("How to play")
   expect tab.is_visible("Back to the braids")
   expect tab.has_text(css(".help"), "samples from fewer than two students")
+  expect tab.has_text(css(".help"), "a wrong sure stretch misleads the lines")
   for key in ["right", "a", "escape"] { tab.press(key) }
   expect not tab.is_visible("Back to the braids")
   expect position(tab) == "Braid 1, crossing 3 of 48" and tab.is_disabled("Undo")

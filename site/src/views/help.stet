@@ -25,7 +25,8 @@ pub view Help(on.close) {
       <li>
         <b>"Measure. "</b>
         "Drag the lens along a braid. The chart gets a dot for each crossing, and has a colored line "
-        "for each student's nearest sample."
+        "for what to expect of each student there. It's dashed if you've seen nothing of hers at this "
+        "speed and thickness, and the whisker at its end shows how far off it may be."
       </li>
       <li>
         <b>"Mark. "</b>
@@ -33,9 +34,16 @@ pub view Help(on.close) {
         "it, and name every stretch."
       </li>
       <li>
+        <b>"Be sure, if you like. "</b>
+        "Press “I'm sure” on a named stretch, and her lines learn from its measured crossings, on "
+        "every braid. Nothing checks that you're right, so a wrong sure stretch misleads the lines. "
+        "Press again to take it back. It's no sample, and changes neither score."
+      </li>
+      <li>
         <b>"Hand in. "</b>
         "You score a point for each crossing that you give to the right student. So does your rival, "
-        "a statistical reading that knows the students only from the samples you ordered."
+        "a statistical reading that knows the students only from the samples you ordered. You can "
+        "then switch the lines to their real habits."
       </li>
     </ol>
     <p>
