@@ -45,3 +45,9 @@ main { display: grid; grid-template-columns: minmax(0, 1fr) 320px; align-items: 
   .school { padding: 0 10px 16px }
   main { grid-template-columns: minmax(0, 1fr) }
 }
+
+/* On a laptop's screen everything closes up, so that the whole bench is in sight during play. The
+   views' style sheets use the same figures. */
+@media (min-width: 1061px) and (max-height: 800px) {
+  .column { gap: 6px }
+}

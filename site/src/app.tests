@@ -1,5 +1,8 @@
-import test_tabs { css, wait }
-import ./helpers { finish_game, mark_everything, open_game }
+import test_tabs { BrowserTab, css, wait }
+import ./helpers {
+  finish_game, is_sure, legend, mark_everything, open_game, open_with_zuris_stretch, press_all,
+  seniors_77,
+}
 
 with test_tabs
 
@@ -21,6 +24,42 @@ test "the page fits a phone, a tablet and a laptop, before and after the verdict
       expect not tab.overflows_horizontally(css(".bench"))
     }
   }
+}
+
+fn expect_in_sight(tab: BrowserTab, width: Int, height: Int) {
+  for target in [css(".stage"), css(".tools"), "I'm sure", css(".chart"), css(".legend")] {
+    box = tab.bounding_box(target)
+    expect box.x >= 0.0 and box.x + box.width <= F64(width)
+    expect box.y >= 0.0 and box.y + box.height <= F64(height)
+  }
+}
+
+// The narrower width leaves room for a scroll bar.
+test "on a laptop the braids, the buttons, the chart and the legend are in sight all through play" {
+  set_time_limit(3m)
+  (width, height) = each((1366, 650), (1349, 650), (1366, 720), (1366, 801))
+  tab = open_game(address: seniors_77)
+  tab.resize(width, height)
+  for keys in ["", "n", "s end", "down a s home end", "down z s home end", "s up s up s"] {
+    press_all(tab, keys)
+    expect_in_sight(tab, width, height)
+  }
+
+  expect tab.count(css(".coach :is(.warning, .tip)")) == 2
+}
+
+test "with samples and a sure stretch, a laptop shows it all, and a phone has it all within its width" {
+  set_time_limit(2m)
+  tab = open_with_zuris_stretch()
+  tab.resize(390, 800)
+  tab.tap("I'm sure")
+  expect is_sure(tab) and tab.bounding_box("I'm sure").height >= 40.0
+  expect legend(tab)[2] == "Zuri 217 g, 92.1%, −1.9° on 16 crossings"
+  for part in ["html", ".bench", ".legend"] { expect not tab.overflows_horizontally(css(part)) }
+
+  tab.resize(1366, 650)
+  tab.reload()
+  expect_in_sight(tab, 1366, 650)
 }
 
 // Zooming, or moving the window to another screen, can do this and leave a canvas's size alone.

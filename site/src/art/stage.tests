@@ -12,12 +12,13 @@ fn expect_readable(caption: Caption, extent: Extent, center: Point, radius: F64)
   expect gap > radius + 2.0
 }
 
-// The heights are the least and the most that bench.css gives each layout.
+// The heights are the least and the most that bench.css gives each layout, before and after the
+// verdict.
 fn stage_sizes() -> List<Extent> {
   var sizes = List<Extent>()
   for width in 280..640 by 3 { sizes.push(Extent { width: F64(width), height: 282.0 }) }
   for width in 640..1240 by 30 {
-    for height in [300.0, 400.0] { sizes.push(Extent { width: F64(width), height }) }
+    for height in [240.0, 300.0, 400.0] { sizes.push(Extent { width: F64(width), height }) }
   }
 
   sizes

@@ -156,7 +156,10 @@ pub fn Game.hand_in(edit self) {
 // This is none until the verdict.
 pub fn Game.sureness(self) -> Sureness? {
   verdict = try @verdict
-  parts = List.filled_by(braid_count, index => sureness_in(@markings[index], verdict.reviews[index].truth))
+  parts = List.filled_by(
+    braid_count,
+    index => sureness_in(@markings[index], verdict.reviews[index].truth),
+  )
   Sureness { sure: parts.sum(part => part.sure), right: parts.sum(part => part.right) }
 }
 

@@ -21,3 +21,9 @@
   .coach p { grid-column: 1 / -1 }
   .coach .tip { grid-area: 1 / 2 }
 }
+
+@media (min-width: 1061px) and (max-height: 800px) {
+  .banner { min-height: 50px; padding-block: 2px }
+  .banner.over { padding-block: 6px }
+  .coach h2 { font-size: 1.1rem }
+}

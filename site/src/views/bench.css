@@ -12,6 +12,11 @@
 .stage:focus-visible { border-radius: 13px; outline: 2px solid var(--brass); outline-offset: -2px }
 .stage.over-pin { cursor: ew-resize }
 
+/* After the verdict each braid has two ribbons, which need the full height. */
+@media (min-width: 1061px) and (max-height: 800px) {
+  .playing .layers { height: clamp(240px, 50vh - 85px, 300px) }
+}
+
 @container (width < 640px) {
   .layers { height: 282px }
 }

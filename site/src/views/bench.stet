@@ -32,7 +32,7 @@ task dye_the_hair {
 }
 
 pub view Bench() {
-  <section class="panel bench" aria-label="The hairstyle">
+  <section class="panel bench" class.playing={not play.game.is_over()} aria-label="The hairstyle">
     <div class="layers">
       <Canvas
         class="hair"

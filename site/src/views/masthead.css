@@ -10,3 +10,8 @@ h1 { margin-right: 8px; font-size: 1.75rem; font-weight: 500; letter-spacing: 0 
   header .ghost { padding-inline: 4px }
   header .ghost :global(svg) { display: none }
 }
+
+@media (min-width: 1061px) and (max-height: 800px) {
+  header { padding: 4px 0 }
+  h1 { font-size: 1.5rem }
+}

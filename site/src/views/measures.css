@@ -10,7 +10,7 @@ dd { margin: 0; font-variant-numeric: tabular-nums }
 .here { font-family: var(--font-heading); font-size: 1.6rem; line-height: 1.15 }
 .average { color: var(--faint); font-size: .8rem }
 
-.switch { display: flex; flex-wrap: wrap; align-items: center; gap: 4px 10px; padding: 8px 18px 0; color: var(--faint); font-size: .8rem }
+.switch { display: flex; flex-wrap: wrap; align-items: center; gap: 4px 10px; padding: 8px 18px 4px; color: var(--faint); font-size: .8rem }
 
 .legend { display: grid; grid-template-columns: repeat(3, 1fr) auto; gap: 6px 12px; margin: 0; padding: 8px 18px; color: var(--faint); font-size: .8rem; line-height: 1.25; list-style: none }
 .legend li, .signs span { display: flex; align-items: center; gap: 7px; margin: 0 }
@@ -23,6 +23,11 @@ dd { margin: 0; font-variant-numeric: tabular-nums }
 .legend .signs { display: grid; gap: 0; font-size: .75rem }
 .bar i { border-top: 6px solid #ffffff66 }
 .whisker i { width: 6px; height: 11px; margin-inline: 8px; border-block: 1px solid; background: linear-gradient(var(--faint) 0 0) center / 2px 100% no-repeat }
+
+@media (min-width: 1061px) and (max-height: 800px) {
+  .chart { height: clamp(228px, 50vh - 97px, 256px) }
+  .legend { padding-block: 3px }
+}
 
 @container (width < 960px) {
   .legend { grid-template-columns: repeat(auto-fit, minmax(250px, 1fr)) }

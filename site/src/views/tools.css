@@ -24,6 +24,10 @@
 .judgment { display: flex; flex-wrap: wrap; gap: 0 22px; margin: 0; padding: 0 6px; color: var(--faint); font-size: .9rem; list-style: none }
 .judgment li { margin: 0 }
 
+@media (min-width: 1061px) and (max-height: 800px) {
+  .tools { min-height: 40px; row-gap: 4px; padding-block: 4px }
+}
+
 @container (width < 640px) {
   .tools button { min-height: 40px }
   .stepper, .names { flex: 1 0 100% }
