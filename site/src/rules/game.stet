@@ -153,8 +153,31 @@ pub fn Game.hand_in(edit self) {
   @verdict = Verdict { reviews, students: Braider.all.map(braider => @challenge.habits(braider)) }
 }
 
-// This is none until the verdict.
+// Two games with the same samples and names have the same verdict, whatever is sure in either.
+pub proof fn sureness_changes_no_verdict(one: Game, other: Game) {
+  require one.id() == other.id() and one.samples == other.samples
+  require every index, marking in one.markings {
+    marking.size == other.markings[index].size and every at in 0..marking.size {
+      marking.braider_at(at) == other.markings[index].braider_at(at)
+    }
+  }
+
+  claim one.is_practice() == other.is_practice()
+  claim if one.verdict is some(this) and other.verdict is some(that) {
+    identical(this.reviews, that.reviews) and this.score() == that.score()
+  }
+}
+
 pub fn Game.sureness(self) -> Sureness? {
+  claim (result is none) == not @is_over()
+  claim if result is some(counts) {
+    counts.sure == @markings.sum(sure_count)
+      and counts.right
+        == right_count(@markings[0], @challenge.hands(0))
+          + right_count(@markings[1], @challenge.hands(1))
+          + right_count(@markings[2], @challenge.hands(2))
+  }
+
   verdict = try @verdict
   parts = List.filled_by(
     braid_count,
@@ -163,8 +186,18 @@ pub fn Game.sureness(self) -> Sureness? {
   Sureness { sure: parts.sum(part => part.sure), right: parts.sum(part => part.right) }
 }
 
+spec fn sure_count(marking: Marking) -> Int {
+  range_list(0, marking.size).count(at => marking.is_sure_at(at))
+}
+
+spec fn right_count(marking: Marking, truth: [Braider]) -> Int {
+  range_list(0, marking.size)
+    .count(at => marking.is_sure_at(at) and marking.braider_at(at) == truth.get(at))
+}
+
 fn sureness_in(marking: Marking, truth: [Braider]) -> Sureness {
   require marking.size == truth.size
+  claim result.sure == sure_count(marking) and result.right == right_count(marking, truth)
 
   var sure = 0, right = 0
   for at in 0..truth.size {

@@ -5,6 +5,7 @@ import ./challenge { BraidIndex, braid_count }
 import ./estimate { Estimate, Line }
 import ./game { Game, Verdict }
 import ./lens { Lens }
+import ./marking { Marking }
 
 // One student's lines, in the order of `Measure.all`, and how many crossings they rest on, which is
 // none for her real habits. It's exact unless all its evidence was made unlike the braid.
@@ -12,19 +13,66 @@ pub data Guide { braider: Braider, lines: List<Line>, crossings: Int?, is_exact:
 
 pub fn Guide.line(self, measure: Measure) -> Line { @lines[Int(measure)] }
 
+// Whether this crossing has been measured, and lies in a sure stretch with her name.
+spec fn is_evidence(braider: Braider, marking: Marking, measured: [Bool], at: Int) -> Bool {
+  measured.get(at) == true and any index, stretch in marking.stretches {
+    stretch.is_sure and stretch.braider == braider and stretch.start <= at < marking.end_of(index)
+  }
+}
+
+// Each such crossing of one braid, once.
+spec fn sure_crossings(braider: Braider, game: Game, lens: Lens, index: BraidIndex) -> [Crossing] {
+  crossings = game.braid(index).crossings
+  range_list(0, crossings.size)
+    .filter(at => is_evidence(braider, game.markings[index], lens.measured[index], at))
+    .map(at => crossings[at])
+}
+
 // The guides for the braid under the lens. There's one for each student who has any evidence.
 pub fn guides_for(game: Game, lens: Lens) -> List<Guide> {
+  claim identical(result, Braider.all.filter_map(braider => {
+    guide_for(braider, evidence_of(braider, game, lens), game.braid(lens.braid).setting)
+  }))
+
   setting = game.braid(lens.braid).setting
   Braider.all.filter_map(braider => guide_for(braider, evidence_of(braider, game, lens), setting))
 }
 
+// Two games with the same evidence have the same lines, whatever their real hands, their other
+// marks and crossings, or the moves that led to them.
+pub proof fn only_evidence_counts(one: Game, its_lens: Lens, other: Game, other_lens: Lens) {
+  require one.samples == other.samples and its_lens.braid == other_lens.braid
+  require every index: BraidIndex {
+    one.braid(index).setting == other.braid(index).setting and every braider: Braider {
+      sure_crossings(braider, one, its_lens, index)
+        == sure_crossings(braider, other, other_lens, index)
+    }
+  }
+
+  claim if guides_for(one, its_lens) returns these and guides_for(other, other_lens) returns those {
+    identical(these, those)
+  }
+}
+
 // Her samples, and then what's surely hers on each braid, as if that were one more sample.
 fn evidence_of(braider: Braider, game: Game, lens: Lens) -> List<Sample> {
+  spec ordered = game.samples.filter(sample => sample.braider == braider)
+  claim result.size == ordered.size + braid_count and result[..ordered.size] == ordered
+  claim every index: BraidIndex {
+    part = result[ordered.size + index]
+    part.braider == braider
+      and part.braid.setting == game.braid(index).setting
+      and part.braid.crossings == sure_crossings(braider, game, lens, index)
+  }
+
   game.samples.filter(sample => sample.braider == braider)
     + List.filled_by(braid_count, index => surely_hers(braider, game, lens, index))
 }
 
 fn surely_hers(braider: Braider, game: Game, lens: Lens, index: BraidIndex) -> Sample {
+  claim result.braider == braider and result.braid.setting == game.braid(index).setting
+  claim result.braid.crossings == sure_crossings(braider, game, lens, index)
+
   (braid, marking) = (game.braid(index), game.markings[index])
   var crossings = List<Crossing>()
   for at, crossing in braid.crossings {
@@ -37,6 +85,15 @@ fn surely_hers(braider: Braider, game: Game, lens: Lens, index: BraidIndex) -> S
 }
 
 fn guide_for(braider: Braider, evidence: [Sample], setting: Setting) -> Guide? {
+  claim (result is none) == every part in evidence { part.braid.crossings.is_empty() }
+  claim if result is some(guide) {
+    guide.braider == braider
+      and guide.crossings == evidence.sum(part => part.braid.crossings.size)
+      and guide.is_exact == any part in evidence {
+        part.braid.setting == setting and part.braid.crossings.size > 0
+      }
+  }
+
   crossings = evidence.sum(it => it.braid.crossings.size)
   if crossings == 0 { return none }
   Guide {
