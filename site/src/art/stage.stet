@@ -28,7 +28,7 @@ pub fn paint_stage(pen: Pen, extent: Extent, stage: Stage) {
     draw_needles(
       pen,
       track,
-      braid_y(extent, index) - 20.0,
+      braid_y(extent, index) - min(20.0, extent.height / 14.0),
       ribbon_y(extent, index) - 8.0,
       stage.markings[index],
     )
