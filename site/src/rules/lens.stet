@@ -35,6 +35,15 @@ pub fn Lens.new(braids: [Braid]) -> Lens {
   lens
 }
 
+// A lens as it was left somewhere else, or none if it's off its braid.
+pub fn Lens.of(braid: Int, crossing: Int, take measured: List<List<Bool>>) -> Lens? {
+  require measured.size == braid_count and measured.all(flags => flags.size >= 1)
+
+  index = try BraidIndex.of(braid)
+  if not (0 <= crossing < measured[index].size) { return none }
+  Lens { braid: index, crossing, measured }
+}
+
 // All that's been measured since `before` is these crossings of the braid under the lens.
 spec fn has_measured(lens: Lens, before: Lens, first: Int, last: Int) -> Bool {
   every index, flags in before.measured {

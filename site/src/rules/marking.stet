@@ -25,6 +25,19 @@ pub fn Marking.new(size: Size) -> Marking {
   Marking { size, stretches: [Stretch { start: 0 }] }
 }
 
+// Gives none unless the stretches begin at the root, are in order, and are named where they're sure.
+pub fn Marking.of(size: Size, take stretches: List<Stretch>) -> Marking? {
+  claim if result is some(marking) { marking.size == size and marking.stretches == stretches }
+
+  if stretches.first()?.start != 0 { return none }
+  for index, stretch in stretches {
+    if index > 0 and stretch.start <= stretches[index - 1].start { return none }
+    if stretch.start >= size or (stretch.is_sure and stretch.braider is none) { return none }
+  }
+
+  Marking { size, stretches }
+}
+
 // The first crossing after this stretch.
 pub fn Marking.end_of(self, index: Int) -> Int {
   if index + 1 < @stretches.size { @stretches[index + 1].start } else { @size }
