@@ -5,6 +5,7 @@ import ./braid { Braider, Setting }
 import ./challenge { ChallengeId }
 import ./game { Game, Markings, Outcome, has_two_students }
 import ./lens { Lens }
+import ./marking { Stretch }
 
 pub const most_pages = 50
 
@@ -114,6 +115,38 @@ pub fn Notebook.write(edit self, take page: Page) {
   @pages.retain(other => other.id != page.id)
   @pages.push(page)
   if @pages.size > most_pages { @pages.remove_range(0, @pages.size - most_pages) }
+}
+
+// What a game from a link would write over, if it took the place of its challenge's saved one.
+pub type Loss = nothing | progress | verdict
+
+fn Notebook.loss_from(self, carried: Page) -> Loss {
+  saved = @page_for(carried.id) else return :nothing
+  if saved.outcome is not none { return :verdict }
+  if carried.includes(saved) { :nothing } else { :progress }
+}
+
+// There's no telling which of two different sets of marks is the later, so only a braid with none
+// gives way.
+fn Page.includes(self, other: Page) -> Bool {
+  if other.orders != @orders[..min(other.orders.size, @orders.size)] { return false }
+  for index, marking in other.markings {
+    if marking != @markings[index] and marking.stretches != [Stretch { start: 0 }] { return false }
+    for at, was_measured in other.lens.measured[index] {
+      if was_measured and @lens.measured[index].get(at) != true { return false }
+    }
+  }
+
+  true
+}
+
+// Saves a game from a link, unless that would lose a verdict, or progress that may not be lost.
+// Returns the loss that stopped it, or `nothing`.
+pub fn Notebook.take_in(edit self, take carried: Page, may_lose_progress: Bool) -> Loss {
+  loss = @loss_from(carried)
+  if loss == :verdict or (loss == :progress and not may_lose_progress) { return loss }
+  @write(carried)
+  :nothing
 }
 
 spec fn has_seen_two_students(page: Page) -> Bool {

@@ -70,3 +70,50 @@ test "the notebook has one page for a challenge, and drops the one that was play
   expect notebook.page_for(first_challenge)?.outcome == :won
   expect notebook.tally(:won) == 1 and notebook.tally(:lost) == 0
 }
+
+// Noor's and Zuri's samples, the first braid measured up to its 13th crossing, and given to Amara.
+fn begun_page() -> Page {
+  var page = blank_page(1)
+  page.orders = [Order { braider: :noor, setting }, Order { braider: :zuri, setting }]
+  page.lens.slide_to(10)
+  page.markings[0].name(0, :amara)
+  page
+}
+
+test "a link's game takes the place of one that it only adds to" {
+  var carried = begun_page()
+  match each(0..5) {
+    0 => {}
+    1 => carried.orders.push(Order { braider: :noor, setting })
+    2 => carried.lens.slide_to(0)
+    3 => carried.lens.place(2, 20)
+    else => carried.markings[1].toggle_handover(9)
+  }
+
+  var notebook = Notebook { pages: [begun_page(), blank_page(2)] }
+  expect notebook.take_in(carried, false) == :nothing
+  expect notebook.pages == [blank_page(2), carried]
+}
+
+test "a link's game needs leave to replace other samples, measures or marks" {
+  var carried = begun_page()
+  match each(0..6) {
+    0 => carried.orders.truncate(1)
+    1 => carried.orders.reverse()
+    2 => carried.lens = blank_page(1).lens
+    3 => carried.markings = blank_page(1).markings
+    4 => carried.markings[0].toggle_sure(0)
+    else => carried.markings[0].toggle_handover(9)
+  }
+
+  var notebook = Notebook { pages: [begun_page()] }
+  expect notebook.take_in(carried, false) == :progress and notebook.pages == [begun_page()]
+  expect notebook.take_in(carried, true) == :nothing and notebook.pages == [carried]
+}
+
+test "a link's game never replaces a finished one" {
+  finished = Page { ..begun_page(), outcome: :lost }
+  var notebook = Notebook { pages: [finished] }
+  expect notebook.take_in(begun_page(), each(false, true)) == :verdict
+  expect notebook.pages == [finished]
+}
