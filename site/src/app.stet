@@ -1,3 +1,4 @@
+import widgets/dialog
 import widgets/shortcuts
 import widgets/toasts
 import ./commands { commands, run }
@@ -40,6 +41,7 @@ view Page() {
         <Samples key={play.game.id()}/>
       </div>
     </main>
+    <dialog.ConfirmDialog/>
     <toasts.ToastList/>
   </div>
 }

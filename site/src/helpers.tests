@@ -129,3 +129,15 @@ pub fn open_with_zuris_stretch() -> BrowserTab {
   press_all(tab, "down end home " + "right ".repeat(8) + "m left z")
   tab
 }
+
+// The link to that game once Zuri's stretch is sure, written out from the format in carry.stet.
+pub fn zuris_link() -> Text {
+  braids = [
+    "0301010101" + "00".repeat(51),
+    "1f" + "01".repeat(7) + "03" + "01".repeat(31),
+    "02" + "00".repeat(47),
+  ]
+  "{seniors_77}&g={braids.join("")}010707101900009ab059c1"
+}
+
+pub fn notices(tab: BrowserTab) -> List<Text> { tab.texts(css(".toast > span")) }

@@ -1,12 +1,14 @@
 // Keeps the game on the table in step with the page's address, and with what's saved.
 import router
 import storage
+import widgets/dialog
 import widgets/toasts
 import ./play
+import ./rules/carry { read_game_part }
 import ./rules/challenge { ChallengeId, Level, Number, first_challenge, last_number, other_number }
 import ./rules/game { Game }
 import ./rules/lens { Lens }
-import ./rules/notebook { Notebook, Page }
+import ./rules/notebook { Loss, Notebook, Page }
 import ./rules/salvage { read_notebook }
 
 live saved =
@@ -42,7 +44,7 @@ task follow_address {
     open(id)
   } else {
     last = @notebook.pages.last()?.id else first_challenge
-    if ["challenge", "class"].any(name => router.query(name) is not none) { @stand_in = last }
+    if ["challenge", "class", "g"].any(name => router.query(name) is not none) { @stand_in = last }
     router.replace(address_of(last))
   }
 }
@@ -57,6 +59,51 @@ task warn_of_link {
 }
 
 task check_saved_text { warn_of_damage() }
+
+// By now the challenge is open, as from the plain link, and any damage has been told of, which a
+// save would set aside.
+task follow_game_part {
+  restart on @addressed
+
+  id = @addressed else return
+  part = router.query("g") else return
+
+  // Otherwise a reload would bring the game over again, and "Copy link" would give it to a friend.
+  router.replace(address_of(id))
+  carried = read_game_part(id, part)
+    else return await warn_until_stopped("That link's game couldn't be read.")
+
+  var loss = take_in(carried, false)
+  if loss == :progress and await agrees_to_replace(carried) { loss = take_in(carried, true) }
+  if loss == :verdict {
+    await warn_until_stopped(
+      "You've already finished this hairstyle here, so that link's game wasn't opened."
+    )
+  }
+}
+
+fn warn_until_stopped(warning: Str) {
+  _ = await toasts.show_with_button(warning, "OK", kind: :warning, duration: 0s)
+}
+
+fn agrees_to_replace(carried: Page) -> Bool {
+  await dialog.confirm(
+    "Replace your game here with the link's?",
+    detail: "This browser has another game of {carried.id.label()}. Replacing it loses any samples, marks and measurements that the link doesn't have.",
+    accept: "Use the link's game",
+    decline: "Keep the one here",
+    is_destructive: true,
+  )
+}
+
+// This goes by what's saved now, since another tab may have played on during the question.
+fn take_in(carried: Page, may_lose_progress: Bool) -> Loss {
+  @saved.read_again()
+  set_damage_aside()
+  loss = @saved.change(it => it.take_in(carried, may_lose_progress))
+  if loss == :nothing { open(carried.id) }
+  loss
+}
 
 task save {
   restart on @page

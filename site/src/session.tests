@@ -2,8 +2,8 @@ import json
 import random
 import test_tabs { BrowserTab, css, wait }
 import ./helpers {
-  finish_game, is_sure, legend, open_game, point_at_crossing, position, press_all, put_lens, ribbon,
-  seniors_77, stage, x_of, y_of,
+  finish_game, is_sure, legend, notices, open_game, point_at_crossing, position, press_all,
+  put_lens, ribbon, seniors_77, stage, x_of, y_of, zuris_link,
 }
 import ./rules/challenge { Challenge }
 
@@ -29,8 +29,6 @@ test "an address that names no challenge leads to the first" {
   tab = open_game(address: "/{query}")
   expect title(tab) == "Beginners, no. 1" and tab.address() == "/?challenge=1&class=beginners"
 }
-
-fn notices(tab: BrowserTab) -> List<Text> { tab.texts(css(".toast > span")) }
 
 fn link_notice(shown: Str) -> Text { "That link names no challenge. This is {shown} instead." }
 
@@ -512,4 +510,164 @@ test "the games beside a damaged one are kept though the storage is full for a w
   tab.reload()
   expect tab.texts(css(".tally")) == ["Your recent games: 1 won, 0 drawn, 1 lost."]
   expect tab.stored(:local, "notebook.unread") == notebook_of(pages)
+}
+
+const unread_notice = "That link's game couldn't be read."
+
+const finished_notice =
+  "You've already finished this hairstyle here, so that link's game wasn't opened."
+
+fn expect_zuris_game(tab: BrowserTab) {
+  expect tab.is_visible("2 of 5 left") and position(tab) == "Braid 2, crossing 8 of 40"
+  expect legend(tab)[2] == "Zuri 217 g, 92.1%, −1.9° on 16 crossings"
+  expect tab.is_disabled("Undo") and tab.count(css("dialog")) == 0
+}
+
+// From that game, this moves the pin to crossing 11, gives all the rest to Amara, and hands in.
+fn finish_zuris_game(tab: BrowserTab) {
+  press_all(tab, "right shift+right shift+right a up a down down a")
+  tab.click("Hand in my answer")
+}
+
+test "a link's game is saved at once, and its address is then the plain one" {
+  tab = open_game(address: zuris_link())
+  expect_zuris_game(tab)
+  expect tab.address() == seniors_77 and notices(tab).is_empty()
+  tab.visit("/")
+  expect_zuris_game(tab)
+}
+
+test "a link's game is scored and counted like any other" {
+  tab = open_game(address: zuris_link())
+  finish_zuris_game(tab)
+  expect tab.texts(css(".result b")) == ["39", "81"]
+  expect tab.is_visible("You were sure of 10 crossings, and 8 were right.")
+  expect tab.texts(css(".tally")) == ["Your recent games: 0 won, 0 drawn, 1 lost."]
+}
+
+test "neither a reload nor Back brings a link's game over again" {
+  tab = open_game(address: zuris_link())
+  tab.click("Ask Noor")
+  tab.reload()
+  expect tab.is_visible("1 of 5 left") and tab.count(css("dialog")) == 0
+  tab.click("New challenge")
+  tab.click("Finalists")
+  tab.back()
+  expect tab.is_visible("1 of 5 left") and tab.count(css("dialog")) == 0
+}
+
+test "a game part that's cut short or can't be read opens the plain challenge, and says so" {
+  (_, some(part)) = zuris_link().cut_text("&g=") else panic("it has no game part")
+  ending = each("={part[..part.size - 1]}", "={part[..part.size / 2]}", "=hello", "=%E9", "=", "")
+  tab = open_game(address: "{seniors_77}&g{ending}")
+  wait(30s)
+  expect title(tab) == "Seniors, no. 77" and tab.is_visible("5 of 5 left")
+  expect notices(tab) == [unread_notice] and tab.address() == seniors_77
+  expect [0, 1, 2].map(braid => ribbon(tab, braid, [3, 20])) == ["??", "??", "??"]
+  tab.press("down")
+  expect tab.is_visible("Who did 1–40?")
+}
+
+test "such a link leaves the saved game alone, and its notice ends when another challenge opens" {
+  tab = open_game(address: zuris_link())
+  before = saved_text(tab)
+  tab.visit("{seniors_77}&g=hello")
+  expect_zuris_game(tab)
+  expect notices(tab) == [unread_notice] and saved_text(tab) == before
+  tab.click("New challenge")
+  tab.click("Seniors")
+  wait(1s)
+  expect notices(tab).is_empty()
+}
+
+test "a game part brings nothing to another challenge, or to a link that names none" {
+  (good, bad, notice) = each(
+    ("challenge=77", "challenge=7", unread_notice),
+    ("class=seniors", "class=senior", link_notice("Seniors, no. 77")),
+    ("challenge=77&class=seniors&", "", link_notice("Seniors, no. 77")),
+  )
+
+  tab = open_game(address: seniors_77)
+  tab.press("right")
+  tab.visit(zuris_link().replace(good, bad))
+  expect tab.is_visible("5 of 5 left") and notices(tab) == [notice]
+}
+
+test "a link that adds to the game here opens without a question, in every tab" {
+  other = open_game(address: seniors_77)
+  other.click("Ask Amara")
+  other.press("m")
+  other.click("Undo")
+  tab = open_game(address: zuris_link())
+  expect_zuris_game(tab)
+  expect_zuris_game(other)
+  expect other.is_disabled("Redo")
+}
+
+test "a link asks before it replaces progress, and gives all of one game or all of the other" {
+  answer = each("Use the link's game", "Keep the one here", "escape")
+  tab = open_game(address: zuris_link())
+  tab.click("Ask Noor")
+  press_all(tab, "down a")
+  (shown, before) = (progress(tab), saved_text(tab))
+  tab.visit(zuris_link())
+  expect tab.is_visible("Replace your game here with the link's?") and saved_text(tab) == before
+  if answer == "escape" { tab.press(answer) } else { tab.click(answer) }
+  for _ in 0..2 {
+    if answer == "Use the link's game" {
+      expect_zuris_game(tab)
+      expect ribbon(tab, 2, [20]) == "?"
+    } else {
+      expect progress(tab) == shown and saved_text(tab) == before
+    }
+
+    expect tab.address() == seniors_77 and tab.count(css("dialog")) == 0
+    tab.reload()
+  }
+}
+
+test "a link can't undo a verdict, or its place in the tally" {
+  tab = open_game(address: zuris_link())
+  finish_zuris_game(tab)
+  tab.visit(zuris_link())
+  expect notices(tab) == [finished_notice] and tab.count(css("dialog")) == 0
+  tab.reload()
+  expect tab.texts(css(".result b")) == ["39", "81"]
+  expect tab.texts(css(".tally")) == ["Your recent games: 0 won, 0 drawn, 1 lost."]
+}
+
+test "nor can it undo one that another tab reaches while it asks" {
+  other = open_game(address: zuris_link())
+  press_all(other, "up a down")
+  tab = open_game(address: zuris_link())
+  press_all(other, "end a down a")
+  other.click("Hand in my answer")
+  tab.click("Use the link's game")
+  wait(100ms)
+  expect notices(tab) == [finished_notice]
+  for it in [tab, other] { expect it.texts(css(".result b")) == ["41", "81"] }
+}
+
+test "a link's game joins the other saved games, and damage to those is still told of and kept" {
+  text = notebook_of([saved_page(11, `"won"`), "3"])
+  tab = open_game()
+  tab.store(:local, "notebook", text, is_heard: false)
+  tab.visit(zuris_link())
+  expect_zuris_game(tab)
+  expect notices(tab) == ["One saved game couldn't be read, and was left out."]
+  expect tab.stored(:local, "notebook.unread") == text
+  expect json.decode<Notebook>(saved_text(tab)).pages.map(it => Int(it.id.number)) == [11, 77]
+}
+
+test "a link's game opens though the storage is full, and is saved once there's room" {
+  tab = open_game(address: seniors_77)
+  if each(false, true) { tab.click("Ask Amara") }
+  tab.set_storage_full(true)
+  tab.visit(zuris_link())
+  expect_zuris_game(tab)
+  tab.press("left")
+  tab.set_storage_full(false)
+  tab.press("right")
+  tab.reload()
+  expect_zuris_game(tab)
 }
