@@ -34,6 +34,7 @@
 h1, h2, h3, p { margin: 0 }
 h2, h3 { font-family: var(--font-heading); letter-spacing: 0 }
 canvas { display: block }
+dialog.confirm p { margin-top: 8px }
 
 .school { max-width: 1560px; margin: 0 auto; padding: 0 20px 20px }
 .panel { border: 1px solid var(--line); border-radius: 14px; background: var(--cloth) }

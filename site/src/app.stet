@@ -2,6 +2,7 @@ import widgets/dialog
 import widgets/shortcuts
 import widgets/toasts
 import ./commands { commands, run }
+import ./copier { BrowserCopier, Copier }
 import ./play
 import ./rules/game { Game }
 import ./rules/notebook
@@ -25,6 +26,8 @@ claim never uses notebook.Page.replay except [session.open]
 claim never uses play.order except [samples.Student]
 claim never uses play.hand_in except [banner.Banner]
 claim never uses play.begin except [session.open]
+
+with Copier = BrowserCopier {}
 
 view Page() {
   var listener = shortcuts.Listener()

@@ -140,4 +140,11 @@ pub fn zuris_link() -> Text {
   "{seniors_77}&g={braids.join("")}010707101900009ab059c1"
 }
 
+// That game is on the table, with nothing to undo and no question over it.
+pub fn expect_zuris_game(tab: BrowserTab) {
+  expect tab.is_visible("2 of 5 left") and position(tab) == "Braid 2, crossing 8 of 40"
+  expect legend(tab)[2] == "Zuri 217 g, 92.1%, −1.9° on 16 crossings"
+  expect tab.is_disabled("Undo") and tab.count(css("dialog")) == 0
+}
+
 pub fn notices(tab: BrowserTab) -> List<Text> { tab.texts(css(".toast > span")) }

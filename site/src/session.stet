@@ -1,10 +1,11 @@
 // Keeps the game on the table in step with the page's address, and with what's saved.
+import browser
 import router
 import storage
 import widgets/dialog
 import widgets/toasts
 import ./play
-import ./rules/carry { read_game_part }
+import ./rules/carry { game_part, read_game_part }
 import ./rules/challenge { ChallengeId, Level, Number, first_challenge, last_number, other_number }
 import ./rules/game { Game }
 import ./rules/lens { Lens }
@@ -34,6 +35,11 @@ fn challenge_in_address() -> ChallengeId? {
 }
 
 fn address_of(id: ChallengeId) -> Href { "?challenge={id.number}&class={id.level.name}" }
+
+// The game part's name is one letter, so that it's still known for one wherever it's cut short.
+pub fn link_to_game() -> Text {
+  "{window.origin}{window.location.pathname}{address_of(@page.id)}&g={game_part(@page)}"
+}
 
 // An address with no challenge in it leads to the one that was played last.
 task follow_address {

@@ -2,7 +2,7 @@ import json
 import random
 import test_tabs { BrowserTab, css, wait }
 import ./helpers {
-  finish_game, is_sure, legend, notices, open_game, point_at_crossing, position, press_all,
+  expect_zuris_game, finish_game, is_sure, legend, notices, open_game, point_at_crossing, position, press_all,
   put_lens, ribbon, seniors_77, stage, x_of, y_of, zuris_link,
 }
 import ./rules/challenge { Challenge }
@@ -516,12 +516,6 @@ const unread_notice = "That link's game couldn't be read."
 
 const finished_notice =
   "You've already finished this hairstyle here, so that link's game wasn't opened."
-
-fn expect_zuris_game(tab: BrowserTab) {
-  expect tab.is_visible("2 of 5 left") and position(tab) == "Braid 2, crossing 8 of 40"
-  expect legend(tab)[2] == "Zuri 217 g, 92.1%, −1.9° on 16 crossings"
-  expect tab.is_disabled("Undo") and tab.count(css("dialog")) == 0
-}
 
 // From that game, this moves the pin to crossing 11, gives all the rest to Amara, and hands in.
 fn finish_zuris_game(tab: BrowserTab) {

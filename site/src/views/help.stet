@@ -56,6 +56,12 @@ pub view Help(on.close) {
       "everyone works on every braid, a braid has three to five turns, and no turn is shorter than "
       "{shortest_turn} crossings."
     </p>
+    <p>
+      <b>"Carry on elsewhere: "</b>
+      "during play, “Copy my game” copies a link that holds your samples, marks and measurements. "
+      "Open it on your other device, and go on from there. “Copy link” gives just the hairstyle, "
+      "for a friend."
+    </p>
     <details>
       <summary>"Keys"</summary>
       <shortcuts.Sheet commands={commands}/>

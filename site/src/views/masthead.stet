@@ -1,8 +1,10 @@
 // The title, and the choice of challenge.
 import browser
 import icons { Icon }
+import widgets/dialog
 import widgets/menus
 import widgets/toasts
+import ../copier { Copier }
 import ../play
 import ../rules/challenge { Level }
 import ../session
@@ -11,15 +13,34 @@ import ./help { Help }
 pub view Masthead() {
   var shows_help = false
 
+  // The link to the game, while it's shown because the browser wouldn't copy it.
+  var uncopied: Text? = none
+
+  fn copy_game() {
+    link = session.link_to_game()
+    if await Copier.write(link) == :copied {
+      toasts.show("Link copied. Open it on your other device to carry on.", kind: :success)
+    } else {
+      @uncopied = link
+    }
+  }
+
   <header>
     <h1>"Whose Hands Braided This"</h1>
     <p class="challenge">{play.game.id().label()}</p>
-    <button class="ghost small" on.click={@shows_help = true}>
-      <Icon name={icons.book_open}/>"How to play"
-    </button>
-    <button class="ghost small" on.click={await copy_link()}>
-      <Icon name={icons.link}/>"Copy link"
-    </button>
+    <div class="extras">
+      <button class="ghost small" on.click={@shows_help = true}>
+        <Icon name={icons.book_open}/>"How to play"
+      </button>
+      <button class="ghost small" on.click={await copy_link()}>
+        <Icon name={icons.link}/>"Copy link"
+      </button>
+      if not play.game.is_over() {
+        <button class="ghost small" on.click={await copy_game()}>
+          <Icon name={icons.smartphone}/>"Copy my game"
+        </button>
+      }
+    </div>
     <menus.Menu class="small">
       view label() { "New challenge" <Icon name={icons.chevron_down}/> }
       for level in Level.all {
@@ -32,6 +53,24 @@ pub view Masthead() {
     </menus.Menu>
   </header>
   if @shows_help { <Help on.close={@shows_help = false}/> }
+  if @uncopied is some(link) { <CopyByHand link={link} on.close={@uncopied = none}/> }
+}
+
+view CopyByHand(link: Str, on.close) {
+  <dialog.Dialog class="by-hand" aria-label="Copy the link by hand" on.close={on.close()}>
+    <h2>"Copy the link by hand"</h2>
+    <p>
+      "This browser wouldn't copy it. Copy all of it, and open it on your other device to carry on."
+    </p>
+    <textarea
+      aria-label="Link to my game"
+      readonly
+      autofocus
+      value={link}
+      on.mount={element.select()}
+    ></textarea>
+    <footer><button class="primary" on.click={on.close()}>"Done"</button></footer>
+  </dialog.Dialog>
 }
 
 table blurb(level: Level) -> Str {
