@@ -27,6 +27,15 @@ claim never uses play.order except [samples.Student]
 claim never uses play.hand_in except [banner.Banner]
 claim never uses play.begin except [session.open]
 
+// A game from a link is saved only by the rule that keeps verdicts, and that loses progress only
+// when the player has agreed to it.
+claim never uses notebook.Notebook.write except [session.save, notebook.Notebook.take_in]
+claim never uses notebook.Notebook.take_in except [session.take_in]
+
+claim before session.take_in(_, may_lose_progress) {
+  not may_lose_progress or dialog.confirm returned true
+}
+
 with Copier = BrowserCopier {}
 
 view Page() {

@@ -2,8 +2,8 @@ import json
 import random
 import test_tabs { BrowserTab, css, wait }
 import ./helpers {
-  expect_zuris_game, finish_game, is_sure, legend, notices, open_game, point_at_crossing, position, press_all,
-  put_lens, ribbon, seniors_77, stage, x_of, y_of, zuris_link,
+  expect_zuris_game, finish_game, is_sure, legend, notices, open_game, point_at_crossing, position,
+  press_all, put_lens, ribbon, seniors_77, stage, x_of, y_of, zuris_link,
 }
 import ./rules/challenge { Challenge }
 

@@ -14,7 +14,7 @@ import ./challenge { ChallengeId, braid_count }
 import ./game { Game }
 import ./lens { Lens }
 import ./marking { Marking, Stretch }
-import ./notebook { Order, Page }
+import ./notebook { Order, Page, comes_back, fits }
 
 // A crossing's byte adds up these. The last two are about the stretch that begins there.
 const measured_bit: u8 = 1
@@ -24,22 +24,66 @@ const name_step: u8 = 8
 
 const checksum_size = 4
 
-pub fn game_part(page: Page) -> Text {
-  body = braid_bytes(page.markings[0], page.lens.measured[0])
-    + braid_bytes(page.markings[1], page.lens.measured[1])
-    + braid_bytes(page.markings[2], page.lens.measured[2])
-    + [u8(page.lens.braid), u8(page.lens.crossing)]
-    + List.filled_by(page.id.level.sample_budget, at => order_byte(page.orders.get(at)))
-  codec.hex(body + checksum(page.id, body))
-}
+pub fn game_part(page: Page) -> Text { codec.hex(page_bytes(page)) }
 
 // Gives the whole of a game, or nothing.
 pub fn read_game_part(id: ChallengeId, part: Str) -> Page? {
+  claim if result is some(page) {
+    page.id == id and page.outcome is none and game_part(page) == part
+  }
+
+  // Opening it leaves nothing out.
+  claim if result is some(page) and page.replay() returns opened {
+    opened.0.samples.size == page.orders.size
+      and opened.0.markings == page.markings
+      and opened.1 == page.lens
+  }
+
   page = try page_in(id, try codec.from_hex(part))
 
   // Writing it again tests the checksum, and that nothing was passed over.
   if game_part(page) != part { return none }
   page
+}
+
+// A game comes over just as it was, so it has the same lines, and gives an answer the same scores.
+pub proof fn comes_over(game: Game, lens: Lens) {
+  require fits(lens, game) and not game.is_over()
+  claim if Page(game, lens) returns page
+      and game_part(page) returns part
+      and read_game_part(game.id(), part) returns found {
+    found is some(carried)
+      and if carried.replay() returns again { identical(again.0, game) and again.1 == lens }
+  }
+
+  if Page(game, lens) returns page {
+    page_reads_back(page)
+    comes_back(game, lens)
+  }
+}
+
+pub proof fn fits_a_message(game: Game, lens: Lens) {
+  claim if Page(game, lens) returns page and game_part(page) returns part {
+    "&g=".size + part.size <= 400
+  }
+}
+
+pub proof fn a_cut_part_is_no_game(game: Game, lens: Lens, cut: Str) {
+  claim if Page(game, lens) returns page
+      and game_part(page) returns part
+      and cut.size < part.size
+      and read_game_part(game.id(), cut) returns found {
+    found is none
+  }
+}
+
+fn page_bytes(page: Page) -> List<u8> {
+  body = braid_bytes(page.markings[0], page.lens.measured[0])
+    + braid_bytes(page.markings[1], page.lens.measured[1])
+    + braid_bytes(page.markings[2], page.lens.measured[2])
+    + [u8(page.lens.braid), u8(page.lens.crossing)]
+    + order_bytes(page.orders, page.id.level.sample_budget)
+  body + checksum(page.id, body)
 }
 
 fn page_in(id: ChallengeId, bytes: [u8]) -> Page? {
@@ -61,6 +105,35 @@ fn page_in(id: ChallengeId, bytes: [u8]) -> Page? {
   }
 }
 
+proof fn page_reads_back(page: Page) {
+  require page.outcome is none and page.orders.size <= page.id.level.sample_budget
+  require if Game(page.id) returns blank {
+    every index, marking in page.markings {
+      marking.size == blank.markings[index].size
+        and page.lens.measured[index].size == marking.size <= 56
+    }
+  }
+
+  claim if page_bytes(page) returns bytes and page_in(page.id, bytes) returns found {
+    found == page
+  }
+
+  if page_bytes(page) returns bytes and page_in(page.id, bytes) returns _ {
+    braid_reads_back(page.markings[0], page.lens.measured[0])
+    braid_reads_back(page.markings[1], page.lens.measured[1])
+    braid_reads_back(page.markings[2], page.lens.measured[2])
+    spec second = page.markings[0].size
+    spec third = second + page.markings[1].size
+    spec tip = third + page.markings[2].size
+    spec budget = page.id.level.sample_budget
+    prove bytes[..second] == braid_bytes(page.markings[0], page.lens.measured[0])
+    prove bytes[second..third] == braid_bytes(page.markings[1], page.lens.measured[1])
+    prove bytes[third..tip] == braid_bytes(page.markings[2], page.lens.measured[2])
+    prove bytes[tip + 2..tip + 2 + budget] == order_bytes(page.orders, budget)
+    prove bytes[tip] == page.lens.braid and bytes[tip + 1] == page.lens.crossing
+  }
+}
+
 fn braid_bytes(marking: Marking, measured: [Bool]) -> List<u8> {
   List.filled_by(
     marking.size,
@@ -69,6 +142,11 @@ fn braid_bytes(marking: Marking, measured: [Bool]) -> List<u8> {
 }
 
 fn crossing_byte(beginning: Stretch?, was_measured: Bool) -> u8 {
+  claim is_measured(result) == was_measured
+  claim every at: Int {
+    stretch_in(result, at) == beginning.map(it => Stretch { ..it, start: at })
+  }
+
   byte = if was_measured { measured_bit } else { 0 }
   stretch = beginning else return byte
   name = if stretch.braider is some(braider) { u8(Int(braider) + 1) } else { 0 }
@@ -86,17 +164,54 @@ fn stretch_in(byte: u8, start: Int) -> Stretch? {
   }
 }
 
-fn marking_in(bytes: [u8]) -> Marking? {
+fn marking_in(bytes: [u8]) -> Marking? { Marking.of(bytes.size, stretches_in(bytes)) }
+
+fn stretches_in(bytes: [u8]) -> List<Stretch> {
+  claim result.strictly_sorted((one, other) => one.start < other.start)
+  claim every stretch in result {
+    0 <= stretch.start < bytes.size and stretch_in(bytes[stretch.start], stretch.start) == stretch
+  }
+
+  claim every at, byte in bytes {
+    if stretch_in(byte, at) is some(stretch) { result.has(stretch) }
+  }
+
   var stretches = List<Stretch>()
   for at, byte in bytes {
     if stretch_in(byte, at) is some(stretch) { stretches.push(stretch) }
   }
 
-  Marking.of(bytes.size, stretches)
+  stretches
+}
+
+proof fn braid_reads_back(marking: Marking, measured: [Bool]) {
+  require measured.size == marking.size <= Size.max_items()
+  claim if braid_bytes(marking, measured) returns bytes and marking_in(bytes) returns found {
+    found == marking and bytes.map(is_measured) == measured
+  }
+
+  if braid_bytes(marking, measured) returns bytes and stretches_in(bytes) returns stretches {
+    prove every stretch in marking.stretches {
+      stretch_in(bytes[stretch.start], stretch.start) == stretch
+    }
+
+    prove every stretch in marking.stretches { stretches.has(stretch) }
+    prove every stretch in stretches { marking.stretches.has(stretch) }
+    same_members_sorted(stretches, marking.stretches, (one, other) => one.start < other.start)
+  }
+}
+
+fn order_bytes(orders: [Order], budget: Size) -> List<u8> {
+  claim result.size == budget
+  claim if orders.size <= budget { result.filter_map(order_in) == orders }
+
+  List.filled_by(budget, at => order_byte(orders.get(at)))
 }
 
 // There are 27 orders, which are numbered from 1.
 fn order_byte(order: Order?) -> u8 {
+  claim order_in(result) == order
+
   it = order else return 0
   u8(1 + Int(it.braider) * 9 + Int(it.setting.speed) * 3 + Int(it.setting.thickness))
 }

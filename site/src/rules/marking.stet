@@ -25,7 +25,8 @@ pub fn Marking.new(size: Size) -> Marking {
   Marking { size, stretches: [Stretch { start: 0 }] }
 }
 
-// Gives none unless the stretches begin at the root, are in order, and are named where they're sure.
+// Gives none unless the stretches begin at the root, are in order, and are named where they're
+// sure.
 pub fn Marking.of(size: Size, take stretches: List<Stretch>) -> Marking? {
   claim if result is some(marking) { marking.size == size and marking.stretches == stretches }
 

@@ -2,7 +2,7 @@
 // not the challenge, so a game is brought back by playing those moves again.
 import json { Json }
 import ./braid { Braider, Setting }
-import ./challenge { ChallengeId }
+import ./challenge { BraidIndex, ChallengeId }
 import ./game { Game, Markings, Outcome, has_two_students }
 import ./lens { Lens }
 import ./marking { Stretch }
@@ -54,7 +54,7 @@ spec fn has_ordered(game: Game, orders: [Order]) -> Bool {
   }
 }
 
-spec fn fits(lens: Lens, game: Game) -> Bool {
+pub spec fn fits(lens: Lens, game: Game) -> Bool {
   every index, flags in lens.measured { flags.size == game.braid(index).crossings.size }
 }
 
@@ -140,9 +140,36 @@ fn Page.includes(self, other: Page) -> Bool {
   true
 }
 
+spec fn loses_nothing(saved: Page, carried: Page) -> Bool {
+  saved.orders.is_prefix_of(carried.orders) and every index: BraidIndex {
+    marking = saved.markings[index]
+    (marking == carried.markings[index] or marking.stretches == [Stretch { start: 0 }])
+      and every at, was_measured in saved.lens.measured[index] {
+        if was_measured { carried.lens.measured[index].get(at) == true }
+      }
+  }
+}
+
 // Saves a game from a link, unless that would lose a verdict, or progress that may not be lost.
 // Returns the loss that stopped it, or `nothing`.
 pub fn Notebook.take_in(edit self, take carried: Page, may_lose_progress: Bool) -> Loss {
+  spec saved = old @page_for(carried.id)
+  claim if result == :nothing {
+    @page_for(carried.id) == carried
+  } else {
+    identical(self, old self)
+  }
+
+  claim match saved {
+    none => result == :nothing
+    some(page) if page.outcome is not none => result == :verdict
+    some(page) => result
+      == if may_lose_progress or loses_nothing(page, carried) { :nothing } else { :progress }
+  }
+
+  spec others = old @pages.filter(other => other.id != carried.id)
+  claim if result == :nothing { @pages == others[max(others.size - 49, 0)..] + [carried] }
+
   loss = @loss_from(carried)
   if loss == :verdict or (loss == :progress and not may_lose_progress) { return loss }
   @write(carried)
