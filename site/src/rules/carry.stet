@@ -195,8 +195,6 @@ proof fn braid_reads_back(marking: Marking, measured: [Bool]) {
       stretch_in(bytes[stretch.start], stretch.start) == stretch
     }
 
-    prove every stretch in marking.stretches { stretches.has(stretch) }
-    prove every stretch in stretches { marking.stretches.has(stretch) }
     same_members_sorted(stretches, marking.stretches, (one, other) => one.start < other.start)
   }
 }
