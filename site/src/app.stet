@@ -21,8 +21,8 @@ claim never uses Game.order except [play.order, notebook.Page.replay]
 claim never uses Game.hand_in except [play.hand_in, notebook.Page.replay]
 claim never uses notebook.Page.replay except [session.open]
 
-// Only the views that have the buttons make those two moves, and no code can put the game back
-// after a look.
+// Only the views that have the buttons make those two moves, and only opening what's saved can
+// replace the game on the table.
 claim never uses play.order except [samples.Student]
 claim never uses play.hand_in except [banner.Banner]
 claim never uses play.begin except [session.open]
