@@ -1,5 +1,75 @@
 # Reviews
 
+## 2027-01-09, a second review, of commit 520a217
+
+**Three bugs were found,** and each needs an uncommon setting. The released site was driven in
+Chromium, by mouse, keys and emulated touch. No other browser was tried, and no real phone. "Case 1"
+is the game in the ticket about carrying a game over: Seniors no. 77, with 2 of 5 samples left.
+
+### Bugs
+
+1. **After one failed save, a tab can stop saving, and lose whole games with no new warning.**
+   - Input: open case 1, fill the site's local storage with another key, and ask Noor. Dismiss "Your
+     changes couldn't be saved on this device", and remove that key. In a second tab, open Seniors
+     no. 5, press the right arrow, and close the tab. In the first, name every stretch and hand in.
+     Press "Another hairstyle", ask two students, finish that game too, and reload.
+   - Right: both games are saved. There's room again, and README.md says that every move is saved at
+     once, and that the page warns when it can't be. Without the second tab, the next move is saved.
+   - Seen: the tally said "2 lost", with no notice, but nothing was saved, though storage held under
+     3 KB. After the reload the new game had "5 of 5 left" and no marks, and no. 77 was case 1 again,
+     unfinished. If the first warning isn't dismissed, it stays up, and still nothing is saved.
+2. **The hairstyle vanishes when the browser resets its graphics,** as after a GPU crash.
+   - Input: open case 1 with accelerated canvases, and send DevTools' `Browser.crashGpuProcess`. I
+     ran Chromium with `--use-gl=angle --use-angle=swiftshader --enable-unsafe-swiftshader
+     --ignore-gpu-blocklist --enable-gpu-rasterization`.
+   - Right: the pictures come back, since the browser restores each canvas and tells the page so.
+   - Seen: every canvas went blank. A move brought back the lens, the ribbons and the chart. But the
+     head, the three braids and the samples' pictures were still gone after more moves and 15
+     seconds. A resize brought back the hair, and a reload the samples. No move was lost.
+3. **On a narrow phone, or with large text, Zuri's button is cut off.**
+   - Input: open case 1 on a touch screen of 280 by 653. Or use 360 by 800, with the browser's
+     default font at 24 pixels.
+   - Right: all three names can be seen and tapped. Zuri works on every braid, and the ticket about
+     being sure says that a phone gets the whole feature.
+   - Seen: at 280 the row reads "Amara", "Noor", and then 4 of the 53 pixels of her button, without
+     her name. That sliver takes a tap, but a swipe doesn't bring the rest. With the large font none
+     of it shows. At 300 wide, 24 pixels show, and at 320, 44. Nothing scrolls sideways, so a check
+     for that passes.
+
+### For the owner to decide
+
+Each of these was seen, and may be as you want it. The first review's five questions are still open.
+
+1. **On a phone, the marking buttons jump by a row as the tip comes and goes.** At 390 by 800, give
+   braid 1 to Amara, and tap "I'm sure". The buttons move up 39 pixels. A tap on the same spot half
+   a second later, to take it back, gives the stretch to Zuri. Undo mends it. Should they stay put?
+2. **A second tap on "Hand in my answer" can skip the verdict.** "Another hairstyle" takes its place.
+   A quick double click is ignored, but two taps half a second apart opened a new challenge. The game
+   is saved, and the browser's Back returns to it, though the page doesn't say so.
+3. **A double click on "Remove handover", or a held M, clears a name.** In case 1, give 9–40 to
+   Amara, and do either on crossing 9. The pin is back where it was, but 9–40 has no name, and 1–8 is
+   no longer sure. After the double click, it takes two Undos to mend.
+4. **With full storage, a damaged save is written over with no copy.** Save case 1 and another game,
+   change "zuri" to "zora", fill the storage, and move the lens in the other game. Case 1's text is
+   gone, and there's no "notebook.unread", which README.md promises without that exception.
+5. **"Rival's odds" can say 100% and be wrong.** That was so for 50 of the 2,412 crossings where it
+   said 100%, in 6 of 30 games. Hand in case 1, and see crossing 5 of braid 3. Should it stop at
+   99%?
+
+### What else was tried
+
+- 30 games with random marks, at all three levels, including Beginners 5103 and 57386, and each
+  level's no. 99999. The scores and the sure counts matched a count of what the page says of each
+  crossing. A separate model, fed the page's rounded figures, came within about a point of every
+  line, and chose as the rival did on 4,312 of 4,320 crossings.
+- The real clipboard: allowed, denied, and on a page served without HTTPS.
+- Keys under "How to play" and the menu, after a button is disabled, with Caps Lock and with
+  modifiers. A drag that ends off the canvas.
+- Back to a page that the browser had kept, after another tab had finished its game. A link's game
+  with full storage. Fifteen odd addresses, with bad escapes, huge numbers and repeated names.
+- Twelve screen sizes, during play and after the verdict, looking for what's cut off. Windows down to
+  30 pixels wide, and changes of pixel density.
+
 ## 2027-01-09, of commit 333234b
 
 **No bug was found.** The built site was driven in Chromium, by mouse, keys and emulated touch. No
