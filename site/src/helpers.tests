@@ -147,4 +147,10 @@ pub fn expect_zuris_game(tab: BrowserTab) {
   expect tab.is_disabled("Undo") and tab.count(css("dialog")) == 0
 }
 
+// From that game, this gives everything but Zuri's stretch to Amara, and hands in.
+pub fn give_amara_the_rest(tab: BrowserTab) {
+  press_all(tab, "end a up a down down a")
+  tab.click("Hand in my answer")
+}
+
 pub fn notices(tab: BrowserTab) -> List<Text> { tab.texts(css(".toast > span")) }

@@ -2,8 +2,9 @@ import json
 import random
 import test_tabs { BrowserTab, css, wait }
 import ./helpers {
-  expect_zuris_game, finish_game, is_sure, legend, notices, open_game, point_at_crossing, position,
-  press_all, put_lens, ribbon, seniors_77, stage, x_of, y_of, zuris_link,
+  expect_zuris_game, finish_game, give_amara_the_rest, is_sure, legend, notices, open_game,
+  point_at_crossing, position, press_all, put_lens, ribbon, seniors_77, stage, x_of, y_of,
+  zuris_link,
 }
 import ./rules/challenge { Challenge }
 
@@ -664,4 +665,43 @@ test "a link's game opens though the storage is full, and is saved once there's 
   tab.press("right")
   tab.reload()
   expect_zuris_game(tab)
+}
+
+const seniors_5 = "/?challenge=5&class=seniors"
+const unsaved_warning = "Your changes couldn't be saved on this device."
+
+// Opens that game, asks Noor while the storage is full, and then makes room.
+fn open_with_unsaved_order() -> BrowserTab {
+  tab = open_game(address: zuris_link())
+  tab.set_storage_full(true)
+  tab.click("Ask Noor")
+  expect tab.has_text(css("body"), unsaved_warning)
+  tab.set_storage_full(false)
+  tab
+}
+
+test "after a failed save and another tab's save, the next move saves both tabs' games" {
+  set_time_limit(2m)
+  (dismisses, plays_on) = (each(true, false), each(false, true))
+  tab = open_with_unsaved_order()
+  if dismisses { tab.click("Dismiss") }
+  other = open_game(address: seniors_5)
+  other.press("right")
+  left_at = position(other)
+  other.close()
+
+  give_amara_the_rest(tab)
+  expect not tab.has_text(css("body"), unsaved_warning)
+  if plays_on {
+    tab.click("Another hairstyle")
+    for name in ["Amara", "Noor"] { tab.click("Ask {name}") }
+    tab.reload()
+    expect tab.is_visible("3 of 5 left")
+  }
+
+  tab.visit(seniors_77)
+  expect tab.texts(css(".result b")) == ["41", "82"] and tab.count(css(".noor .sample")) == 2
+  expect tab.texts(css(".tally")) == ["Your recent games: 0 won, 0 drawn, 1 lost."]
+  tab.visit(seniors_5)
+  expect position(tab) == left_at and left_at.starts_with("Braid 1, crossing 4 of")
 }
