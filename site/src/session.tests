@@ -705,3 +705,72 @@ test "after a failed save and another tab's save, the next move saves both tabs'
   tab.visit(seniors_5)
   expect position(tab) == left_at and left_at.starts_with("Braid 1, crossing 4 of")
 }
+
+// How far a game has got, by the two moves that the next test makes.
+data Reached { samples: Int = 0, crossing: Int = 2 }
+
+// What the browser should hold, and what each tab should still have to save, by challenge.
+data Saves { stored: Map<Text, Reached> = Map(), unsaved: List<Map<Text, Reached>> }
+
+fn Saves.seen_by(self, tab: Int, game: Str) -> Reached {
+  @unsaved[tab].get(game) else @stored.get(game) else Reached {}
+}
+
+// Another tab's game of a challenge wins over one that couldn't be saved.
+fn Saves.save_all(edit self, tab: Int) {
+  for game, reached in copy @unsaved[tab] {
+    @stored[game] = reached
+    for edit waiting in @unsaved { _ = waiting.swap_remove(game) }
+  }
+}
+
+fn stored_games(tab: BrowserTab) -> Map<Text, Reached> {
+  Map.of(
+    read_notebook(tab.stored(:local, "notebook") else "").pages,
+    it => (it.id.label(), Reached { samples: it.orders.size, crossing: it.lens.crossing }),
+  )
+}
+
+// Each tab goes back and forth between two challenges. Two of the tabs have one in common.
+test "however tabs take turns and the storage fills, a move with room saves all that its tab has" {
+  set_time_limit(5m)
+  var rng = random.new(each(1, 2, 3)), is_full = false, is_back = [false; 3]
+  var saves = Saves { unsaved: List.filled(3, Map<Text, Reached>()) }
+  tabs = [seniors_77, seniors_77, seniors_5].map(address => open_game(address: address))
+  for tab in tabs {
+    for button in ["New challenge", "Seniors"] { tab.click(button) }
+  }
+
+  for _ in 0..45 {
+    at = rng.below(3)
+    if rng.chance(0.3) {
+      is_full = not is_full
+      for tab in tabs { tab.set_storage_full(is_full) }
+    }
+
+    if rng.chance(if is_back[at] { 0.2 } else { 0.7 }) {
+      if is_back[at] { tabs[at].forward() } else { tabs[at].back() }
+      is_back[at] = not is_back[at]
+    }
+
+    game = title(tabs[at])
+    var reached = saves.seen_by(at, game)
+    if reached.samples < 5 and rng.chance(0.3) {
+      tabs[at].press_in("Ask {["Amara", "Noor", "Zuri"][reached.samples % 3]}", "enter")
+      reached.samples += 1
+    } else {
+      tabs[at].press("right")
+      reached.crossing += 1
+    }
+
+    saves.unsaved[at][game] = reached
+    if not is_full { saves.save_all(at) }
+    wait(200ms)
+    expect stored_games(tabs[at]) == saves.stored
+    for index, tab in tabs {
+      seen = saves.seen_by(index, title(tab))
+      expect tab.texts(css(".budget")) == ["{5 - seen.samples} of 5 left"]
+      expect position(tab).starts_with("Braid 1, crossing {seen.crossing + 1} of")
+    }
+  }
+}
