@@ -28,13 +28,21 @@ claim never uses play.hand_in except [banner.Banner]
 claim never uses play.begin except [session.open]
 
 // A game from a link is saved only by the rule that keeps verdicts, and that loses progress only
-// when the player has agreed to it.
-claim never uses notebook.Notebook.write except [session.save, notebook.Notebook.take_in]
+// when the player has agreed to it. `take_up` only puts back games that this tab couldn't save.
+claim never uses notebook.Notebook.write except [
+  session.save,
+  notebook.Notebook.take_in,
+  notebook.Notebook.take_up,
+]
+
 claim never uses notebook.Notebook.take_in except [session.take_in]
 
 claim before session.take_in(_, may_lose_progress) {
   not may_lose_progress or dialog.confirm returned true
 }
+
+// A tab never saves without first reading what the others have saved.
+claim before session.store() { session.catch_up called }
 
 with Copier = BrowserCopier {}
 

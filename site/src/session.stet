@@ -12,10 +12,17 @@ import ./rules/lens { Lens }
 import ./rules/notebook { Loss, Notebook, Page }
 import ./rules/salvage { read_notebook }
 
-live saved =
-  storage.slot("notebook", Notebook {}, from_text: read_saved, on.outside_change: catch_up())
+const notebook_key = "notebook"
 
-pub live notebook = @saved.value
+live saved = storage.slot(notebook_key, Notebook {}, from_text: read_saved)
+live other_tabs = storage.watch(notebook_key, on.outside_change: catch_up())
+
+// What the browser held when this tab last read or wrote it.
+var stored = @saved.value
+
+// That, with any games that this tab couldn't save.
+pub var notebook = @stored
+
 live page = Page(play.game, play.lens)
 
 // The page as it was last opened or saved, so that only this tab's own moves are written.
@@ -104,10 +111,13 @@ fn agrees_to_replace(carried: Page) -> Bool {
 
 // This goes by what's saved now, since another tab may have played on during the question.
 fn take_in(carried: Page, may_lose_progress: Bool) -> Loss {
-  @saved.read_again()
-  set_damage_aside()
-  loss = @saved.change(it => it.take_in(carried, may_lose_progress))
-  if loss == :nothing { open(carried.id) }
+  catch_up()
+  loss = @notebook.take_in(carried, may_lose_progress)
+  if loss == :nothing {
+    store()
+    open(carried.id)
+  }
+
   loss
 }
 
@@ -115,12 +125,28 @@ task save {
   restart on @page
 
   // A tab that was frozen may have missed another's saves, and mustn't undo its orders or verdict.
-  @saved.read_again()
-  latest = @page
-  if @in_step is none or @in_step == latest { return }
-  @in_step = latest
+  catch_up()
+  if @in_step is none or @in_step == @page { return }
+  @in_step = @page
+  @notebook.write(@page)
+  store()
+}
+
+// This writes over whatever is there, so the tab has to catch up first.
+fn store() {
   set_damage_aside()
-  @saved.change(it => it.write(latest))
+  @saved.set(@notebook)
+  if not @saved.has_failed { @stored = @notebook }
+}
+
+fn read_stored() -> Notebook {
+  // From a failed save until the next good one, the slot keeps its own value and reads no other.
+  if @saved.has_failed {
+    return Storage.get(:local, notebook_key).map(text => read_notebook(text)) else Notebook {}
+  }
+
+  @saved.read_again()
+  @saved.value
 }
 
 fn warn_of_damage() {
@@ -138,7 +164,7 @@ fn warn_of_damage() {
 // A save writes over the damaged text, which someone may yet want to mend.
 fn set_damage_aside() {
   damage = @notebook.damage else return
-  if Storage.set(:local, "notebook.unread", damage.text) { @saved.change(it => it.damage = none) }
+  if Storage.set(:local, "notebook.unread", damage.text) { @notebook.damage = none }
 }
 
 fn open(id: ChallengeId) {
@@ -152,8 +178,12 @@ fn fresh_start(id: ChallengeId) -> (Game, Lens) {
   (game, Lens(game.braids()))
 }
 
-// Takes up the moves that another tab has made in this same challenge.
+// Takes up what other tabs have saved, and their moves in this same challenge.
 fn catch_up() {
+  latest = read_stored()
+  if latest == @stored { return }
+  @notebook.take_up(@stored, latest)
+  @stored = latest
   warn_of_damage()
   id = play.game.id()
   if @notebook.page_for(id) is some(theirs) and @in_step != theirs { open(id) }

@@ -706,6 +706,36 @@ test "after a failed save and another tab's save, the next move saves both tabs'
   expect position(tab) == left_at and left_at.starts_with("Braid 1, crossing 4 of")
 }
 
+test "a tab that missed a save while its own had failed keeps it, and gives way in its challenge" {
+  number = each(4821, 4822)
+  tab = open_saved([saved_page(4821, "null")])
+  tab.set_storage_full(true)
+  tab.click("Ask Noor")
+  tab.set_storage_full(false)
+  others: List<Text> = if number == 4821 { [] } else { [saved_page(4821, "null")] }
+  save_unheard(tab, others + [saved_page(number, `"lost"`)])
+  press_all(tab, "right right")
+  tab.reload()
+  if number == 4821 {
+    expect tab.texts(css(".result b")) == ["39", "86"]
+    expect position(tab) == "Braid 3, crossing 12 of 56"
+  } else {
+    expect tab.is_visible("1 of 5 left") and position(tab) == "Braid 3, crossing 13 of 56"
+    expect json.decode<Notebook>(saved_text(tab)).tally(:lost) == 1
+  }
+}
+
+test "the warning comes again when the storage fills again" {
+  tab = open_with_unsaved_order()
+  tab.click("Dismiss")
+  open_game(address: seniors_5).press("right")
+  tab.press("right")
+  expect not tab.has_text(css("body"), unsaved_warning)
+  tab.set_storage_full(true)
+  tab.click("Ask Zuri")
+  expect tab.has_text(css("body"), unsaved_warning)
+}
+
 // How far a game has got, by the two moves that the next test makes.
 data Reached { samples: Int = 0, crossing: Int = 2 }
 

@@ -117,6 +117,25 @@ pub fn Notebook.write(edit self, take page: Page) {
   if @pages.size > most_pages { @pages.remove_range(0, @pages.size - most_pages) }
 }
 
+// The browser held `before`, and other tabs have since made that `now`. This takes up their games,
+// and keeps its own unsaved one of any challenge that they've left alone.
+pub fn Notebook.take_up(edit self, before: Notebook, now: Notebook) {
+  // No game that another tab has saved gives way to one of this tab's.
+  claim every page in @pages {
+    now.pages.has(page)
+      or now.page_for(page.id) is none
+      or now.page_for(page.id) == before.page_for(page.id)
+  }
+
+  unsaved = @pages.filter(page => not before.pages.has(page) and not now.has_news(before, page.id))
+  self = now
+  for page in unsaved { @write(page) }
+}
+
+fn Notebook.has_news(self, before: Notebook, id: ChallengeId) -> Bool {
+  @page_for(id) is some(page) and before.page_for(id) != page
+}
+
 // What a game from a link would write over, if it took the place of its challenge's saved one.
 pub type Loss = nothing | progress | verdict
 

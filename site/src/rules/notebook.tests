@@ -80,6 +80,22 @@ fn begun_page() -> Page {
   page
 }
 
+test "a tab keeps its unsaved games beside other tabs' saves, and only the oldest make room" {
+  var before = Notebook {}
+  for number in 1..=50 { before.write(blank_page(number)) }
+  begun = List.filled_by(4, at => Page { ..begun_page(), id: blank_page(at + 1).id })
+  finished = Page { ..begun[1], outcome: :lost }
+
+  var mine = copy before, now = copy before
+  for page in [begun[0], begun[1], blank_page(51)] { mine.write(page) }
+  for page in [finished, blank_page(52), begun[3]] { now.write(page) }
+  mine.take_up(before, now)
+
+  // The other tabs had dropped no. 1, and they saved no. 2 while this one couldn't.
+  expect mine.pages[..45] == before.pages[5..]
+  expect mine.pages[45..] == [finished, blank_page(52), begun[3], begun[0], blank_page(51)]
+}
+
 test "a link's game takes the place of one that it only adds to" {
   var carried = begun_page()
   match each(0..5) {
