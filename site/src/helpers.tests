@@ -153,4 +153,16 @@ pub fn give_amara_the_rest(tab: BrowserTab) {
   tab.click("Hand in my answer")
 }
 
+// A tab visits an address without its host.
+pub fn address_in(link: Str) -> Text {
+  (origin, some(query)) = link.cut_text("/?") else panic("the link has no query")
+  expect origin.starts_with("http")
+  "/?{query}"
+}
+
+pub fn copied_by(tab: BrowserTab, button: Str) -> Text {
+  tab.click(button)
+  address_in(tab.copied() else panic("nothing was copied"))
+}
+
 pub fn notices(tab: BrowserTab) -> List<Text> { tab.texts(css(".toast > span")) }

@@ -2,9 +2,9 @@ import json
 import random
 import test_tabs { BrowserTab, css, wait }
 import ./helpers {
-  expect_zuris_game, finish_game, give_amara_the_rest, is_sure, legend, notices, open_game,
-  point_at_crossing, position, press_all, put_lens, ribbon, seniors_77, stage, x_of, y_of,
-  zuris_link,
+  copied_by, expect_zuris_game, finish_game, give_amara_the_rest, is_sure, legend, notices,
+  open_game, point_at_crossing, position, press_all, put_lens, ribbon, seniors_77, stage, x_of,
+  y_of, zuris_link,
 }
 import ./rules/challenge { Challenge }
 
@@ -515,6 +515,9 @@ test "the games beside a damaged one are kept though the storage is full for a w
 
 const unread_notice = "That link's game couldn't be read."
 
+const samples_notice =
+  "You've ordered samples here that the link doesn't have, so its game wasn't opened."
+
 const finished_notice =
   "You've already finished this hairstyle here, so that link's game wasn't opened."
 
@@ -619,6 +622,58 @@ test "a link asks before it replaces progress, and gives all of one game or all 
     expect tab.address() == seniors_77 and tab.count(css("dialog")) == 0
     tab.reload()
   }
+}
+
+test "an older link gives no samples back, and says so for as long as it takes" {
+  tab = open_game(address: zuris_link())
+  for name in ["Amara", "Noor"] { tab.click("Ask {name}") }
+  before = saved_text(tab)
+  tab.visit(zuris_link())
+  wait(30s)
+  expect tab.count(css("dialog")) == 0 and notices(tab) == [samples_notice]
+  expect tab.is_visible("0 of 5 left") and saved_text(tab) == before and tab.address() == seniors_77
+  tab.reload()
+  expect tab.is_visible("0 of 5 left") and notices(tab).is_empty()
+  give_amara_the_rest(tab)
+  expect tab.texts(css(".result b")) == ["41", "88"]
+  tab.visit(zuris_link())
+  expect notices(tab) == [finished_notice]
+}
+
+test "a link whose samples don't begin with those here is refused, until another challenge opens" {
+  tab = open_game(address: seniors_77)
+  for name in ["Noor", "Amara"] { tab.click("Ask {name}") }
+  tab.visit(zuris_link())
+  expect tab.count(css("dialog")) == 0 and notices(tab) == [samples_notice]
+  expect tab.is_visible("3 of 5 left")
+  for button in ["New challenge", "Seniors"] { tab.click(button) }
+  wait(1s)
+  expect notices(tab).is_empty()
+}
+
+test "a newer link asks about marks, and is refused if another tab orders while it asks" {
+  set_time_limit(2m)
+  (tab, phone) =
+    (open_game(address: zuris_link()), open_game(address: zuris_link(), browser: "phone"))
+  phone.click("Ask Amara")
+  tab.click("Noor")
+  tab.visit(copied_by(phone, "Copy my game"))
+  question = tab.texts(css("dialog")).join("")
+  orders_meanwhile = each(true, false)
+  if orders_meanwhile { open_game(address: seniors_77).click("Ask Zuri") }
+  tab.click("Use the link's game")
+  for is_reloaded in [false, true] {
+    if is_reloaded { tab.reload() }
+    (cards, name) = (tab.count(css(".zuri .sample")), tab.texts(css(".name[aria-pressed=true]")))
+    expect tab.is_visible("1 of 5 left") and tab.is_visible("Who did 1–8?")
+    if orders_meanwhile {
+      expect cards == 2 and name == ["Noor"] and (is_reloaded or notices(tab) == [samples_notice])
+    } else {
+      expect cards == 1 and name == ["Zuri"] and is_sure(tab) and notices(tab).is_empty()
+    }
+  }
+
+  expect question.contains("loses any marks and measurements") and not question.contains("sample")
 }
 
 test "a link can't undo a verdict, or its place in the tally" {

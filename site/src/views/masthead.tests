@@ -2,8 +2,8 @@ import json
 import test_tabs { BrowserTab, css, open_blank_tab, wait }
 import ../copier { Copier }
 import ../helpers {
-  expect_zuris_game, finish_game, is_sure, legend, notices, open_game, open_with_zuris_stretch,
-  position, press_all, ribbon, seniors_77, zuris_link,
+  address_in, copied_by, expect_zuris_game, finish_game, is_sure, legend, notices, open_game,
+  open_with_zuris_stretch, position, press_all, ribbon, seniors_77, zuris_link,
 }
 
 import ../rules/braid { Braider }
@@ -12,18 +12,6 @@ import ../rules/game { Game }
 import ../rules/notebook { Notebook }
 
 with test_tabs
-
-// A tab visits an address without its host.
-fn address_in(link: Str) -> Text {
-  (origin, some(query)) = link.cut_text("/?") else panic("the link has no query")
-  expect origin.starts_with("http")
-  "/?{query}"
-}
-
-fn copied_by(tab: BrowserTab, button: Str) -> Text {
-  tab.click(button)
-  address_in(tab.copied() else panic("nothing was copied"))
-}
 
 fn carried_over(tab: BrowserTab) -> BrowserTab {
   open_game(address: copied_by(tab, "Copy my game"), browser: "phone")
