@@ -186,6 +186,13 @@ pub fn Notebook.take_in(edit self, take carried: Page, may_lose_progress: Bool) 
       == if may_lose_progress or loses_nothing(page, carried) { :nothing } else { :progress }
   }
 
+  // Whatever the player has answered, a game that's still saved has every sample that it had.
+  claim every id: ChallengeId {
+    if (old self).page_for(id) is some(before) and @page_for(id) is some(after) {
+      before.orders.is_prefix_of(after.orders)
+    }
+  }
+
   spec others = old @pages.filter(other => other.id != carried.id)
   claim if result == :nothing { @pages == others[max(others.size - 49, 0)..] + [carried] }
 
