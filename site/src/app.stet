@@ -27,8 +27,9 @@ claim never uses play.order except [samples.Student]
 claim never uses play.hand_in except [banner.Banner]
 claim never uses play.begin except [session.open]
 
-// A game from a link is saved only by the rule that keeps verdicts, and that loses progress only
-// when the player has agreed to it. `take_up` only puts back games that this tab couldn't save.
+// A game from a link is saved only by the rule that keeps verdicts and samples, and that loses
+// marks or measurements only when the player has agreed to it. `take_up` only puts back games that
+// this tab couldn't save.
 claim never uses notebook.Notebook.write except [
   session.save,
   notebook.Notebook.take_in,

@@ -88,11 +88,13 @@ task follow_game_part {
 
   var loss = take_in(carried, false)
   if loss == :progress and await agrees_to_replace(carried) { loss = take_in(carried, true) }
-  if loss == :verdict {
-    await warn_until_stopped(
-      "You've already finished this hairstyle here, so that link's game wasn't opened."
-    )
+  warning = match loss {
+    :nothing | :progress => return
+    :samples => "You've ordered samples here that the link doesn't have, so its game wasn't opened."
+    :verdict => "You've already finished this hairstyle here, so that link's game wasn't opened."
   }
+
+  await warn_until_stopped(warning)
 }
 
 fn warn_until_stopped(warning: Str) {
@@ -102,7 +104,7 @@ fn warn_until_stopped(warning: Str) {
 fn agrees_to_replace(carried: Page) -> Bool {
   await dialog.confirm(
     "Replace your game here with the link's?",
-    detail: "This browser has another game of {carried.id.label()}. Replacing it loses any samples, marks and measurements that the link doesn't have.",
+    detail: "This browser has another game of {carried.id.label()}. Replacing it loses any marks and measurements that the link doesn't have.",
     accept: "Use the link's game",
     decline: "Keep the one here",
     is_destructive: true,

@@ -605,7 +605,6 @@ test "a link that adds to the game here opens without a question, in every tab" 
 test "a link asks before it replaces progress, and gives all of one game or all of the other" {
   answer = each("Use the link's game", "Keep the one here", "escape")
   tab = open_game(address: zuris_link())
-  tab.click("Ask Noor")
   press_all(tab, "down a")
   (shown, before) = (progress(tab), saved_text(tab))
   tab.visit(zuris_link())

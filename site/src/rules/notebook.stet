@@ -136,19 +136,23 @@ fn Notebook.has_news(self, before: Notebook, id: ChallengeId) -> Bool {
   @page_for(id) is some(page) and before.page_for(id) != page
 }
 
-// What a game from a link would write over, if it took the place of its challenge's saved one.
-pub type Loss = nothing | progress | verdict
+// The worst that a game from a link would write over, if it took the place of its challenge's saved
+// one. Progress is marks and measurements.
+pub type Loss = nothing | progress | samples | verdict
 
 fn Notebook.loss_from(self, carried: Page) -> Loss {
   saved = @page_for(carried.id) else return :nothing
   if saved.outcome is not none { return :verdict }
-  if carried.includes(saved) { :nothing } else { :progress }
+  if saved.orders != carried.orders[..min(saved.orders.size, carried.orders.size)] {
+    return :samples
+  }
+
+  if carried.has_progress_of(saved) { :nothing } else { :progress }
 }
 
 // There's no telling which of two different sets of marks is the later, so only a braid with none
 // gives way.
-fn Page.includes(self, other: Page) -> Bool {
-  if other.orders != @orders[..min(other.orders.size, @orders.size)] { return false }
+fn Page.has_progress_of(self, other: Page) -> Bool {
   for index, marking in other.markings {
     if marking != @markings[index] and marking.stretches != [Stretch { start: 0 }] { return false }
     for at, was_measured in other.lens.measured[index] {
@@ -159,8 +163,8 @@ fn Page.includes(self, other: Page) -> Bool {
   true
 }
 
-spec fn loses_nothing(saved: Page, carried: Page) -> Bool {
-  saved.orders.is_prefix_of(carried.orders) and every index: BraidIndex {
+spec fn loses_no_progress(saved: Page, carried: Page) -> Bool {
+  every index: BraidIndex {
     marking = saved.markings[index]
     (marking == carried.markings[index] or marking.stretches == [Stretch { start: 0 }])
       and every at, was_measured in saved.lens.measured[index] {
@@ -169,8 +173,8 @@ spec fn loses_nothing(saved: Page, carried: Page) -> Bool {
   }
 }
 
-// Saves a game from a link, unless that would lose a verdict, or progress that may not be lost.
-// Returns the loss that stopped it, or `nothing`.
+// Saves a game from a link, unless that would lose a verdict, a sample, or progress that may not be
+// lost. Returns the loss that stopped it, or `nothing`.
 pub fn Notebook.take_in(edit self, take carried: Page, may_lose_progress: Bool) -> Loss {
   spec saved = old @page_for(carried.id)
   claim if result == :nothing {
@@ -182,13 +186,14 @@ pub fn Notebook.take_in(edit self, take carried: Page, may_lose_progress: Bool) 
   claim match saved {
     none => result == :nothing
     some(page) if page.outcome is not none => result == :verdict
+    some(page) if not page.orders.is_prefix_of(carried.orders) => result == :samples
     some(page) => result
-      == if may_lose_progress or loses_nothing(page, carried) { :nothing } else { :progress }
+      == if may_lose_progress or loses_no_progress(page, carried) { :nothing } else { :progress }
   }
 
   // Whatever the player has answered, a game that's still saved has every sample that it had.
-  claim every id: ChallengeId {
-    if (old self).page_for(id) is some(before) and @page_for(id) is some(after) {
+  claim every after in @pages {
+    if not (old @pages).has(after) and (old self).page_for(after.id) is some(before) {
       before.orders.is_prefix_of(after.orders)
     }
   }
@@ -197,7 +202,7 @@ pub fn Notebook.take_in(edit self, take carried: Page, may_lose_progress: Bool) 
   claim if result == :nothing { @pages == others[max(others.size - 49, 0)..] + [carried] }
 
   loss = @loss_from(carried)
-  if loss == :verdict or (loss == :progress and not may_lose_progress) { return loss }
+  if loss is :verdict | :samples or (loss == :progress and not may_lose_progress) { return loss }
   @write(carried)
   :nothing
 }

@@ -111,14 +111,26 @@ test "a link's game takes the place of one that it only adds to" {
   expect notebook.pages == [blank_page(2), carried]
 }
 
-test "a link's game needs leave to replace other samples, measures or marks" {
+test "a link's game never replaces other samples" {
   var carried = begun_page()
-  match each(0..6) {
+  match each(0..4) {
     0 => carried.orders.truncate(1)
     1 => carried.orders.reverse()
-    2 => carried.lens = blank_page(1).lens
-    3 => carried.markings = blank_page(1).markings
-    4 => carried.markings[0].toggle_sure(0)
+    2 => carried.orders[1].setting.speed = :quick
+    else => carried = blank_page(1)
+  }
+
+  var notebook = Notebook { pages: [begun_page()] }
+  expect notebook.take_in(carried, each(false, true)) == :samples
+  expect notebook.pages == [begun_page()]
+}
+
+test "a link's game needs leave to replace other measures or marks" {
+  var carried = begun_page()
+  match each(0..4) {
+    0 => carried.lens = blank_page(1).lens
+    1 => carried.markings = blank_page(1).markings
+    2 => carried.markings[0].toggle_sure(0)
     else => carried.markings[0].toggle_handover(9)
   }
 
