@@ -25,8 +25,8 @@ pub fn open_game(address: Str = "/", browser: Str = "tab") -> BrowserTab {
 pub fn stage() -> Text { css(".stage") }
 
 // Where the middle of a crossing is, on the stage and on the chart alike.
-pub fn x_of(tab: BrowserTab, braid: Int, crossing: Int) -> F64 {
-  braids = Game(first_id).braids()
+pub fn x_of(tab: BrowserTab, braid: Int, crossing: Int, id: ChallengeId = first_id) -> F64 {
+  braids = Game(id).braids()
   tracks(braids, tab.bounding_box(stage()).width)[braid].middle_of(crossing)
 }
 

@@ -1,0 +1,85 @@
+import test_tabs { BrowserTab, css, open_blank_tab, wait }
+import ../helpers {
+  copied_by, expect_zuris_game, give_amara_the_rest, position, stage, x_of, y_of, zuris_link,
+}
+import ../rules/challenge { ChallengeId }
+import ../rules/salvage { read_notebook }
+
+with test_tabs
+
+const zuris_id = ChallengeId { number: 77, level: :seniors }
+
+fn open_on_phone() -> BrowserTab {
+  tab = open_blank_tab()
+  tab.add_touch_screen()
+  tab.resize(390, 800)
+  tab.visit(zuris_link())
+  wait(100ms)
+  tab
+}
+
+data Spot { canvas: Text, x: F64, y: F64 }
+
+fn on_braid(tab: BrowserTab, braid: Int, crossing: Int) -> Spot {
+  Spot { canvas: stage(), x: x_of(tab, braid, crossing, id: zuris_id), y: y_of(tab, braid, 0.44) }
+}
+
+fn on_chart(tab: BrowserTab, crossing: Int) -> Spot {
+  Spot { canvas: css(".chart"), x: x_of(tab, 1, crossing, id: zuris_id), y: 10.0 }
+}
+
+// The game's one pin is between crossings 8 and 9 of the second braid.
+fn on_pin(tab: BrowserTab) -> Spot {
+  x = (on_braid(tab, 1, 7).x + on_braid(tab, 1, 8).x) / 2.0
+  Spot { canvas: stage(), x, y: y_of(tab, 1, 0.85) }
+}
+
+fn swipe(tab: BrowserTab, from: Spot, right: F64, down: F64) {
+  tab.finger_down(from.canvas, from.x, from.y)
+  tab.finger_move(from.canvas, from.x + right, from.y + down)
+  tab.finger_up()
+}
+
+fn tap(tab: BrowserTab, spot: Spot) {
+  tab.finger_down(spot.canvas, spot.x, spot.y)
+  tab.finger_up()
+}
+
+// The numbers of the crossings of braid 3 that are saved as measured.
+fn measured(tab: BrowserTab) -> List<Int> {
+  flags = read_notebook(tab.stored(:local, "notebook") else "").pages[0].lens.measured[2]
+  List.filled_by(flags.size, at => at + 1).filter(number => flags[number - 1])
+}
+
+test "a swipe up from a braid, the chart or a pin scrolls, and leaves the game as it was" {
+  set_time_limit(2m)
+  tab = open_on_phone()
+  top = tab.bounding_box(stage()).y
+  swipe(tab, each(on_braid(tab, 2, 29), on_chart(tab, 29), on_pin(tab)), 0.0, -200.0)
+  expect tab.bounding_box(stage()).y < top - 100.0
+  for _ in 0..2 {
+    expect_zuris_game(tab)
+    expect tab.is_visible("Who did 1–8?") and copied_by(tab, "Copy my game") == zuris_link()
+    tab.reload()
+  }
+}
+
+test "after a scroll, a tap puts the lens down, and a sideways drag slides it" {
+  tab = open_on_phone()
+  spot = on_braid(tab, 2, 29)
+  swipe(tab, spot, 0.0, -200.0)
+  expect measured(tab).is_empty()
+  tap(tab, spot)
+  expect position(tab) == "Braid 3, crossing 30 of 48" and measured(tab) == [28, 29, 30, 31, 32]
+  swipe(tab, spot, on_braid(tab, 2, 39).x - spot.x, 0.0)
+  expect position(tab) == "Braid 3, crossing 40 of 48"
+  expect measured(tab) == List.filled_by(15, at => 28 + at)
+}
+
+test "a scroll leaves the lens alone after the verdict too" {
+  tab = open_on_phone()
+  give_amara_the_rest(tab)
+  before = position(tab)
+  swipe(tab, on_braid(tab, 0, 29), 0.0, -200.0)
+  expect tab.count(css(".result")) == 1 and position(tab) == before
+}
