@@ -1,6 +1,8 @@
+import random
 import test_tabs { BrowserTab, css, open_blank_tab, wait }
 import ../helpers {
-  copied_by, expect_zuris_game, give_amara_the_rest, position, stage, x_of, y_of, zuris_link,
+  copied_by, expect_zuris_game, give_amara_the_rest, position, press_all, seniors_77, stage, x_of,
+  y_of, zuris_link,
 }
 import ../rules/challenge { ChallengeId }
 import ../rules/salvage { read_notebook }
@@ -9,11 +11,11 @@ with test_tabs
 
 const zuris_id = ChallengeId { number: 77, level: :seniors }
 
-fn open_on_phone() -> BrowserTab {
-  tab = open_blank_tab()
+fn open_on_phone(address: Str = zuris_link(), browser: Str = "tab") -> BrowserTab {
+  tab = open_blank_tab(browser: browser)
   tab.add_touch_screen()
   tab.resize(390, 800)
-  tab.visit(zuris_link())
+  tab.visit(address)
   wait(100ms)
   tab
 }
@@ -82,4 +84,66 @@ test "a scroll leaves the lens alone after the verdict too" {
   before = position(tab)
   swipe(tab, on_braid(tab, 0, 29), 0.0, -200.0)
   expect tab.count(css(".result")) == 1 and position(tab) == before
+}
+
+// All that's shown and saved of the game, with the state of its buttons.
+fn everything(tab: BrowserTab) -> (Text, Text?) { (tab.screen(), tab.stored(:local, "notebook")) }
+
+fn any_spot(tab: BrowserTab, edit rng: random.Rng) -> Spot {
+  match rng.below(4) {
+    0 => on_chart(tab, rng.below(40))
+    1 => Spot { ..on_pin(tab), x: on_pin(tab).x + F64(rng.between(-13, 13)) }
+    else => on_braid(tab, rng.below(3), rng.below(40))
+  }
+}
+
+// The games are one that isn't saved yet, one with marks to undo and to redo, and a finished one.
+test "a scroll changes nothing at any moment, wherever it starts and however it slants" {
+  set_time_limit(5m)
+  game = each(0..3)
+  tab = open_on_phone(address: if game == 0 { seniors_77 } else { zuris_link() })
+  if game == 1 { press_all(tab, "up a n ctrl+z") }
+  if game == 2 { give_amara_the_rest(tab) }
+  before = everything(tab)
+  var rng = random.new(game)
+  for _ in 0..12 {
+    spot = any_spot(tab, edit rng)
+    down = F64(rng.between(30, 120)) * if rng.chance(0.5) { 1.0 } else { -1.0 }
+    tab.finger_down(spot.canvas, spot.x, spot.y)
+    expect everything(tab) == before
+    tab.finger_move(spot.canvas, spot.x + (rng.float() - 0.5) * 1.6 * down, spot.y + down)
+    expect everything(tab) == before
+    tab.finger_up()
+    expect everything(tab) == before
+  }
+}
+
+// A browser may also take a touch that began sideways.
+test "a finger taps and drags just as the mouse does, and leaves no trace if the browser takes it" {
+  set_time_limit(5m)
+  (phone, laptop) = (open_on_phone(), open_on_phone(browser: "laptop"))
+  var rng = random.new(each(1, 2))
+  for _ in 0..16 {
+    spot = any_spot(phone, edit rng)
+    right = F64(rng.between(25, 60)) * if rng.chance(0.5) { 1.0 } else { -1.0 }
+    (drags, is_taken) = (rng.chance(0.7), rng.chance(0.3))
+    (x, y) = (spot.x + right, spot.y + (rng.float() - 0.5) * right)
+    phone.finger_down(spot.canvas, spot.x, spot.y)
+    if drags { phone.finger_move(spot.canvas, x, y) }
+    if is_taken {
+      phone.cancel_touch()
+    } else {
+      laptop.point_at(spot.canvas, spot.x, spot.y)
+      laptop.pointer_down()
+      if drags {
+        laptop.point_at(spot.canvas, x, y)
+        expect everything(phone) == everything(laptop)
+      }
+
+      laptop.pointer_up()
+      phone.finger_up()
+    }
+
+    expect everything(phone) == everything(laptop)
+  }
 }
