@@ -7,8 +7,8 @@ import ./rules/lens { Lens }
 import ./rules/marking { Marking }
 
 // What the pointer is dragging. A pin is known by the stretch that it begins, so every other move
-// lets go of it first.
-type Grip = nothing | lens | pin(stretch: Int, before: Markings)
+// lets go of it first. `from` is the lens as it was before the press.
+type Grip = nothing | lens(from: Lens) | pin(stretch: Int, before: Markings, from: Lens)
 
 pub var game = Game(first_challenge)
 pub var lens = Lens(@game.braids())
@@ -16,7 +16,7 @@ var grip = Grip.nothing
 var history = History<Markings>.new()
 
 pub live braids = @game.braids()
-pub live holds_pin = @grip is :pin(_, _)
+pub live holds_pin = @grip is :pin(_, _, _)
 pub live can_undo = @history.can_undo()
 pub live can_redo = @history.can_redo()
 
@@ -51,37 +51,44 @@ pub fn change_braid(by: Int) {
 
 pub fn grab_lens(index: BraidIndex, crossing: Int) {
   let_go()
+  @grip = :lens(@lens)
   @lens.place(index, crossing)
-  @grip = :lens
 }
 
 pub fn grab_pin(index: BraidIndex, stretch: Int) {
   let_go()
+  @grip = :pin(stretch, @game.markings, @lens)
   @lens.place(index, @game.markings[index].stretches[stretch].start)
-  @grip = :pin(stretch, @game.markings)
 }
 
 pub fn drag_to(crossing: Int) {
   match @grip {
     :nothing => {}
-    :lens => @lens.slide_to(crossing)
-    :pin(stretch, _) => move_pin(stretch, crossing)
+    :lens(_) => @lens.slide_to(crossing)
+    :pin(stretch, _, _) => move_pin(stretch, crossing)
   }
 }
 
 // A whole drag of a pin is one step to undo.
 pub fn let_go() {
-  if @grip is :pin(_, before) { remember(before) }
+  if @grip is :pin(_, before, _) { remember(before) }
   @grip = :nothing
 }
 
 // A pin goes back to where it was picked up.
 pub fn cancel_drag() {
-  if @grip is :pin(stretch, before) {
+  if @grip is :pin(stretch, before, _) {
     move_pin(stretch, before[@lens.braid].stretches[stretch].start)
   }
 
   let_go()
+}
+
+// The lens goes back too, and forgets what the drag measured.
+pub fn take_back_drag() {
+  grip_before = copy @grip
+  cancel_drag()
+  if grip_before is :lens(from) | :pin(_, _, from) { @lens = from }
 }
 
 // Moves the handover that begins the stretch under the lens.

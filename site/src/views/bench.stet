@@ -67,7 +67,7 @@ view LensLayer() {
     aria-valuetext={play.position}
     scene={@scene}
     on.paint={paint_stage(value.pen, value.extent, @scene)}
-    on.pointerdown={pointer.press_stage(event)}
+    on.pointerdown={pointer.press(:stage, event)}
     on.pointermove={pointer.move_on_stage(event)}
     on.pointerup={pointer.release(event)}
     on.pointercancel={pointer.cancel(event)}

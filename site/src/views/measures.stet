@@ -31,7 +31,7 @@ pub view Measures() {
       aria-label="The measured crossings of braid {play.lens.braid + 1}, beside the students' lines"
       scene={@scene}
       on.paint={paint_chart(value.pen, value.extent, @scene)}
-      on.pointerdown={pointer.press_chart(event)}
+      on.pointerdown={pointer.press(:chart, event)}
       on.pointermove={pointer.drag(event)}
       on.pointerup={pointer.release(event)}
       on.pointercancel={pointer.cancel(event)}
