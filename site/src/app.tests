@@ -1,7 +1,7 @@
-import test_tabs { BrowserTab, css, wait }
+import test_tabs { BrowserTab, css, open_blank_tab, wait }
 import ./helpers {
-  finish_game, is_sure, legend, mark_everything, open_game, open_with_zuris_stretch, press_all,
-  seniors_77,
+  finish_game, give_amara_the_rest, is_sure, legend, mark_everything, open_game,
+  open_with_zuris_stretch, press_all, seniors_77, zuris_link,
 }
 
 with test_tabs
@@ -60,6 +60,31 @@ test "with samples and a sure stretch, a laptop shows it all, and a phone has it
   tab.resize(1366, 650)
   tab.reload()
   expect_in_sight(tab, 1366, 650)
+}
+
+// The bench hides whatever sticks out of it, so the page doesn't scroll sideways to show that.
+fn expect_whole_buttons(tab: BrowserTab) {
+  bench = tab.bounding_box(css(".bench"))
+  for box in tab.bounding_boxes(css(".bench button")) {
+    expect box.x >= bench.x and box.x + box.width <= bench.x + bench.width
+  }
+
+  for part in ["html", "button"] { expect not tab.overflows_horizontally(css(part)) }
+}
+
+test "on a phone that's 280 wide no button is cut off, and Zuri can be given a stretch" {
+  tab = open_blank_tab()
+  tab.add_touch_screen()
+  tab.resize(280, 653)
+  tab.visit(zuris_link())
+  expect_whole_buttons(tab)
+  tab.tap("Toward the tip")
+  tab.tap("Zuri")
+  expect tab.is_visible("Who did 9–40?") and tab.texts(css(".name[aria-pressed=true]")) == ["Zuri"]
+  expect_whole_buttons(tab)
+  give_amara_the_rest(tab)
+  expect tab.is_visible("Another hairstyle")
+  expect_whole_buttons(tab)
 }
 
 // Zooming, or moving the window to another screen, can do this and leave a canvas's size alone.
