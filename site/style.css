@@ -47,6 +47,12 @@ main { display: grid; grid-template-columns: minmax(0, 1fr) 320px; align-items: 
   main { grid-template-columns: minmax(0, 1fr) }
 }
 
+/* A notice's two buttons go below its words when the screen is narrow for the font. */
+@media (width < 22em) {
+  .toast { flex-wrap: wrap; justify-content: flex-end }
+  .toast:has(> button + button) > span { flex-basis: 100% }
+}
+
 /* On a laptop's screen everything closes up, so that the whole bench is in sight during play. The
    views' style sheets use the same figures. */
 @media (min-width: 1061px) and (max-height: 800px) {

@@ -79,6 +79,9 @@ test "on a phone that's 280 wide no button is cut off, and Zuri can be given a s
   tab.visit(zuris_link())
   expect_whole_buttons(tab)
   tab.tap("Toward the tip")
+
+  // The next tap scrolls Zuri to the same spot, where at once it would pass for a double tap.
+  wait(1s)
   tab.tap("Zuri")
   expect tab.is_visible("Who did 9–40?") and tab.texts(css(".name[aria-pressed=true]")) == ["Zuri"]
   expect_whole_buttons(tab)

@@ -1,5 +1,5 @@
 .samples { display: flex; flex-direction: column; gap: 10px; padding: 14px 16px }
-header { display: flex; align-items: center; justify-content: space-between; gap: 8px }
+header { display: flex; flex-wrap: wrap; align-items: center; justify-content: space-between; gap: 8px }
 h2 { font-size: 1.2rem }
 h3 { color: var(--student); font-size: 1.1rem }
 .budget { color: var(--brass); font-size: .875rem; font-weight: 600 }
@@ -46,7 +46,8 @@ h3 { color: var(--student); font-size: 1.1rem }
 
 .student { display: grid; gap: 6px; padding-top: 10px; border-top: 1px solid var(--line) }
 .student .muted, .habits { font-size: .85rem }
-.sample { display: grid; grid-template-columns: 112px 1fr; align-items: center; gap: 10px }
+.sample { display: flex; flex-wrap: wrap; align-items: center; gap: 0 10px }
+.sample > div { flex: 1 }
 .sample :global(canvas) { width: 112px; height: 48px }
 .made { font-size: .8rem; font-weight: 600; line-height: 1.3 }
 dl { display: grid; grid-template-columns: repeat(3, 1fr); gap: 0; margin: 0; line-height: 1.25 }

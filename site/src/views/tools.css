@@ -11,11 +11,13 @@
 
 .stepper { display: flex; flex: 0 0 max(25% - 16px, 224px); align-items: center; justify-content: space-between }
 .position, #stretch { font-size: .85rem; font-variant-numeric: tabular-nums; white-space: nowrap }
-.handover { min-width: 156px }
+.handover { min-width: 9.75rem }
 .undo { display: flex }
 
-.names { display: flex; align-items: center; gap: 6px }
-#stretch { min-width: 100px; color: var(--faint); text-align: right }
+/* Where the row is too short, the three names go below the question together. */
+.names { display: flex; flex-wrap: wrap; align-items: center; gap: 6px }
+.students { display: flex; flex: 1; gap: 6px }
+#stretch { min-width: 6.25rem; color: var(--faint); text-align: right }
 .name { border: 1px solid var(--student); background: none; color: var(--student); font-weight: 600 }
 .name:hover { background: #ffffff1a }
 .name[aria-pressed="true"] { background: var(--student); color: var(--night) }
@@ -31,6 +33,7 @@
 @container (width < 640px) {
   .tools button { min-height: 40px }
   .stepper, .names { flex: 1 0 100% }
+  .position { line-height: 1; text-align: center; white-space: normal }
   .handover, .name, .sure { flex: 1 }
   .names { order: 1 }
   #stretch { text-align: left }

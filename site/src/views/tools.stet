@@ -62,16 +62,18 @@ view Marker() {
   </div>
   <div class="names" role="group" aria-labelledby="stretch">
     <span id="stretch">"Who did {@span}?"</span>
-    for braider in Braider.all {
-      <button
-        class="small name"
-        style.--student={color_of(braider)}
-        aria-pressed={@stretch.braider == braider}
-        on.click={play.name(braider)}
-      >
-        {braider.label}
-      </button>
-    }
+    <div class="students">
+      for braider in Braider.all {
+        <button
+          class="small name"
+          style.--student={color_of(braider)}
+          aria-pressed={@stretch.braider == braider}
+          on.click={play.name(braider)}
+        >
+          {braider.label}
+        </button>
+      }
+    </div>
   </div>
   <button
     class="small sure"
