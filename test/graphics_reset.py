@@ -1,0 +1,75 @@
+#!/usr/bin/env python3
+"""Crashes the browser's GPU process, and checks that the page's pictures come back as they were.
+
+It's a script because a page test can't make a 2D canvas lose its picture.
+"""
+import sys
+
+sys.dont_write_bytecode = True
+from chromium import AMARA_THE_REST, ZURIS_GAME, becomes_true, open_tab
+
+# These give Chromium a GPU in software, and have it keep the canvases there.
+ON_A_GPU = [
+    "--use-gl=angle",
+    "--use-angle=swiftshader",
+    "--enable-unsafe-swiftshader",
+    "--ignore-gpu-blocklist",
+    "--enable-gpu-rasterization",
+]
+
+COUNT_LOSSES = """
+  window.losses = 0
+  window.stillLost = new Set()
+  document.addEventListener("contextlost", it => { losses += 1; stillLost.add(it.target) }, true)
+  document.addEventListener("contextrestored", it => stillLost.delete(it.target), true)
+"""
+
+
+def open_game(tab):
+    # With no animation, a picture is finished as soon as it's painted.
+    tab.send("Emulation.setEmulatedMedia", features=[{"name": "prefers-reduced-motion", "value": "reduce"}])
+    tab.send("Emulation.setDeviceMetricsOverride", width=1366, height=650, deviceScaleFactor=1, mobile=False)
+    tab.visit(ZURIS_GAME)
+    tab.run(COUNT_LOSSES)
+
+
+def hand_in(tab):
+    tab.press(*AMARA_THE_REST)
+    tab.click("Hand in my answer")
+
+
+def pictures(tab):
+    tab.settle()
+    tab.settle()
+    return tab.run("[...document.querySelectorAll('canvas')].map(it => it.toDataURL())")
+
+
+def lose_graphics(tab):
+    tab.run("losses = 0")
+    tab.send("Browser.crashGpuProcess")
+    tab.wait_for("losses > 0")
+
+
+def expect_pictures(tab, expected, when):
+    tab.wait_for("stillLost.size == 0")
+    if not becomes_true(lambda: pictures(tab) == expected, seconds=10):
+        wrong = sum(got != right for got, right in zip(pictures(tab), expected))
+        sys.exit(f"{when}, {wrong} of {len(expected)} pictures didn't come back")
+
+
+def pictures_come_back():
+    with open_tab(*ON_A_GPU) as tab:
+        open_game(tab)
+        in_play = pictures(tab)
+        assert len(set(in_play)) == 6, "there are the hair, the lens, the chart and three samples"
+        lose_graphics(tab)
+        expect_pictures(tab, in_play, "During play")
+
+        hand_in(tab)
+        dyed = pictures(tab)
+        assert dyed[0] != in_play[0], "the verdict dyes the hair"
+        lose_graphics(tab)
+        expect_pictures(tab, dyed, "After the verdict")
+
+
+pictures_come_back()
