@@ -72,4 +72,28 @@ def pictures_come_back():
         expect_pictures(tab, dyed, "After the verdict")
 
 
+MOVES = {
+    "a slide": lambda tab: tab.press("End", "ArrowDown"),
+    "an order": lambda tab: tab.click("Ask for quick, fine"),
+    "the verdict": hand_in,
+}
+
+
+def a_reset_leaves_no_trace():
+    """Whatever canvases the page has, they match those of a browser that never lost them."""
+    for name, move in MOVES.items():
+        with open_tab(*ON_A_GPU) as tab, open_tab(*ON_A_GPU) as unharmed:
+            open_game(tab)
+            open_game(unharmed)
+            move(unharmed)
+            expected = pictures(unharmed)
+
+            lose_graphics(tab)
+            move(tab)
+            expect_pictures(tab, expected, f"With {name} while they were lost")
+            lose_graphics(tab)
+            expect_pictures(tab, expected, f"At a second reset after {name}")
+
+
+a_reset_leaves_no_trace()
 pictures_come_back()
