@@ -19,8 +19,12 @@ pub view Canvas<T: Equal + Owned + Copy>(scene: T, on.paint: Surface, ...canvas)
   var mounted: HTMLCanvasElement? = none
   var extent = Extent { width: 0.0, height: 0.0 }
 
+  // A browser that has reset its graphics, as after a GPU crash, gives the canvas back blank.
+  var resets = 0
+
   fn watch(element: HTMLCanvasElement) {
     @mounted = element
+    element.on_contextrestored(_ => @resets += 1)
     ResizeObserver(_ => {
       @extent = Extent { width: F64(element.client_width), height: F64(element.client_height) }
     }).observe(element)
@@ -28,7 +32,7 @@ pub view Canvas<T: Equal + Owned + Copy>(scene: T, on.paint: Surface, ...canvas)
 
   task repaint {
     run while @extent.width > 0.0
-    restart on scene, @extent, @density
+    restart on scene, @extent, @density, @resets
 
     element = @mounted else return
     pen = element.get_context("2d") else return
