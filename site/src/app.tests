@@ -1,14 +1,13 @@
 import test_tabs { BrowserTab, css, open_blank_tab, wait }
-import ./helpers {
-  finish_game, give_amara_the_rest, is_sure, legend, mark_everything, open_game,
-  open_with_zuris_stretch, press_all, seniors_77, zuris_link,
-}
+import ./helpers/any_game { is_sure, legend, open_game, press_all }
+import ./helpers/beginners_1
+import ./helpers/seniors_77 { finish_zuris_game, open_with_zuris_stretch, zuris_link }
 
 with test_tabs
 
 test "a double click hands in the answer, and doesn't go on to the next hairstyle" {
   tab = open_game()
-  mark_everything(tab)
+  beginners_1.mark_everything(tab)
   tab.double_click("Hand in my answer")
   expect tab.count(css(".result")) == 1 and tab.is_visible("Beginners, no. 1")
 }
@@ -17,7 +16,7 @@ test "the page fits a phone, a tablet and a laptop, before and after the verdict
   set_time_limit(3m)
   tab = open_game()
   for is_over in [false, true] {
-    if is_over { finish_game(tab) }
+    if is_over { beginners_1.play_through(tab) }
     for width in [340, 680, 1080, 1400] {
       tab.resize(width, 900)
       expect not tab.overflows_horizontally(css("html"))
@@ -38,7 +37,7 @@ fn expect_in_sight(tab: BrowserTab, width: Int, height: Int) {
 test "on a laptop the braids, the buttons, the chart and the legend are in sight all through play" {
   set_time_limit(3m)
   (width, height) = each((1366, 650), (1349, 650), (1366, 720), (1366, 801))
-  tab = open_game(address: seniors_77)
+  tab = open_game(address: seniors_77.address)
   tab.resize(width, height)
   for keys in ["", "n", "s end", "down a s home end", "down z s home end", "s up s up s"] {
     press_all(tab, keys)
@@ -85,7 +84,7 @@ test "on a phone that's 280 wide no button is cut off, and Zuri can be given a s
   tab.tap("Zuri")
   expect tab.is_visible("Who did 9–40?") and tab.texts(css(".name[aria-pressed=true]")) == ["Zuri"]
   expect_whole_buttons(tab)
-  give_amara_the_rest(tab)
+  finish_zuris_game(tab)
   expect tab.is_visible("Another hairstyle")
   expect_whole_buttons(tab)
 }

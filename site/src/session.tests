@@ -1,16 +1,17 @@
 import json
 import random
 import test_tabs { BrowserTab, css, wait }
-import ./helpers {
-  copied_by, expect_zuris_game, finish_game, give_amara_the_rest, is_sure, legend, notices,
-  open_game, point_at_crossing, position, press_all, put_lens, ribbon, seniors_77, stage, x_of,
-  y_of, zuris_link,
+import ./helpers/any_game {
+  copied_by, is_sure, legend, notices, open_game, point_at_crossing, position, press_all, put_lens,
+  ribbon, stage, title, x_of, y_of,
+}
+import ./helpers/beginners_1
+import ./helpers/seniors_77 {
+  expect_zuris_game, finish_zuris_game, lengthen_zuris_stretch, zuris_link,
 }
 import ./rules/challenge { Challenge }
 
 with test_tabs
-
-fn title(tab: BrowserTab) -> Text { tab.texts(css(".challenge")).join("") }
 
 test "a link opens its own challenge, and can be copied" {
   tab = open_game(address: "/?challenge=4821&class=finalists")
@@ -41,7 +42,7 @@ test "a damaged link opens the last game, and says so for as long as it takes" {
     "?challenge=100000&class=seniors",
   )
 
-  tab = open_game(address: seniors_77)
+  tab = open_game(address: seniors_77.address)
   tab.click("Ask Noor")
   tab.visit("/{query}")
   wait(30s)
@@ -134,7 +135,7 @@ test "the arrow keys in the menu leave the lens alone" {
 
 test "the verdict offers another hairstyle from the same class" {
   tab = open_game()
-  finish_game(tab)
+  beginners_1.play_through(tab)
   tab.click("Another hairstyle")
   expect title(tab).starts_with("Beginners, no. ") and title(tab) != "Beginners, no. 1"
   expect tab.is_visible("Hand in my answer") and tab.count(css(".habits")) == 0
@@ -205,7 +206,7 @@ test "Back returns to the game that was left, and the bare address to the last o
 
 test "a finished game stays finished, and is counted once" {
   tab = open_game()
-  finish_game(tab)
+  beginners_1.play_through(tab)
   scores = tab.texts(css(".result b"))
   tab.reload()
   tab.press("right")
@@ -329,7 +330,7 @@ test "one that was finished keeps its scores and its place in the tally, and has
 }
 
 test "two tabs on one challenge share what's sure, and the lines that it gives" {
-  (left, right) = (open_game(address: seniors_77), open_game(address: seniors_77))
+  (left, right) = (open_game(address: seniors_77.address), open_game(address: seniors_77.address))
   press_all(left, "n s")
   wait(100ms)
   expect is_sure(right) and legend(right)[1] == "Noor 197 g, 97.3%, −2.2° on 5 crossings"
@@ -416,13 +417,13 @@ fn saved_text(tab: BrowserTab) -> Text {
 }
 
 test "one damaged saved game is left out, and the player is told until the next save" {
-  tab = open_game(address: seniors_77)
+  tab = open_game(address: seniors_77.address)
   tab.click("Ask Noor")
   tab.visit("/?challenge=1&class=beginners")
   tab.click("Ask Zuri")
   damaged = saved_text(tab).replace("zuri", "zora")
   tab.store(:local, "notebook", damaged, is_heard: false)
-  tab.visit(seniors_77)
+  tab.visit(seniors_77.address)
   expect tab.texts(css(".budget")) == ["4 of 5 left"]
   expect notices(tab) == ["One saved game couldn't be read, and was left out."]
   tab.press("right")
@@ -521,22 +522,17 @@ const samples_notice =
 const finished_notice =
   "You've already finished this hairstyle here, so that link's game wasn't opened."
 
-// From that game, this moves the pin to crossing 11, gives all the rest to Amara, and hands in.
-fn finish_zuris_game(tab: BrowserTab) {
-  press_all(tab, "right shift+right shift+right a up a down down a")
-  tab.click("Hand in my answer")
-}
-
 test "a link's game is saved at once, and its address is then the plain one" {
   tab = open_game(address: zuris_link())
   expect_zuris_game(tab)
-  expect tab.address() == seniors_77 and notices(tab).is_empty()
+  expect tab.address() == seniors_77.address and notices(tab).is_empty()
   tab.visit("/")
   expect_zuris_game(tab)
 }
 
 test "a link's game is scored and counted like any other" {
   tab = open_game(address: zuris_link())
+  lengthen_zuris_stretch(tab)
   finish_zuris_game(tab)
   expect tab.texts(css(".result b")) == ["39", "81"]
   expect tab.is_visible("You were sure of 10 crossings, and 8 were right.")
@@ -557,10 +553,10 @@ test "neither a reload nor Back brings a link's game over again" {
 test "a game part that's cut short or can't be read opens the plain challenge, and says so" {
   (_, some(part)) = zuris_link().cut_text("&g=") else panic("it has no game part")
   ending = each("={part[..part.size - 1]}", "={part[..part.size / 2]}", "=hello", "=%E9", "=", "")
-  tab = open_game(address: "{seniors_77}&g{ending}")
+  tab = open_game(address: "{seniors_77.address}&g{ending}")
   wait(30s)
   expect title(tab) == "Seniors, no. 77" and tab.is_visible("5 of 5 left")
-  expect notices(tab) == [unread_notice] and tab.address() == seniors_77
+  expect notices(tab) == [unread_notice] and tab.address() == seniors_77.address
   expect [0, 1, 2].map(braid => ribbon(tab, braid, [3, 20])) == ["??", "??", "??"]
   tab.press("down")
   expect tab.is_visible("Who did 1–40?")
@@ -569,7 +565,7 @@ test "a game part that's cut short or can't be read opens the plain challenge, a
 test "such a link leaves the saved game alone, and its notice ends when another challenge opens" {
   tab = open_game(address: zuris_link())
   before = saved_text(tab)
-  tab.visit("{seniors_77}&g=hello")
+  tab.visit("{seniors_77.address}&g=hello")
   expect_zuris_game(tab)
   expect notices(tab) == [unread_notice] and saved_text(tab) == before
   tab.click("New challenge")
@@ -585,14 +581,14 @@ test "a game part brings nothing to another challenge, or to a link that names n
     ("challenge=77&class=seniors&", "", link_notice("Seniors, no. 77")),
   )
 
-  tab = open_game(address: seniors_77)
+  tab = open_game(address: seniors_77.address)
   tab.press("right")
   tab.visit(zuris_link().replace(good, bad))
   expect tab.is_visible("5 of 5 left") and notices(tab) == [notice]
 }
 
 test "a link that adds to the game here opens without a question, in every tab" {
-  other = open_game(address: seniors_77)
+  other = open_game(address: seniors_77.address)
   other.click("Ask Amara")
   other.press("m")
   other.click("Undo")
@@ -618,7 +614,7 @@ test "a link asks before it replaces progress, and gives all of one game or all 
       expect progress(tab) == shown and saved_text(tab) == before
     }
 
-    expect tab.address() == seniors_77 and tab.count(css("dialog")) == 0
+    expect tab.address() == seniors_77.address and tab.count(css("dialog")) == 0
     tab.reload()
   }
 }
@@ -630,17 +626,19 @@ test "an older link gives no samples back, and says so for as long as it takes" 
   tab.visit(zuris_link())
   wait(30s)
   expect tab.count(css("dialog")) == 0 and notices(tab) == [samples_notice]
-  expect tab.is_visible("0 of 5 left") and saved_text(tab) == before and tab.address() == seniors_77
+  expect tab.is_visible("0 of 5 left")
+    and saved_text(tab) == before
+    and tab.address() == seniors_77.address
   tab.reload()
   expect tab.is_visible("0 of 5 left") and notices(tab).is_empty()
-  give_amara_the_rest(tab)
+  finish_zuris_game(tab)
   expect tab.texts(css(".result b")) == ["41", "88"]
   tab.visit(zuris_link())
   expect notices(tab) == [finished_notice]
 }
 
 test "a link whose samples don't begin with those here is refused, until another challenge opens" {
-  tab = open_game(address: seniors_77)
+  tab = open_game(address: seniors_77.address)
   for name in ["Noor", "Amara"] { tab.click("Ask {name}") }
   tab.visit(zuris_link())
   expect tab.count(css("dialog")) == 0 and notices(tab) == [samples_notice]
@@ -659,7 +657,7 @@ test "a newer link asks about marks, and is refused if another tab orders while 
   tab.visit(copied_by(phone, "Copy my game"))
   question = tab.texts(css("dialog")).join("")
   orders_meanwhile = each(true, false)
-  if orders_meanwhile { open_game(address: seniors_77).click("Ask Zuri") }
+  if orders_meanwhile { open_game(address: seniors_77.address).click("Ask Zuri") }
   tab.click("Use the link's game")
   for is_reloaded in [false, true] {
     if is_reloaded { tab.reload() }
@@ -677,6 +675,7 @@ test "a newer link asks about marks, and is refused if another tab orders while 
 
 test "a link can't undo a verdict, or its place in the tally" {
   tab = open_game(address: zuris_link())
+  lengthen_zuris_stretch(tab)
   finish_zuris_game(tab)
   tab.visit(zuris_link())
   expect notices(tab) == [finished_notice] and tab.count(css("dialog")) == 0
@@ -709,7 +708,7 @@ test "a link's game joins the other saved games, and damage to those is still to
 }
 
 test "a link's game opens though the storage is full, and is saved once there's room" {
-  tab = open_game(address: seniors_77)
+  tab = open_game(address: seniors_77.address)
   if each(false, true) { tab.click("Ask Amara") }
   tab.set_storage_full(true)
   tab.visit(zuris_link())
@@ -724,7 +723,7 @@ test "a link's game opens though the storage is full, and is saved once there's 
 const seniors_5 = "/?challenge=5&class=seniors"
 const unsaved_warning = "Your changes couldn't be saved on this device."
 
-// Opens that game, asks Noor while the storage is full, and then makes room.
+// Opens Zuri's game, asks Noor while the storage is full, and then makes room.
 fn open_with_unsaved_order() -> BrowserTab {
   tab = open_game(address: zuris_link())
   tab.set_storage_full(true)
@@ -744,7 +743,7 @@ test "after a failed save and another tab's save, the next move saves both tabs'
   left_at = position(other)
   other.close()
 
-  give_amara_the_rest(tab)
+  finish_zuris_game(tab)
   expect not tab.has_text(css("body"), unsaved_warning)
   if plays_on {
     tab.click("Another hairstyle")
@@ -753,7 +752,7 @@ test "after a failed save and another tab's save, the next move saves both tabs'
     expect tab.is_visible("3 of 5 left")
   }
 
-  tab.visit(seniors_77)
+  tab.visit(seniors_77.address)
   expect tab.texts(css(".result b")) == ["41", "82"] and tab.count(css(".noor .sample")) == 2
   expect tab.texts(css(".tally")) == ["Your recent games: 0 won, 0 drawn, 1 lost."]
   tab.visit(seniors_5)
@@ -820,7 +819,8 @@ test "however tabs take turns and the storage fills, a move with room saves all 
   set_time_limit(5m)
   var rng = random.new(each(1, 2, 3)), is_full = false, is_back = [false; 3]
   var saves = Saves { unsaved: List.filled(3, Map<Text, Reached>()) }
-  tabs = [seniors_77, seniors_77, seniors_5].map(address => open_game(address: address))
+  tabs =
+    [seniors_77.address, seniors_77.address, seniors_5].map(address => open_game(address: address))
   for tab in tabs {
     for button in ["New challenge", "Seniors"] { tab.click(button) }
   }

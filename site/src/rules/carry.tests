@@ -1,7 +1,6 @@
+import ../helpers/seniors_77
 import ./challenge { BraidIndex }
 import ./guide { guides_for }
-
-const seniors_77 = ChallengeId { number: 77, level: :seniors }
 
 // Each move but an order is made under the lens.
 type Move =
@@ -35,7 +34,7 @@ fn zuris_page() -> Page {
   setting = Setting { speed: :quick, thickness: :fine }
   orders = Braider.all.map(braider => Move.order(Order { braider, setting }))
   marks: List<Move> = [:slide(8), :toggle_handover, :slide(7), :name(:zuri), :toggle_sure]
-  (game, lens) = played(seniors_77, orders + [:place(1, 39), :slide(0)] + marks)
+  (game, lens) = played(seniors_77.id, orders + [:place(1, 39), :slide(0)] + marks)
   Page(game, lens)
 }
 
@@ -63,14 +62,14 @@ test "a game part is written as it always was" {
 test "every order comes over as itself" {
   setting = Setting { speed: each(Speed.all), thickness: each(Thickness.all) }
   page = Page { ..zuris_page(), orders: Braider.all.map(braider => Order { braider, setting }) }
-  expect read_game_part(seniors_77, game_part(page)) == page
+  expect read_game_part(seniors_77.id, game_part(page)) == page
 }
 
 test "a part that's cut short anywhere, or has more after it, can't be read" {
   set_time_limit(2m)
   part = game_part(zuris_page())
-  for size in 0..part.size { expect read_game_part(seniors_77, part[..size]) is none }
-  for more in [".", "0", "00", part] { expect read_game_part(seniors_77, part + more) is none }
+  for size in 0..part.size { expect read_game_part(seniors_77.id, part[..size]) is none }
+  for more in [".", "0", "00", part] { expect read_game_part(seniors_77.id, part + more) is none }
 }
 
 test "a part with any one character changed can't be read" {
@@ -78,12 +77,12 @@ test "a part with any one character changed can't be read" {
   part = game_part(zuris_page())
   for at in 0..part.size {
     other = if part[at] == '0' { "1" } else { "0" }
-    expect read_game_part(seniors_77, part[..at] + other + part[at + 1..]) is none
+    expect read_game_part(seniors_77.id, part[..at] + other + part[at + 1..]) is none
   }
 }
 
 test "a part can't be read as another challenge's, even one with braids of the same sizes" {
-  sizes = Game(seniors_77).markings.map(marking => marking.size)
+  sizes = Game(seniors_77.id).markings.map(marking => marking.size)
   others = List.filled_by(40, index => ChallengeId { number: index + 1, level: :seniors })
   expect others.any(id => Game(id).markings.map(marking => marking.size) == sizes)
   part = game_part(zuris_page())
@@ -105,7 +104,7 @@ test "a part that's no game can't be read, though its checksum is right" {
 
   bytes = codec.from_hex(game_part(zuris_page())) else panic("it isn't hex")
   var body = bytes[..bytes.size - checksum_size].list()
-  expect read_game_part(seniors_77, codec.hex(body + checksum(seniors_77, body))) is not none
+  expect read_game_part(seniors_77.id, codec.hex(body + checksum(seniors_77.id, body))) is not none
   body[at] = u8(byte)
-  expect read_game_part(seniors_77, codec.hex(body + checksum(seniors_77, body))) is none
+  expect read_game_part(seniors_77.id, codec.hex(body + checksum(seniors_77.id, body))) is none
 }

@@ -1,10 +1,8 @@
 import math
 import random { Rng }
+import ../helpers/seniors_77
 import ./braid { Speed, Thickness }
 import ./challenge { ChallengeId }
-
-// Braid 1 is quick and fine, braid 2 steady and thick, and braid 3 slow and medium.
-const seniors_77 = ChallengeId { number: 77, level: :seniors }
 
 fn be_sure_of(edit game: Game, index: Int, braider: Braider) {
   var markings = copy game.markings
@@ -14,7 +12,7 @@ fn be_sure_of(edit game: Game, index: Int, braider: Braider) {
 }
 
 test "a student has no guide until she has a sample, or a sure crossing that's been measured" {
-  var game = Game(seniors_77), lens = Lens(game.braids())
+  var game = Game(seniors_77.id), lens = Lens(game.braids())
   be_sure_of(edit game, 2, :noor)
   expect guides_for(game, lens).is_empty()
   game.order(:zuri, Setting { speed: :slow, thickness: :fine })
@@ -25,7 +23,7 @@ test "a student has no guide until she has a sample, or a sure crossing that's b
 }
 
 test "a guide isn't exact for a sample that has only the braid's speed, or only its thickness" {
-  var game = Game(seniors_77)
+  var game = Game(seniors_77.id)
   game.order(:amara, Setting { speed: :quick, thickness: :fine })
   game.order(:noor, Setting { speed: :quick, thickness: :thick })
   game.order(:zuri, Setting { speed: :slow, thickness: :fine })

@@ -1,5 +1,6 @@
 import test_tabs { BrowserTab, css }
-import ../helpers { ask_again_and_again, mark_everything, open_game, position, press_all, put_lens }
+import ../helpers/any_game { ask_again_and_again, open_game, position, press_all, put_lens }
+import ../helpers/beginners_1
 
 with test_tabs
 
@@ -23,7 +24,7 @@ test "the advice leads through a whole game" {
   expect heading(tab) == "Any more handovers here?"
   tab.press("down")
   expect heading(tab) == "Measure the braid"
-  mark_everything(tab)
+  beginners_1.mark_everything(tab)
   expect heading(tab) == "Every crossing has a name"
 }
 
@@ -49,7 +50,7 @@ test "being sure is suggested while any braid is fully named and nothing is sure
 
 test "the suggestion displaces neither the practice warning nor the call to hand in" {
   tab = open_game()
-  mark_everything(tab)
+  beginners_1.mark_everything(tab)
   expect has_tip(tab) and tab.has_text(css(".coach .warning"), "This would be a practice game.")
   for name in ["Amara", "Noor"] { tab.click("Ask {name}") }
   expect has_tip(tab) and tab.has_text(css(".coach"), "Hand it in when you're ready")

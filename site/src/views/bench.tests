@@ -1,7 +1,7 @@
 import test_tabs { BrowserTab, css }
-import ../helpers {
-  open_game, point_at_crossing, position, put_lens, secrets, seniors_77, stage, x_of, y_of,
-}
+import ../helpers/any_game { open_game, point_at_crossing, position, put_lens, stage, x_of, y_of }
+import ../helpers/beginners_1
+import ../helpers/seniors_77
 import ../rules/braid
 
 with test_tabs
@@ -21,7 +21,7 @@ test "the lens is drawn where it's put, and reads that crossing" {
   expect position(tab) == "Braid 2, crossing 31 of 56"
   expect tab.color_at(stage(), x_of(tab, 1, 30) + 8.0, y_of(tab, 1, 0.18)).a == 255
 
-  crossing = secrets().braid(1).crossings[30]
+  crossing = beginners_1.secrets().braid(1).crossings[30]
   expect tab.texts(css(".here")) == [
     "{200 + crossing.tension} g",
     "{(100.0 + F64(crossing.spacing) / 2.0).to_fixed(1)}%",
@@ -100,7 +100,7 @@ fn caption_ink(tab: BrowserTab, left: F64, right: F64) -> Int {
 test "all of a braid's caption shows when the lens is at its tip" {
   set_time_limit(3m)
   (width, height) = each((1400, 900), (390, 800))
-  tab = open_game(address: seniors_77)
+  tab = open_game(address: seniors_77.address)
   tab.resize(width, height)
   right = tab.bounding_box(stage()).width
   whole = caption_ink(tab, right - 160.0, right)

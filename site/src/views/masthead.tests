@@ -1,11 +1,11 @@
 import json
-import test_tabs { BrowserTab, css, open_blank_tab, wait }
+import test_tabs { BrowserTab, css }
 import ../copier { Copier }
-import ../helpers {
-  address_in, copied_by, expect_zuris_game, finish_game, is_sure, legend, notices, open_game,
-  open_with_zuris_stretch, position, press_all, ribbon, seniors_77, zuris_link,
+import ../helpers/any_game {
+  address_in, copied_by, is_sure, legend, notices, open_game, position, press_all, ribbon,
 }
-
+import ../helpers/beginners_1
+import ../helpers/seniors_77 { expect_zuris_game, open_with_zuris_stretch, zuris_link }
 import ../rules/braid { Braider }
 import ../rules/challenge { ChallengeId }
 import ../rules/game { Game }
@@ -26,7 +26,9 @@ test "a game is copied without a change, and comes up in another browser" {
   expect copied_by(tab, "Copy my game") == zuris_link()
   expect notices(tab) == ["Link copied. Open it on your other device to carry on."]
   expect shown(tab) == before and tab.stored(:local, "notebook") == saved
-  expect tab.address() == seniors_77 and tab.is_enabled("Undo") and tab.count(css("dialog")) == 0
+  expect tab.address() == seniors_77.address
+    and tab.is_enabled("Undo")
+    and tab.count(css("dialog")) == 0
 
   phone = open_game(address: zuris_link(), browser: "phone")
   expect_zuris_game(phone)
@@ -43,7 +45,7 @@ test "a game is copied without a change, and comes up in another browser" {
 }
 
 test "a game's link is the plain one with more after it" {
-  tab = open_game(address: seniors_77)
+  tab = open_game(address: seniors_77.address)
   tab.click("Copy link")
   plain = tab.copied() else panic("nothing was copied")
   tab.click("Copy my game")
@@ -59,29 +61,32 @@ test "the help explains the button" {
 test "a game can't be copied after the verdict" {
   tab = open_game()
   expect tab.is_visible("Copy my game")
-  finish_game(tab)
+  beginners_1.play_through(tab)
   expect not tab.is_visible("Copy my game") and tab.is_visible("Copy link")
 }
 
 test "where a game was carried to, the plain link is still the bare hairstyle" {
   phone = open_game(address: zuris_link(), browser: "phone")
-  expect copied_by(phone, "Copy link") == seniors_77
-  friend = open_game(address: seniors_77, browser: "friend")
+  expect copied_by(phone, "Copy link") == seniors_77.address
+  friend = open_game(address: seniors_77.address, browser: "friend")
   expect friend.is_visible("Seniors, no. 77") and friend.is_visible("5 of 5 left")
   friend.press("down")
   expect friend.is_visible("Who did 1–40?") and ribbon(friend, 1, [3, 20]) == "??"
   phone.visit("/")
   expect_zuris_game(phone)
+
+  // The pin's head covers the ribbon at the crossing on each side of it.
+  expect ribbon(phone, 1, [3, 6, 9, 20]) == "ZZ??"
 }
 
 test "a game's link has nothing else that was in the address" {
-  tab = open_game(address: "{seniors_77}&from=mail#samples")
+  tab = open_game(address: "{seniors_77.address}&from=mail#samples")
   tab.click("Ask Noor")
   expect carried_over(tab).is_visible("4 of 5 left")
 }
 
 test "a sure stretch comes over with only what's been measured of it" {
-  tab = open_game(address: seniors_77)
+  tab = open_game(address: seniors_77.address)
   press_all(tab, "n s")
   phone = carried_over(tab)
   expect legend(phone)

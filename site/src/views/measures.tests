@@ -2,10 +2,11 @@ import math
 import test_tabs { BrowserTab, TestColor, css }
 import ../art/chart { whisker_x }
 import ../art/layout { root_x, tip_x }
-import ../helpers {
-  finish_game, finished_samples, initial_of, is_sure, legend, open_game, open_with_zuris_stretch,
-  position, press_all, put_lens, secrets, seniors_77, x_of,
+import ../helpers/any_game {
+  ask_everyone, initial_of, is_sure, legend, open_game, position, press_all, put_lens, x_of,
 }
+import ../helpers/beginners_1
+import ../helpers/seniors_77 { open_with_zuris_stretch }
 import ../rules/braid { Sample }
 import ../rules/estimate { Estimate }
 
@@ -21,17 +22,18 @@ fn height_of(tab: BrowserTab, row: Int, points: F64, shown: [F64], rows: F64 = 3
 }
 
 fn values(braid: Int, measure: Measure) -> List<F64> {
-  secrets().braid(braid).crossings.map(crossing => F64(crossing.points(measure)))
+  beginners_1.secrets().braid(braid).crossings.map(crossing => F64(crossing.points(measure)))
 }
 
 // What the rival would expect of a sample's student on a braid, from that sample alone.
 fn predicted(sample: Sample, braid: Int, measure: Measure) -> F64 {
-  Estimate([sample], sample.braider, measure).forecast(secrets().braid(braid).setting).mean
+  Estimate([sample], sample.braider, measure)
+    .forecast(beginners_1.secrets().braid(braid).setting).mean
 }
 
 // The two ends of that prediction's whisker, which its row's scale has to hold.
 fn whisker_ends(sample: Sample, braid: Int, measure: Measure) -> List<F64> {
-  setting = secrets().braid(braid).setting
+  setting = beginners_1.secrets().braid(braid).setting
   forecast = Estimate([sample], sample.braider, measure).forecast(setting)
   doubt = (forecast.variance - F64(setting.speed.wobble.pow(2))).sqrt()
   [forecast.mean - doubt, forecast.mean + doubt]
@@ -60,7 +62,7 @@ test "a crossing gets its three dots only once the lens has passed over it" {
 test "a sample's line is at what it predicts, in its student's color" {
   tab = open_game()
   tab.click("Ask Noor")
-  sample = secrets().sample(:noor, secrets().braid(0).setting, 0)
+  sample = beginners_1.secrets().sample(:noor, beginners_1.secrets().braid(0).setting, 0)
   for measure in Measure.all {
     mean = predicted(sample, 0, measure)
     y = height_of(tab, Int(measure), mean, values(0, measure) + whisker_ends(sample, 0, measure))
@@ -104,7 +106,7 @@ fn is_solid(tab: BrowserTab, braid: Int, sample: Sample) -> Bool {
 test "a sample's line is solid only on the braid that was made like it" {
   tab = open_game()
   tab.click("Ask Noor")
-  sample = secrets().sample(:noor, secrets().braid(0).setting, 0)
+  sample = beginners_1.secrets().sample(:noor, beginners_1.secrets().braid(0).setting, 0)
   expect is_solid(tab, 0, sample)
   tab.press("down")
   expect not is_solid(tab, 1, sample)
@@ -114,7 +116,7 @@ test "a line's whisker reaches one standard deviation either side, and no furthe
   tab = open_game()
   tab.click("Ask Noor")
   tab.press("down")
-  sample = secrets().sample(:noor, secrets().braid(0).setting, 0)
+  sample = beginners_1.secrets().sample(:noor, beginners_1.secrets().braid(0).setting, 0)
   x = whisker_x(tab.bounding_box(chart()).width, :noor)
   for measure in Measure.all {
     ends = whisker_ends(sample, 1, measure)
@@ -152,10 +154,10 @@ test "before the verdict every dot is the same color, whoever made its crossing"
 test "after the verdict every crossing has a dot, in its real braider's color" {
   set_time_limit(2m)
   tab = open_game()
-  finish_game(tab)
+  beginners_1.play_through(tab)
   put_lens(tab, 1, 0)
-  (challenge, drifts) = (secrets(), values(1, :drift))
-  ends = finished_samples().flat_map(sample => whisker_ends(sample, 1, :drift))
+  (challenge, drifts) = (beginners_1.secrets(), values(1, :drift))
+  ends = beginners_1.samples().flat_map(sample => whisker_ends(sample, 1, :drift))
   for at in 5..56 by 5 {
     y = height_of(tab, 2, drifts[at], drifts + ends, rows: 4.0)
     color = tab.color_at(chart(), x_of(tab, 1, at), y)
@@ -166,15 +168,15 @@ test "after the verdict every crossing has a dot, in its real braider's color" {
 test "after the verdict the lines can be put at the real habits, at each braid's setting" {
   set_time_limit(2m)
   tab = open_game()
-  finish_game(tab)
+  beginners_1.play_through(tab)
   tab.click("Real habits")
-  challenge = secrets()
+  challenge = beginners_1.secrets()
   for braid in 0..3 {
     put_lens(tab, braid, 0)
     setting = challenge.braid(braid).setting
     for measure in Measure.all {
       centers = Braider.all.map(it => F64(challenge.habits(it).of(measure).center(setting)))
-      ends = finished_samples().flat_map(sample => whisker_ends(sample, braid, measure))
+      ends = beginners_1.samples().flat_map(sample => whisker_ends(sample, braid, measure))
       shown = values(braid, measure) + ends + centers
 
       // Zuri's line is drawn last, so no other covers it.
@@ -199,8 +201,8 @@ const zuri_when_sure = "Zuri 217 g, 92.1%, −1.9° on 16 crossings"
 
 test "the lines allow for each braid's setting, and a stretch that isn't sure doesn't move them" {
   set_time_limit(2m)
-  tab = open_game(address: seniors_77)
-  for name in ["Amara", "Noor", "Zuri"] { tab.click("Ask {name}") }
+  tab = open_game(address: seniors_77.address)
+  ask_everyone(tab)
   expect dashed(tab) == ""
     and legend(tab) == [
       "Amara 186 g, 94.3%, −0.1° on 8 crossings",
@@ -262,7 +264,7 @@ test "another name takes a sure stretch's evidence away, and a wrong one mislead
 }
 
 test "with no samples, the lines learn from a sure stretch as it's measured" {
-  tab = open_game(address: seniors_77)
+  tab = open_game(address: seniors_77.address)
   press_all(tab, "n s")
   expect legend(tab)
     == ["Amara no evidence", "Noor 197 g, 97.3%, −2.2° on 5 crossings", "Zuri no evidence"]

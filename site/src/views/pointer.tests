@@ -1,15 +1,10 @@
 import random
 import test_tabs { BrowserTab, css, open_blank_tab, wait }
-import ../helpers {
-  copied_by, expect_zuris_game, give_amara_the_rest, position, press_all, seniors_77, stage, x_of,
-  y_of, zuris_link,
-}
-import ../rules/challenge { ChallengeId }
+import ../helpers/any_game { copied_by, position, press_all, stage, x_of, y_of }
+import ../helpers/seniors_77 { expect_zuris_game, finish_zuris_game, zuris_link }
 import ../rules/salvage { read_notebook }
 
 with test_tabs
-
-const zuris_id = ChallengeId { number: 77, level: :seniors }
 
 fn open_on_phone(address: Str = zuris_link(), browser: Str = "tab") -> BrowserTab {
   tab = open_blank_tab(browser: browser)
@@ -23,14 +18,14 @@ fn open_on_phone(address: Str = zuris_link(), browser: Str = "tab") -> BrowserTa
 data Spot { canvas: Text, x: F64, y: F64 }
 
 fn on_braid(tab: BrowserTab, braid: Int, crossing: Int) -> Spot {
-  Spot { canvas: stage(), x: x_of(tab, braid, crossing, id: zuris_id), y: y_of(tab, braid, 0.44) }
+  Spot { canvas: stage(), x: x_of(tab, braid, crossing), y: y_of(tab, braid, 0.44) }
 }
 
 fn on_chart(tab: BrowserTab, crossing: Int) -> Spot {
-  Spot { canvas: css(".chart"), x: x_of(tab, 1, crossing, id: zuris_id), y: 10.0 }
+  Spot { canvas: css(".chart"), x: x_of(tab, 1, crossing), y: 10.0 }
 }
 
-// The game's one pin is between crossings 8 and 9 of the second braid.
+// In Zuri's game, the one pin is between crossings 8 and 9 of the second braid.
 fn on_pin(tab: BrowserTab) -> Spot {
   x = (on_braid(tab, 1, 7).x + on_braid(tab, 1, 8).x) / 2.0
   Spot { canvas: stage(), x, y: y_of(tab, 1, 0.85) }
@@ -80,7 +75,7 @@ test "after a scroll, a tap puts the lens down, and a sideways drag slides it" {
 
 test "a scroll leaves the lens alone after the verdict too" {
   tab = open_on_phone()
-  give_amara_the_rest(tab)
+  finish_zuris_game(tab)
   before = position(tab)
   swipe(tab, on_braid(tab, 0, 29), 0.0, -200.0)
   expect tab.count(css(".result")) == 1 and position(tab) == before
@@ -101,9 +96,9 @@ fn any_spot(tab: BrowserTab, edit rng: random.Rng) -> Spot {
 test "a scroll changes nothing at any moment, wherever it starts and however it slants" {
   set_time_limit(5m)
   game = each(0..3)
-  tab = open_on_phone(address: if game == 0 { seniors_77 } else { zuris_link() })
+  tab = open_on_phone(address: if game == 0 { seniors_77.address } else { zuris_link() })
   if game == 1 { press_all(tab, "up a n ctrl+z") }
-  if game == 2 { give_amara_the_rest(tab) }
+  if game == 2 { finish_zuris_game(tab) }
   before = everything(tab)
   var rng = random.new(game)
   for _ in 0..12 {

@@ -1,6 +1,8 @@
 import random
 import test_tabs { BrowserTab, css, wait }
-import ../helpers { ask_again_and_again, finish_game, open_game, secrets, seniors_77 }
+import ../helpers/any_game { ask_again_and_again, open_game }
+import ../helpers/beginners_1
+import ../helpers/seniors_77
 import ../rules/description { describe }
 
 with test_tabs
@@ -12,7 +14,8 @@ test "a sample goes to the student who was asked, with its setting and its avera
   expect tab.texts(css(".noor .made")) == ["slow, fine"] and tab.count(css(".sample")) == 1
   expect tab.texts(css(".budget")) == ["5 of 6 left"]
 
-  crossings = secrets().sample(:noor, Setting { speed: :slow, thickness: :fine }, 0).braid.crossings
+  crossings = beginners_1.secrets()
+    .sample(:noor, Setting { speed: :slow, thickness: :fine }, 0).braid.crossings
   tension = 200.0 + F64(crossings.sum(it => it.tension)) / 8.0
   spacing = 100.0 + F64(crossings.sum(it => it.spacing)) / 16.0
   drift = Measure.drift.show(F64(crossings.sum(it => it.drift)) / 8.0)
@@ -35,9 +38,9 @@ test "every sample that was ordered is listed under its student, in order" {
 
 test "the grid shows how each braid was made, and starts on the first" {
   tab = open_game()
-  expect tab.is_checked(secrets().braid(0).setting.label())
+  expect tab.is_checked(beginners_1.secrets().braid(0).setting.label())
   for index in 0..3 {
-    tab.click(secrets().braid(index).setting.label())
+    tab.click(beginners_1.secrets().braid(index).setting.label())
     expect tab.texts(css(".setting:has(:checked)")) == ["Braid {index + 1}"]
   }
 }
@@ -60,13 +63,14 @@ test "a sample is drawn in its student's color" {
 test "each student's real habits are told after the verdict, when the orders stop" {
   tab = open_game()
   expect tab.count(css(".habits")) == 0 and tab.count(css(".student button")) == 3
-  finish_game(tab)
-  expect tab.texts(css(".habits")) == Braider.all.map(it => describe(secrets().habits(it)))
+  beginners_1.play_through(tab)
+  expect tab.texts(css(".habits"))
+    == Braider.all.map(it => describe(beginners_1.secrets().habits(it)))
   expect tab.count(css(".student button")) == 0
 }
 
 test "a double click spends one sample, and other orders still go through" {
-  tab = open_game(address: seniors_77)
+  tab = open_game(address: seniors_77.address)
   tab.double_click("Ask Noor")
   expect tab.texts(css(".budget")) == ["4 of 5 left"]
   tab.click("Ask Zuri")

@@ -1,10 +1,9 @@
 import random
 import test_tabs { BrowserTab, css }
-import ../art/layout { tracks }
-import ../helpers {
-  first_id, is_sure, open_game, press_all, put_lens, ribbon, seniors_77, stage, x_of, y_of,
+import ../helpers/any_game {
+  is_sure, open_game, press_all, put_lens, ribbon, stage, track_of, x_of, y_of,
 }
-import ../rules/game { Game }
+import ../helpers/seniors_77
 
 with test_tabs
 
@@ -40,7 +39,7 @@ test "there's no handover at the root" {
 }
 
 test "a stretch of one crossing is asked about by its one number" {
-  tab = open_game(address: seniors_77)
+  tab = open_game(address: seniors_77.address)
   for key in ["end", "m"] { tab.press(key) }
   expect question(tab) == "Who did 56?"
 }
@@ -144,8 +143,9 @@ test "a drag ends when another challenge is opened" {
   tab.press("m")
   point_at_edge(tab, 10)
   tab.pointer_down()
+  further = edge_x(tab, 40)
   tab.forward()
-  point_at_edge(tab, 40)
+  tab.point_at(stage(), further, y_of(tab, 0, 0.85))
   tab.pointer_up()
   expect question(tab).starts_with("Who did 1–") and tab.is_disabled("Undo")
 }
@@ -219,7 +219,7 @@ test "wherever a pin is held, it goes as far as the finger does, unless the touc
   tab.resize(width, 900)
   put_lens(tab, 1, 28)
   tab.press("m")
-  track = tracks(Game(first_id).braids(), tab.bounding_box(stage()).width)[1]
+  track = track_of(tab, 1)
   var rng = random.new(width), pin = 28
   for _ in 0..20 {
     x = track.edges[pin] + F64(rng.between(-13, 13))

@@ -1,23 +1,25 @@
 import test_tabs { BrowserTab, TestColor, css, wait }
 import ../art/hair { half_width_for, lay_locks }
 import ../art/layout { tracks }
-import ../helpers {
-  expected_reading, finish_game, initial_at, legend, mark_as, mark_everything, open_game,
-  open_with_zuris_stretch, position, press_all, put_lens, secrets, seniors_77, x_of, y_of,
+import ../helpers/any_game {
+  ask_everyone, initial_at, legend, mark_as, open_game, position, press_all, put_lens, x_of, y_of,
 }
+import ../helpers/beginners_1
+import ../helpers/seniors_77 { finish_zuris_game, lengthen_zuris_stretch, open_with_zuris_stretch }
 import ../rules/braid { Braider }
 
 with test_tabs
 
 fn rival_score(braid: Int) -> Int {
-  (truth, guesses) = (secrets().hands(braid).map(it => it), expected_reading(braid).hands)
+  (truth, guesses) =
+    (beginners_1.secrets().hands(braid).map(it => it), beginners_1.reading(braid).hands)
   List.filled_by(truth.size, at => truth[at] == guesses[at]).count(is_right => is_right)
 }
 
 test "the scores count the crossings that each side got right" {
   tab = open_game()
-  finish_game(tab)
-  challenge = secrets()
+  beginners_1.play_through(tab)
+  challenge = beginners_1.secrets()
   mine = [
     challenge.hands(0).count(it => it == :amara),
     challenge.hands(1).count(it => it == :noor),
@@ -36,12 +38,12 @@ test "the scores count the crossings that each side got right" {
   expect tab.is_visible("The rival read it better.")
 }
 
-// Orders the samples of `finish_game`, and marks the first `right` crossings with their real
-// braiders and all the rest with another.
+// Asks everyone in Beginners no. 1, and marks the first `right` crossings with their real braiders
+// and all the rest with another.
 fn play_for_score(tab: BrowserTab, right: Int) {
-  for name in ["Amara", "Noor", "Zuri"] { tab.click("Ask {name}") }
+  ask_everyone(tab)
 
-  challenge = secrets()
+  challenge = beginners_1.secrets()
   var done = 0
   for braid in 0..3 {
     var hands = challenge.hands(braid).map(it => it)
@@ -86,7 +88,7 @@ test "the true answer gets every crossing, and wins" {
 test "even the true answer is practice without samples" {
   set_time_limit(2m)
   tab = open_game()
-  challenge = secrets()
+  challenge = beginners_1.secrets()
   for braid in 0..3 { mark_as(tab, braid, challenge.hands(braid)) }
   tab.click("Hand in my answer")
   expect tab.texts(css(".result :is(h2, b)")) == ["A practice game.", "144", "30"]
@@ -101,7 +103,7 @@ fn give_everything_to(tab: BrowserTab, key: Str) {
 }
 
 test "a win over a rival that has seen no samples is practice, and isn't in the tally" {
-  tab = open_game(address: seniors_77)
+  tab = open_game(address: seniors_77.address)
   expect not tab.is_visible(practice_warning)
   give_everything_to(tab, "n")
   expect tab.is_visible(practice_warning)
@@ -121,7 +123,7 @@ test "a game counts once it has samples from two students, and not for two from 
     ("Noor Zuri", "The rival read it better. 33 82", 1),
   )
 
-  tab = open_game(address: seniors_77)
+  tab = open_game(address: seniors_77.address)
   for name in names.words() {
     tab.click("Ask {name}")
     wait(1s)
@@ -153,7 +155,7 @@ test "a gap in the last braid is found too" {
 
 test "no key changes the score afterward" {
   tab = open_game()
-  finish_game(tab)
+  beginners_1.play_through(tab)
   before = tab.texts(css(".result b"))
   for key in ["z", "m", "shift+right", "ctrl+z"] { tab.press(key) }
   expect tab.texts(css(".result b")) == before and before.size == 2
@@ -161,7 +163,7 @@ test "no key changes the score afterward" {
 
 test "the pins are gone afterward, so neither a key nor a press takes hold of one" {
   tab = open_game()
-  finish_game(tab)
+  beginners_1.play_through(tab)
   put_lens(tab, 2, 30)
   tab.press("shift+right")
   expect position(tab) == "Braid 3, crossing 31 of 40"
@@ -186,13 +188,13 @@ fn well_inside(hands: [Braider], braider: Braider) -> Int {
 test "the hair is dyed in its real braiders' colors, but only after the verdict" {
   set_time_limit(2m)
   tab = open_game()
-  hands = secrets().hands(2).map(it => it)
+  hands = beginners_1.secrets().hands(2).map(it => it)
   (hair, y) = (css(".hair"), y_of(tab, 2, 0.44))
   noor_x = x_of(tab, 2, well_inside(hands, :noor))
   expect whose_dye(tab.color_at(hair, noor_x, y)) != :noor
 
   tab.set_frame_rate(4)
-  finish_game(tab)
+  beginners_1.play_through(tab)
   wait(3s)
   for braider in Braider.all {
     expect whose_dye(tab.color_at(hair, x_of(tab, 2, well_inside(hands, braider)), y)) == braider
@@ -202,14 +204,14 @@ test "the hair is dyed in its real braiders' colors, but only after the verdict"
 test "with reduced motion, the hair is dyed to its tips at once" {
   tab = open_game()
   tab.set_reduced_motion(true)
-  finish_game(tab)
+  beginners_1.play_through(tab)
   expect whose_dye(tab.color_at(css(".hair"), x_of(tab, 2, 34), y_of(tab, 2, 0.44))) == :noor
 }
 
 test "before the verdict all the hair is chestnut, even when it's been marked rightly" {
   set_time_limit(2m)
   tab = open_game()
-  challenge = secrets()
+  challenge = beginners_1.secrets()
   for braid in 0..3 { mark_as(tab, braid, challenge.hands(braid)) }
   laid = tracks([0, 1, 2].map(it => challenge.braid(it)), tab.bounding_box(css(".hair")).width)
   for braid in 0..3 {
@@ -227,8 +229,8 @@ test "before the verdict all the hair is chestnut, even when it's been marked ri
 // What the page says at every fourth crossing, apart from which name is pressed.
 fn screens_when_marked(guess: fn(Braider) -> Braider) -> List<Text> {
   tab = open_game(browser: guess(:amara).name)
-  challenge = secrets()
-  for name in ["Amara", "Noor", "Zuri"] { tab.click("Ask {name}") }
+  challenge = beginners_1.secrets()
+  ask_everyone(tab)
 
   var screens = List<Text>()
   for braid in 0..3 {
@@ -252,8 +254,8 @@ test "until it's handed in, the page says the same of the true answer and of a w
 test "each ribbon shows its side's right answers, and dims the wrong ones" {
   set_time_limit(2m)
   tab = open_game()
-  finish_game(tab)
-  (truth, rivals) = (secrets().hands(1).map(it => it), expected_reading(1).hands)
+  beginners_1.play_through(tab)
+  (truth, rivals) = (beginners_1.secrets().hands(1).map(it => it), beginners_1.reading(1).hands)
   y = y_of(tab, 1, 0.85)
   for at in 0..56 by 3 {
     x = x_of(tab, 1, at)
@@ -265,8 +267,8 @@ test "each ribbon shows its side's right answers, and dims the wrong ones" {
 
 test "the lens tells who made a crossing, what each side said, and the rival's odds" {
   tab = open_game()
-  finish_game(tab)
-  (truth, reading) = (secrets().hands(1).map(it => it), expected_reading(1))
+  beginners_1.play_through(tab)
+  (truth, reading) = (beginners_1.secrets().hands(1).map(it => it), beginners_1.reading(1))
   at = well_inside(truth, :zuri)
   put_lens(tab, 1, at)
   favorite = reading.hands[at]
@@ -278,7 +280,7 @@ test "the lens tells who made a crossing, what each side said, and the rival's o
 // Without samples the rival says Amara, so all three names differ here.
 test "the lens doesn't mix up the truth with either side's answer" {
   tab = open_game()
-  mark_everything(tab)
+  beginners_1.mark_everything(tab)
   tab.click("Hand in my answer")
   put_lens(tab, 1, 15)
   expect tab.texts(css(".judgment li"))
@@ -288,19 +290,13 @@ test "the lens doesn't mix up the truth with either side's answer" {
 test "the chart's last row gives most of each column to the rival's favorite" {
   set_time_limit(2m)
   tab = open_game()
-  finish_game(tab)
-  reading = expected_reading(0)
+  beginners_1.play_through(tab)
+  reading = beginners_1.reading(0)
   y = tab.bounding_box(css(".chart")).height * 7.0 / 8.0
   for at in 0..48 by 4 {
     if reading.odds[at].all(chance => chance < 0.6) { continue }
     expect whose_dye(tab.color_at(css(".chart"), x_of(tab, 0, at), y)) == reading.hands[at]
   }
-}
-
-// Moves the pin to crossing 11, gives all the rest to Amara, and hands in with the lens on braid 2.
-fn hand_in_the_rest_as_amaras(tab: BrowserTab) {
-  press_all(tab, "right shift+right shift+right a up a down down a up home")
-  tab.click("Hand in my answer")
 }
 
 test "being sure changes neither score, and the verdict says how much of it was right" {
@@ -310,7 +306,9 @@ test "being sure changes neither score, and the verdict says how much of it was 
   tab = open_with_zuris_stretch()
   press_all(tab, keys)
   expect tab.count(css(".lesson")) == 0 and not tab.is_visible("Real habits")
-  hand_in_the_rest_as_amaras(tab)
+  lengthen_zuris_stretch(tab)
+  finish_zuris_game(tab)
+  press_all(tab, "up home")
   before = legend(tab)
   for is_reloaded in [false, true] {
     if is_reloaded { tab.reload() }
@@ -324,7 +322,9 @@ test "after the verdict the legend switches from the estimate to the real habits
   set_time_limit(2m)
   tab = open_with_zuris_stretch()
   tab.press("s")
-  hand_in_the_rest_as_amaras(tab)
+  lengthen_zuris_stretch(tab)
+  finish_zuris_game(tab)
+  press_all(tab, "up home")
   estimate = legend(tab)
   expect estimate[2] == "Zuri 211 g, 94.4%, −1.6° on 18 crossings"
   tab.click("Real habits")
@@ -342,7 +342,7 @@ test "after the verdict the legend switches from the estimate to the real habits
 test "each game's lines start as the estimate, whatever the last one showed" {
   set_time_limit(2m)
   tab = open_game()
-  finish_game(tab)
+  beginners_1.play_through(tab)
   tab.click("Real habits")
   tab.click("Another hairstyle")
   expect legend(tab) == ["Amara no evidence", "Noor no evidence", "Zuri no evidence"]
@@ -353,7 +353,7 @@ test "each game's lines start as the estimate, whatever the last one showed" {
 
 test "a sure stretch is no sample, and after the verdict all of it counts" {
   set_time_limit(2m)
-  tab = open_game(address: seniors_77)
+  tab = open_game(address: seniors_77.address)
   press_all(tab, "n s end down z s down n")
   expect tab.is_visible(practice_warning) and legend(tab)[2].ends_with("on 3 crossings")
   tab.click("Hand in my answer")
@@ -367,7 +367,7 @@ test "a sure stretch is no sample, and after the verdict all of it counts" {
 
 test "a sure stretch keeps its rule after the verdict, above the player's ribbon" {
   tab = open_game()
-  mark_everything(tab)
+  beginners_1.mark_everything(tab)
   put_lens(tab, 2, 0)
   tab.press("s")
   tab.click("Hand in my answer")
