@@ -5,13 +5,6 @@ import ./helpers/seniors_77 { finish_zuris_game, open_with_zuris_stretch, zuris_
 
 with test_tabs
 
-test "a double click hands in the answer, and doesn't go on to the next hairstyle" {
-  tab = open_game()
-  beginners_1.mark_everything(tab)
-  tab.double_click("Hand in my answer")
-  expect tab.count(css(".result")) == 1 and tab.is_visible("Beginners, no. 1")
-}
-
 test "the page fits a phone, a tablet and a laptop, before and after the verdict" {
   set_time_limit(3m)
   tab = open_game()

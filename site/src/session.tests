@@ -2,144 +2,15 @@ import json
 import random
 import test_tabs { BrowserTab, css, wait }
 import ./helpers/any_game {
-  copied_by, is_sure, legend, notices, open_game, point_at_crossing, position, press_all, put_lens,
-  ribbon, stage, title, x_of, y_of,
+  copied_by, is_sure, legend, link_notice, notices, open_game, point_at_crossing, position,
+  press_all, progress, put_lens, ribbon, stage, title, x_of, y_of,
 }
-import ./helpers/beginners_1
+import ./helpers/saves { notebook_of, open_saved, save_unheard, saved_page, saved_text }
 import ./helpers/seniors_77 {
   expect_zuris_game, finish_zuris_game, lengthen_zuris_stretch, zuris_link,
 }
-import ./rules/challenge { Challenge }
 
 with test_tabs
-
-test "a link opens its own challenge, and can be copied" {
-  tab = open_game(address: "/?challenge=4821&class=finalists")
-  expect title(tab) == "Finalists, no. 4821" and tab.is_visible("4 of 4 left")
-  braid = Challenge(ChallengeId { number: 4821, level: :finalists }).braid(0)
-  expect tab.texts(css(".here"))[0] == "{200 + braid.crossings[2].tension} g"
-  expect tab.is_checked(braid.setting.label())
-  tab.click("Copy link")
-  expect tab.copied() is some(link)
-    and link.starts_with("http")
-    and link.ends_with("/?challenge=4821&class=finalists")
-}
-
-test "an address that names no challenge leads to the first" {
-  query =
-    each("", "?challenge=0&class=seniors", "?challenge=x&class=seniors", "?challenge=5&class=cats")
-  tab = open_game(address: "/{query}")
-  expect title(tab) == "Beginners, no. 1" and tab.address() == "/?challenge=1&class=beginners"
-}
-
-fn link_notice(shown: Str) -> Text { "That link names no challenge. This is {shown} instead." }
-
-test "a damaged link opens the last game, and says so for as long as it takes" {
-  query = each(
-    "?challenge=4821&class=finalists.",
-    "?challenge=4821",
-    "?class=finalists",
-    "?challenge=100000&class=seniors",
-  )
-
-  tab = open_game(address: seniors_77.address)
-  tab.click("Ask Noor")
-  tab.visit("/{query}")
-  wait(30s)
-  expect title(tab) == "Seniors, no. 77" and tab.is_visible("4 of 5 left")
-  expect notices(tab) == [link_notice("Seniors, no. 77")]
-  for address in ["/", "/?from=mail"] {
-    tab.visit(address)
-    expect title(tab) == "Seniors, no. 77" and tab.is_visible("4 of 5 left")
-    expect notices(tab).is_empty()
-  }
-}
-
-test "an address opens its challenge, or says that it names none, unless it asks for none" {
-  set_time_limit(3m)
-  tab = open_game()
-  for number in ["", "challenge", "challenge=", "challenge=0", "challenge=%E9", "challenge=99999"] {
-    for level in ["", "class", "class=Seniors", "class=seniors"] {
-      tab.visit("/?{number}&from=mail&{level}")
-      if number == "challenge=99999" and level == "class=seniors" {
-        expect title(tab) == "Seniors, no. 99999" and notices(tab).is_empty()
-      } else {
-        expect title(tab) == "Beginners, no. 1"
-        expect notices(tab) == if number + level == "" { [] } else { [link_notice(title(tab))] }
-      }
-    }
-  }
-}
-
-test "a link's notice outlasts moves, and ends when it's dismissed or another challenge opens" {
-  ending = each("Dismiss", "Play this one", "New challenge")
-  tab = open_game(address: "/?challenge=4821")
-  tab.click("Ask Noor")
-  tab.press("right")
-  expect notices(tab) == [link_notice("Beginners, no. 1")]
-  tab.click(ending)
-  if ending == "New challenge" {
-    tab.click("Seniors")
-    wait(1s)
-    expect notices(tab).is_empty()
-    tab.back()
-  }
-
-  wait(1s)
-  expect title(tab) == "Beginners, no. 1" and notices(tab).is_empty()
-}
-
-test "a new challenge starts clean, with nothing to undo" {
-  tab = open_game()
-  tab.click("Ask Noor")
-  put_lens(tab, 1, 50)
-  tab.press("m")
-  tab.click("New challenge")
-  tab.click("Seniors")
-  expect title(tab).starts_with("Seniors, no. ") and tab.is_visible("5 of 5 left")
-  expect position(tab).starts_with("Braid 1, crossing 3 of") and tab.is_disabled("Undo")
-}
-
-test "twenty new challenges never repeat the last, and are spread over all the numbers" {
-  set_time_limit(3m)
-  tab = open_game()
-  var numbers: List<Int> = [1]
-  for _ in 0..20 {
-    tab.click("New challenge")
-    tab.click("Seniors")
-    number = title(tab).strip_prefix("Seniors, no. ")?.to_int() else panic("it has no number")
-    expect numbers.last() != number
-    numbers.push(number)
-  }
-
-  for quarter in 0..4 {
-    expect numbers[1..].any(number => number / 25_000 == quarter)
-  }
-}
-
-test "each challenge's grid starts on its own first braid" {
-  tab = open_game()
-  tab.click("New challenge")
-  tab.click("Seniors")
-  tab.click("slow, fine")
-  tab.back()
-  expect tab.is_checked("quick, medium")
-}
-
-test "the arrow keys in the menu leave the lens alone" {
-  tab = open_game()
-  tab.click("New challenge")
-  for key in ["down", "down", "m"] { tab.press(key) }
-  expect position(tab) == "Braid 1, crossing 3 of 48" and tab.is_disabled("Undo")
-}
-
-test "the verdict offers another hairstyle from the same class" {
-  tab = open_game()
-  beginners_1.play_through(tab)
-  tab.click("Another hairstyle")
-  expect title(tab).starts_with("Beginners, no. ") and title(tab) != "Beginners, no. 1"
-  expect tab.is_visible("Hand in my answer") and tab.count(css(".habits")) == 0
-}
 
 test "a reload keeps the samples, the marks and the lens" {
   tab = open_game()
@@ -160,10 +31,6 @@ test "a sample that's ordered while the lens is held isn't given back by a reloa
   tab.press_in("Ask Noor", "enter")
   tab.reload()
   expect tab.texts(css(".budget")) == ["5 of 6 left"]
-}
-
-fn progress(tab: BrowserTab) -> List<Text> {
-  tab.texts(css(".budget, .made, .position, .average, #stretch, .name[aria-pressed=true]"))
 }
 
 // The second tab knows only what the first has saved.
@@ -191,56 +58,6 @@ test "every move is saved at once, even in the middle of a drag" {
   }
 }
 
-test "Back returns to the game that was left, and the bare address to the last one played" {
-  tab = open_game()
-  tab.click("Ask Noor")
-  tab.click("New challenge")
-  tab.click("Finalists")
-  tab.click("Ask Zuri")
-  finalists = title(tab)
-  tab.back()
-  expect title(tab) == "Beginners, no. 1" and tab.is_visible("5 of 6 left")
-  tab.visit("/")
-  expect title(tab) == finalists and tab.is_visible("3 of 4 left")
-}
-
-test "a finished game stays finished, and is counted once" {
-  tab = open_game()
-  beginners_1.play_through(tab)
-  scores = tab.texts(css(".result b"))
-  tab.reload()
-  tab.press("right")
-  expect tab.texts(css(".result b")) == scores and scores.size == 2
-  expect tab.is_visible("Your recent games: 0 won, 0 drawn, 1 lost.")
-}
-
-// A page of the notebook, in the form that was first published.
-fn saved_page(number: Int, outcome: Str) -> Text {
-  measured = [48, 40, 56].map(size => List.filled(size, true))
-  """
-    \{"id": \{"number": {number}, "level": "seniors"},
-    "orders": [
-      \{"braider": "noor", "setting": \{"speed": "steady", "thickness": "medium"}},
-      \{"braider": "zuri", "setting": \{"speed": "slow", "thickness": "thick"}},
-      \{"braider": "amara", "setting": \{"speed": "slow", "thickness": "thick"}}],
-    "markings": [
-      \{"size": 48, "stretches": [\{"start": 0, "braider": "amara"}, \{"start": 9, "braider": "zuri"}]},
-      \{"size": 40, "stretches": [\{"start": 0, "braider": "noor"}]},
-      \{"size": 56, "stretches": [\{"start": 0, "braider": "zuri"}]}],
-    "lens": \{"braid": 2, "crossing": 10, "measured": {measured}},
-    "outcome": {outcome}}
-    """
-}
-
-fn notebook_of(pages: [Text]) -> Text { `{"pages": [` + pages.join(",") + "]}" }
-
-fn open_saved(pages: [Text]) -> BrowserTab {
-  tab = open_game()
-  tab.store(:local, "notebook", notebook_of(pages))
-  tab.visit("/")
-  tab
-}
-
 // These figures are what that version showed, so they don't come from today's code.
 test "a game that the first version saved has the same samples, hairstyle and scores" {
   tab = open_saved([saved_page(4821, `"lost"`)])
@@ -257,18 +74,6 @@ test "a game that the first version saved has the same samples, hairstyle and sc
     "Braid 3", "25", "11", "56",
     "In all", "39", "86", "144",
   ]
-}
-
-test "another hairstyle keeps a harder level too" {
-  tab = open_saved([saved_page(4821, `"lost"`)])
-  tab.click("Another hairstyle")
-  expect title(tab).starts_with("Seniors, no. ") and title(tab) != "Seniors, no. 4821"
-}
-
-test "the tally counts each outcome among the saved games, and not one that's unfinished" {
-  outcomes = [`"won"`, `"drawn"`, "null", `"won"`, `"drawn"`, `"won"`, `"lost"`]
-  tab = open_saved(List.filled_by(7, i => saved_page(4815 + i, outcomes[i])))
-  expect tab.texts(css(".tally")) == ["Your recent games: 3 won, 2 drawn, 1 lost."]
 }
 
 test "a game that an earlier version saved as won with no samples is practice, with its scores" {
@@ -353,11 +158,6 @@ test "two tabs on one challenge share its samples, and leave a third's alone" {
   expect other.is_visible("4 of 5 left")
 }
 
-// A tab that's frozen, or in the back/forward cache, doesn't hear of other tabs' saves.
-fn save_unheard(tab: BrowserTab, pages: [Text]) {
-  tab.store(:local, "notebook", notebook_of(pages), is_heard: false)
-}
-
 test "a tab that missed the verdict can't undo it" {
   tab = open_saved([saved_page(4821, "null")])
   save_unheard(tab, [saved_page(4821, `"lost"`)])
@@ -410,10 +210,6 @@ test "the game can be played when what's saved is damaged, or nothing can be sav
   tab.click("Ask Noor")
   tab.click("Ask Zuri")
   expect tab.is_visible("4 of 6 left")
-}
-
-fn saved_text(tab: BrowserTab) -> Text {
-  tab.stored(:local, "notebook") else panic("none is saved")
 }
 
 test "one damaged saved game is left out, and the player is told until the next save" {

@@ -120,3 +120,10 @@ pub fn copied_by(tab: BrowserTab, button: Str) -> Text {
 }
 
 pub fn notices(tab: BrowserTab) -> List<Text> { tab.texts(css(".toast > span")) }
+
+pub fn link_notice(shown: Str) -> Text { "That link names no challenge. This is {shown} instead." }
+
+// The samples, the lens, and the stretch that it's on.
+pub fn progress(tab: BrowserTab) -> List<Text> {
+  tab.texts(css(".budget, .made, .position, .average, #stretch, .name[aria-pressed=true]"))
+}

@@ -1,5 +1,5 @@
 import test_tabs { BrowserTab, css }
-import ../helpers/any_game { ask_again_and_again, open_game, position, press_all, put_lens }
+import ../helpers/any_game { ask_again_and_again, open_game, press_all, put_lens }
 import ../helpers/beginners_1
 
 with test_tabs
@@ -56,15 +56,4 @@ test "the suggestion displaces neither the practice warning nor the call to hand
   expect has_tip(tab) and tab.has_text(css(".coach"), "Hand it in when you're ready")
   tab.click(css(".banner .primary"))
   expect tab.count(css(".result")) == 1
-}
-
-test "the help opens and closes, and the game hears no keys meanwhile" {
-  tab = open_game()
-  tab.click("How to play")
-  expect tab.is_visible("Back to the braids")
-  expect tab.has_text(css(".help"), "samples from fewer than two students")
-  expect tab.has_text(css(".help"), "a wrong sure stretch misleads the lines")
-  for key in ["right", "a", "escape"] { tab.press(key) }
-  expect not tab.is_visible("Back to the braids")
-  expect position(tab) == "Braid 1, crossing 3 of 48" and tab.is_disabled("Undo")
 }

@@ -75,13 +75,6 @@ test "the keys and the buttons move the lens" {
   expect position(tab) == "Braid 1, crossing 2 of 48"
 }
 
-test "the arrow keys leave the lens alone while they choose a sample's setting" {
-  tab = open_game()
-  tab.click("slow, fine")
-  tab.press("right")
-  expect tab.is_checked("slow, medium") and position(tab) == "Braid 1, crossing 3 of 48"
-}
-
 // How much of the bright ink lies on a line through the first braid's caption, from `left` to
 // `right`. Ink that's under the lens, or mixed with its colors, doesn't count.
 fn caption_ink(tab: BrowserTab, left: F64, right: F64) -> Int {

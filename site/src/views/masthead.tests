@@ -13,6 +13,13 @@ import ../rules/notebook { Notebook }
 
 with test_tabs
 
+test "the arrow keys in the menu leave the lens alone" {
+  tab = open_game()
+  tab.click("New challenge")
+  for key in ["down", "down", "m"] { tab.press(key) }
+  expect position(tab) == "Braid 1, crossing 3 of 48" and tab.is_disabled("Undo")
+}
+
 fn carried_over(tab: BrowserTab) -> BrowserTab {
   open_game(address: copied_by(tab, "Copy my game"), browser: "phone")
 }
@@ -50,12 +57,6 @@ test "a game's link is the plain one with more after it" {
   plain = tab.copied() else panic("nothing was copied")
   tab.click("Copy my game")
   expect tab.copied() is some(link) and link.starts_with("{plain}&g=")
-}
-
-test "the help explains the button" {
-  tab = open_game()
-  tab.click("How to play")
-  expect tab.has_text(css("dialog"), "“Copy my game” copies a link")
 }
 
 test "a game can't be copied after the verdict" {

@@ -1,6 +1,6 @@
 import random
 import test_tabs { BrowserTab, css, wait }
-import ../helpers/any_game { ask_again_and_again, open_game }
+import ../helpers/any_game { ask_again_and_again, open_game, position }
 import ../helpers/beginners_1
 import ../helpers/seniors_77
 import ../rules/description { describe }
@@ -43,6 +43,22 @@ test "the grid shows how each braid was made, and starts on the first" {
     tab.click(beginners_1.secrets().braid(index).setting.label())
     expect tab.texts(css(".setting:has(:checked)")) == ["Braid {index + 1}"]
   }
+}
+
+test "each challenge's grid starts on its own first braid" {
+  tab = open_game()
+  tab.click("New challenge")
+  tab.click("Seniors")
+  tab.click("slow, fine")
+  tab.back()
+  expect tab.is_checked("quick, medium")
+}
+
+test "the arrow keys leave the lens alone while they choose a sample's setting" {
+  tab = open_game()
+  tab.click("slow, fine")
+  tab.press("right")
+  expect tab.is_checked("slow, medium") and position(tab) == "Braid 1, crossing 3 of 48"
 }
 
 test "nobody can be asked once the samples have run out" {

@@ -5,6 +5,7 @@ import ../helpers/any_game {
   ask_everyone, initial_at, legend, mark_as, open_game, position, press_all, put_lens, x_of, y_of,
 }
 import ../helpers/beginners_1
+import ../helpers/saves { open_saved, saved_page }
 import ../helpers/seniors_77 { finish_zuris_game, lengthen_zuris_stretch, open_with_zuris_stretch }
 import ../rules/braid { Braider }
 
@@ -137,6 +138,22 @@ test "a game counts once it has samples from two students, and not for two from 
   expect tab.texts(css(".tally")) == ["Your recent games: 0 won, 0 drawn, {lost} lost."]
 }
 
+test "a finished game stays finished, and is counted once" {
+  tab = open_game()
+  beginners_1.play_through(tab)
+  scores = tab.texts(css(".result b"))
+  tab.reload()
+  tab.press("right")
+  expect tab.texts(css(".result b")) == scores and scores.size == 2
+  expect tab.is_visible("Your recent games: 0 won, 0 drawn, 1 lost.")
+}
+
+test "the tally counts each outcome among the saved games, and not one that's unfinished" {
+  outcomes = [`"won"`, `"drawn"`, "null", `"won"`, `"drawn"`, `"won"`, `"lost"`]
+  tab = open_saved(List.filled_by(7, i => saved_page(4815 + i, outcomes[i])))
+  expect tab.texts(css(".tally")) == ["Your recent games: 3 won, 2 drawn, 1 lost."]
+}
+
 test "an answer with a gap isn't taken, and the lens goes to the gap" {
   tab = open_game()
   put_lens(tab, 1, 40)
@@ -151,6 +168,13 @@ test "a gap in the last braid is found too" {
   for key in ["a", "down", "a"] { tab.press(key) }
   tab.click("Hand in my answer")
   expect position(tab) == "Braid 3, crossing 21 of 40" and tab.count(css(".scores")) == 0
+}
+
+test "a double click hands in the answer, and doesn't go on to the next hairstyle" {
+  tab = open_game()
+  beginners_1.mark_everything(tab)
+  tab.double_click("Hand in my answer")
+  expect tab.count(css(".result")) == 1 and tab.is_visible("Beginners, no. 1")
 }
 
 test "no key changes the score afterward" {

@@ -1,0 +1,39 @@
+// Saved texts that are written out by hand, and ways to plant them and read them back.
+import test_tabs { BrowserTab }
+import ./any_game { open_game }
+
+// A page of the notebook, in the form that was first published.
+pub fn saved_page(number: Int, outcome: Str) -> Text {
+  measured = [48, 40, 56].map(size => List.filled(size, true))
+  """
+    \{"id": \{"number": {number}, "level": "seniors"},
+    "orders": [
+      \{"braider": "noor", "setting": \{"speed": "steady", "thickness": "medium"}},
+      \{"braider": "zuri", "setting": \{"speed": "slow", "thickness": "thick"}},
+      \{"braider": "amara", "setting": \{"speed": "slow", "thickness": "thick"}}],
+    "markings": [
+      \{"size": 48, "stretches": [\{"start": 0, "braider": "amara"}, \{"start": 9, "braider": "zuri"}]},
+      \{"size": 40, "stretches": [\{"start": 0, "braider": "noor"}]},
+      \{"size": 56, "stretches": [\{"start": 0, "braider": "zuri"}]}],
+    "lens": \{"braid": 2, "crossing": 10, "measured": {measured}},
+    "outcome": {outcome}}
+    """
+}
+
+pub fn notebook_of(pages: [Text]) -> Text { `{"pages": [` + pages.join(",") + "]}" }
+
+pub fn open_saved(pages: [Text]) -> BrowserTab {
+  tab = open_game()
+  tab.store(:local, "notebook", notebook_of(pages))
+  tab.visit("/")
+  tab
+}
+
+// A tab that's frozen, or in the back/forward cache, doesn't hear of other tabs' saves.
+pub fn save_unheard(tab: BrowserTab, pages: [Text]) {
+  tab.store(:local, "notebook", notebook_of(pages), is_heard: false)
+}
+
+pub fn saved_text(tab: BrowserTab) -> Text {
+  tab.stored(:local, "notebook") else panic("none is saved")
+}
