@@ -36,6 +36,11 @@ pub fn x_of(tab: BrowserTab, braid: Int, crossing: Int) -> F64 {
   track_of(tab, braid).middle_of(crossing)
 }
 
+// Where a pin before this crossing of the first braid is, to within a pixel or two.
+pub fn edge_x(tab: BrowserTab, crossing: Int) -> F64 {
+  (x_of(tab, 0, crossing - 1) + x_of(tab, 0, crossing)) / 2.0
+}
+
 // `depth` runs from 0 at the top of a braid's lane to 1 at its bottom.
 pub fn y_of(tab: BrowserTab, braid: Int, depth: F64) -> F64 {
   tab.bounding_box(stage()).height / 3.0 * (F64(braid) + depth)
@@ -52,6 +57,8 @@ pub fn put_lens(tab: BrowserTab, braid: Int, crossing: Int) {
 }
 
 pub fn position(tab: BrowserTab) -> Text { tab.texts(css(".position")).join("") }
+
+pub fn question(tab: BrowserTab) -> Text { tab.texts(css("#stretch")).join("") }
 
 pub fn initial_at(tab: BrowserTab, x: F64, y: F64) -> Text {
   initial_of(tab.color_at(stage(), x, y))

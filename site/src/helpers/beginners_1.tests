@@ -4,10 +4,21 @@ import test_tabs { BrowserTab }
 import ../rules/braid { Braider, Sample }
 import ../rules/challenge { Challenge, first_challenge }
 import ../rules/rival { Reading, read_braid }
-import ./any_game { ask_everyone, put_lens }
+import ./any_game { ask_everyone, open_game, put_lens }
 
 // The tests look up what the page should show in this.
 pub fn secrets() -> Challenge { Challenge(first_challenge) }
+
+// The pins are before these crossings of the first braid, and the lens is on the last of them.
+pub fn open_with_pins(crossings: [Int]) -> BrowserTab {
+  tab = open_game()
+  for crossing in crossings {
+    put_lens(tab, 0, crossing)
+    tab.press("m")
+  }
+
+  tab
+}
 
 // Gives the first braid to Amara, the second to Noor, and the third to Zuri up to a handover at its
 // 21st crossing, where Amara takes over.

@@ -1,5 +1,5 @@
 import test_tabs { BrowserTab, css }
-import ../helpers/any_game { open_game, point_at_crossing, position, put_lens, stage, x_of, y_of }
+import ../helpers/any_game { open_game, position, put_lens, stage, x_of, y_of }
 import ../helpers/beginners_1
 import ../helpers/seniors_77
 import ../rules/braid
@@ -27,40 +27,6 @@ test "the lens is drawn where it's put, and reads that crossing" {
     "{(100.0 + F64(crossing.spacing) / 2.0).to_fixed(1)}%",
     braid.Measure.drift.show(F64(crossing.drift)),
   ]
-}
-
-test "a drag keeps to its braid, stops at the tip, and ends when the button is let go" {
-  tab = open_game()
-  point_at_crossing(tab, 2, 5)
-  tab.pointer_down()
-  tab.point_at(stage(), x_of(tab, 2, 17), 5.0)
-  expect position(tab) == "Braid 3, crossing 18 of 40"
-  tab.point_at(stage(), 1300.0, 5.0)
-  tab.pointer_up()
-  point_at_crossing(tab, 2, 5)
-  expect position(tab) == "Braid 3, crossing 40 of 40"
-}
-
-test "on either canvas, the lens stays put once its drag has ended in any way" {
-  set_time_limit(2m)
-  tab = open_game()
-  for canvas in [stage(), css(".chart")] {
-    for ending in ["pointerup", "pointercancel", "lostpointercapture"] {
-      tab.point_at(canvas, x_of(tab, 0, 10), 40.0)
-      tab.pointer_down()
-      tab.point_at(canvas, x_of(tab, 0, 15), 40.0)
-      tab.fire_event(canvas, ending)
-      tab.point_at(canvas, x_of(tab, 0, 40), 40.0)
-      expect position(tab) == "Braid 1, crossing 16 of 48"
-      tab.pointer_up()
-    }
-  }
-}
-
-test "a right click leaves the lens where it is" {
-  tab = open_game()
-  tab.right_click(each(stage(), css(".chart")))
-  expect position(tab) == "Braid 1, crossing 3 of 48"
 }
 
 test "the keys and the buttons move the lens" {

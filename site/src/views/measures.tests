@@ -3,7 +3,7 @@ import test_tabs { BrowserTab, TestColor, css }
 import ../art/chart { whisker_x }
 import ../art/layout { root_x, tip_x }
 import ../helpers/any_game {
-  ask_everyone, initial_of, is_sure, legend, open_game, position, press_all, put_lens, x_of,
+  ask_everyone, initial_of, is_sure, legend, open_game, press_all, put_lens, x_of,
 }
 import ../helpers/beginners_1
 import ../helpers/seniors_77 { open_with_zuris_stretch }
@@ -69,16 +69,6 @@ test "a sample's line is at what it predicts, in its student's color" {
     color = tab.color_at(chart(), x_of(tab, 0, 30), y)
     expect color.a > 100 and color.b > 240 and color.r < 140
   }
-}
-
-test "pressing on the chart moves the lens along its braid" {
-  tab = open_game()
-  put_lens(tab, 1, 3)
-  tab.point_at(chart(), x_of(tab, 1, 40), 20.0)
-  tab.pointer_down()
-  tab.point_at(chart(), x_of(tab, 1, 44), 200.0)
-  tab.pointer_up()
-  expect position(tab) == "Braid 2, crossing 45 of 56"
 }
 
 test "a stretch's average is of its own crossings that have been measured" {

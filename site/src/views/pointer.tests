@@ -1,144 +1,154 @@
-import random
-import test_tabs { BrowserTab, css, open_blank_tab, wait }
-import ../helpers/any_game { copied_by, position, press_all, stage, x_of, y_of }
-import ../helpers/seniors_77 { expect_zuris_game, finish_zuris_game, zuris_link }
-import ../rules/salvage { read_notebook }
+// Dragging the lens and the pins with a mouse, and how a drag ends. Fingers are in touch.tests.
+import test_tabs { BrowserTab, css }
+import ../helpers/any_game {
+  edge_x, open_game, point_at_crossing, position, put_lens, question, stage, x_of, y_of,
+}
+import ../helpers/beginners_1
 
 with test_tabs
 
-fn open_on_phone(address: Str = zuris_link(), browser: Str = "tab") -> BrowserTab {
-  tab = open_blank_tab(browser: browser)
-  tab.add_touch_screen()
-  tab.resize(390, 800)
-  tab.visit(address)
-  wait(100ms)
-  tab
+fn point_at_edge(tab: BrowserTab, crossing: Int) {
+  tab.point_at(stage(), edge_x(tab, crossing), y_of(tab, 0, 0.85))
 }
 
-data Spot { canvas: Text, x: F64, y: F64 }
-
-fn on_braid(tab: BrowserTab, braid: Int, crossing: Int) -> Spot {
-  Spot { canvas: stage(), x: x_of(tab, braid, crossing), y: y_of(tab, braid, 0.44) }
+test "a drag keeps to its braid, stops at the tip, and ends when the button is let go" {
+  tab = open_game()
+  point_at_crossing(tab, 2, 5)
+  tab.pointer_down()
+  tab.point_at(stage(), x_of(tab, 2, 17), 5.0)
+  expect position(tab) == "Braid 3, crossing 18 of 40"
+  tab.point_at(stage(), 1300.0, 5.0)
+  tab.pointer_up()
+  point_at_crossing(tab, 2, 5)
+  expect position(tab) == "Braid 3, crossing 40 of 40"
 }
 
-fn on_chart(tab: BrowserTab, crossing: Int) -> Spot {
-  Spot { canvas: css(".chart"), x: x_of(tab, 1, crossing), y: 10.0 }
+test "pressing on the chart moves the lens along its braid" {
+  tab = open_game()
+  put_lens(tab, 1, 3)
+  tab.point_at(css(".chart"), x_of(tab, 1, 40), 20.0)
+  tab.pointer_down()
+  tab.point_at(css(".chart"), x_of(tab, 1, 44), 200.0)
+  tab.pointer_up()
+  expect position(tab) == "Braid 2, crossing 45 of 56"
 }
 
-// In Zuri's game, the one pin is between crossings 8 and 9 of the second braid.
-fn on_pin(tab: BrowserTab) -> Spot {
-  x = (on_braid(tab, 1, 7).x + on_braid(tab, 1, 8).x) / 2.0
-  Spot { canvas: stage(), x, y: y_of(tab, 1, 0.85) }
+test "a right click leaves the lens where it is" {
+  tab = open_game()
+  tab.right_click(each(stage(), css(".chart")))
+  expect position(tab) == "Braid 1, crossing 3 of 48"
 }
 
-fn swipe(tab: BrowserTab, from: Spot, right: F64, down: F64) {
-  tab.finger_down(from.canvas, from.x, from.y)
-  tab.finger_move(from.canvas, from.x + right, from.y + down)
-  tab.finger_up()
+test "a pin can be dragged up to its neighbor, and the whole drag is one step to undo" {
+  tab = beginners_1.open_with_pins([10, 30])
+  point_at_edge(tab, 10)
+  tab.pointer_down()
+  point_at_edge(tab, 15)
+  expect question(tab) == "Who did 16–30?"
+  point_at_edge(tab, 40)
+  tab.pointer_up()
+  expect question(tab) == "Who did 30?"
+  tab.click("Undo")
+  expect question(tab) == "Who did 11–30?"
+  tab.click("Redo")
+  expect question(tab) == "Who did 30?" and tab.is_disabled("Redo")
 }
 
-fn tap(tab: BrowserTab, spot: Spot) {
-  tab.finger_down(spot.canvas, spot.x, spot.y)
-  tab.finger_up()
+test "the pin that's dragged is the one that was pressed" {
+  tab = beginners_1.open_with_pins([10, 30])
+  point_at_edge(tab, 30)
+  tab.pointer_down()
+  point_at_edge(tab, 35)
+  tab.pointer_up()
+  expect question(tab) == "Who did 36–48?"
+  tab.press("left")
+  expect question(tab) == "Who did 11–35?"
 }
 
-// The numbers of the crossings of braid 3 that are saved as measured.
-fn measured(tab: BrowserTab) -> List<Int> {
-  flags = read_notebook(tab.stored(:local, "notebook") else "").pages[0].lens.measured[2]
-  List.filled_by(flags.size, at => at + 1).filter(number => flags[number - 1])
+test "a click on the side of a pin's head leaves it where it is, though the hand shakes" {
+  tab = beginners_1.open_with_pins([10])
+  (x, y) = (edge_x(tab, 10) - 9.0, y_of(tab, 0, 0.85))
+  tab.point_at(stage(), x, y)
+  tab.pointer_down()
+  tab.point_at(stage(), x, y + 1.0)
+  tab.pointer_up()
+  expect question(tab) == "Who did 11–48?"
 }
 
-test "a swipe up from a braid, the chart or a pin scrolls, and leaves the game as it was" {
+test "on either canvas, the lens stays put once its drag has ended in any way" {
   set_time_limit(2m)
-  tab = open_on_phone()
-  top = tab.bounding_box(stage()).y
-  swipe(tab, each(on_braid(tab, 2, 29), on_chart(tab, 29), on_pin(tab)), 0.0, -200.0)
-  expect tab.bounding_box(stage()).y < top - 100.0
-  for _ in 0..2 {
-    expect_zuris_game(tab)
-    expect tab.is_visible("Who did 1–8?") and copied_by(tab, "Copy my game") == zuris_link()
-    tab.reload()
-  }
-}
-
-test "after a scroll, a tap puts the lens down, and a sideways drag slides it" {
-  tab = open_on_phone()
-  spot = on_braid(tab, 2, 29)
-  swipe(tab, spot, 0.0, -200.0)
-  expect measured(tab).is_empty()
-  tap(tab, spot)
-  expect position(tab) == "Braid 3, crossing 30 of 48" and measured(tab) == [28, 29, 30, 31, 32]
-  swipe(tab, spot, on_braid(tab, 2, 39).x - spot.x, 0.0)
-  expect position(tab) == "Braid 3, crossing 40 of 48"
-  expect measured(tab) == List.filled_by(15, at => 28 + at)
-}
-
-test "a scroll leaves the lens alone after the verdict too" {
-  tab = open_on_phone()
-  finish_zuris_game(tab)
-  before = position(tab)
-  swipe(tab, on_braid(tab, 0, 29), 0.0, -200.0)
-  expect tab.count(css(".result")) == 1 and position(tab) == before
-}
-
-// All that's shown and saved of the game, with the state of its buttons.
-fn everything(tab: BrowserTab) -> (Text, Text?) { (tab.screen(), tab.stored(:local, "notebook")) }
-
-fn any_spot(tab: BrowserTab, edit rng: random.Rng) -> Spot {
-  match rng.below(4) {
-    0 => on_chart(tab, rng.below(40))
-    1 => Spot { ..on_pin(tab), x: on_pin(tab).x + F64(rng.between(-13, 13)) }
-    else => on_braid(tab, rng.below(3), rng.below(40))
-  }
-}
-
-// The games are one that isn't saved yet, one with marks to undo and to redo, and a finished one.
-test "a scroll changes nothing at any moment, wherever it starts and however it slants" {
-  set_time_limit(5m)
-  game = each(0..3)
-  tab = open_on_phone(address: if game == 0 { seniors_77.address } else { zuris_link() })
-  if game == 1 { press_all(tab, "up a n ctrl+z") }
-  if game == 2 { finish_zuris_game(tab) }
-  before = everything(tab)
-  var rng = random.new(game)
-  for _ in 0..12 {
-    spot = any_spot(tab, edit rng)
-    down = F64(rng.between(30, 120)) * if rng.chance(0.5) { 1.0 } else { -1.0 }
-    tab.finger_down(spot.canvas, spot.x, spot.y)
-    expect everything(tab) == before
-    tab.finger_move(spot.canvas, spot.x + (rng.float() - 0.5) * 1.6 * down, spot.y + down)
-    expect everything(tab) == before
-    tab.finger_up()
-    expect everything(tab) == before
-  }
-}
-
-// A browser may also take a touch that began sideways.
-test "a finger taps and drags just as the mouse does, and leaves no trace if the browser takes it" {
-  set_time_limit(5m)
-  (phone, laptop) = (open_on_phone(), open_on_phone(browser: "laptop"))
-  var rng = random.new(each(1, 2))
-  for _ in 0..16 {
-    spot = any_spot(phone, edit rng)
-    right = F64(rng.between(25, 60)) * if rng.chance(0.5) { 1.0 } else { -1.0 }
-    (drags, is_taken) = (rng.chance(0.7), rng.chance(0.3))
-    (x, y) = (spot.x + right, spot.y + (rng.float() - 0.5) * right)
-    phone.finger_down(spot.canvas, spot.x, spot.y)
-    if drags { phone.finger_move(spot.canvas, x, y) }
-    if is_taken {
-      phone.cancel_touch()
-    } else {
-      laptop.point_at(spot.canvas, spot.x, spot.y)
-      laptop.pointer_down()
-      if drags {
-        laptop.point_at(spot.canvas, x, y)
-        expect everything(phone) == everything(laptop)
-      }
-
-      laptop.pointer_up()
-      phone.finger_up()
+  tab = open_game()
+  for canvas in [stage(), css(".chart")] {
+    for ending in ["pointerup", "pointercancel", "lostpointercapture"] {
+      tab.point_at(canvas, x_of(tab, 0, 10), 40.0)
+      tab.pointer_down()
+      tab.point_at(canvas, x_of(tab, 0, 15), 40.0)
+      tab.fire_event(canvas, ending)
+      tab.point_at(canvas, x_of(tab, 0, 40), 40.0)
+      expect position(tab) == "Braid 1, crossing 16 of 48"
+      tab.pointer_up()
     }
-
-    expect everything(phone) == everything(laptop)
   }
+}
+
+// A context menu can take the button's release, and the page then only loses the pointer.
+test "a pin stops following the mouse when the page has lost the pointer" {
+  tab = beginners_1.open_with_pins([10])
+  point_at_edge(tab, 10)
+  tab.pointer_down()
+  point_at_edge(tab, 15)
+  tab.fire_event(stage(), "lostpointercapture")
+  point_at_edge(tab, 40)
+  expect question(tab) == "Who did 16–48?"
+}
+
+test "a key that removes the pin in the middle of a drag ends the drag" {
+  tab = beginners_1.open_with_pins([10, 30])
+  point_at_edge(tab, 10)
+  tab.pointer_down()
+  tab.press("m")
+  point_at_edge(tab, 20)
+  tab.pointer_up()
+  expect question(tab) == "Who did 1–30?"
+}
+
+// The pin is known by its stretch, which another braid or an earlier marking may not have.
+test "a drag ends when the lens or the marks are changed from under it" {
+  (key, expected) =
+    each(("down", "Who did 1–56?"), ("ctrl+z", "Who did 11–48?"), ("right", "Who did 31–48?"))
+
+  tab = beginners_1.open_with_pins([10, 30])
+  point_at_edge(tab, 30)
+  tab.pointer_down()
+  tab.press(key)
+  point_at_edge(tab, 40)
+  tab.pointer_up()
+  expect question(tab) == expected
+}
+
+test "a drag ends when the answer is refused" {
+  tab = beginners_1.open_with_pins([10])
+  for key in ["a", "left", "n"] { tab.press(key) }
+  point_at_edge(tab, 10)
+  tab.pointer_down()
+  tab.press_in("Hand in my answer", "enter")
+  point_at_edge(tab, 40)
+  tab.pointer_up()
+  expect question(tab) == "Who did 1–56?"
+}
+
+test "a drag ends when another challenge is opened" {
+  tab = open_game()
+  tab.click("New challenge")
+  tab.click("Seniors")
+  tab.back()
+  put_lens(tab, 0, 10)
+  tab.press("m")
+  point_at_edge(tab, 10)
+  tab.pointer_down()
+  further = edge_x(tab, 40)
+  tab.forward()
+  tab.point_at(stage(), further, y_of(tab, 0, 0.85))
+  tab.pointer_up()
+  expect question(tab).starts_with("Who did 1–") and tab.is_disabled("Undo")
 }
