@@ -1,9 +1,37 @@
 import test_tabs { BrowserTab, css, open_blank_tab, wait }
-import ./helpers/any_game { is_sure, legend, open_game, press_all }
+import ./helpers/any_game {
+  ask_everyone, is_sure, legend, open_game, position, press_all, put_lens,
+}
 import ./helpers/beginners_1
 import ./helpers/seniors_77 { finish_zuris_game, open_with_zuris_stretch, zuris_link }
 
 with test_tabs
+
+test "the game in README.md plays as it's shown there" {
+  set_time_limit(3m)
+  tab = open_game(address: seniors_77.address)
+  ask_everyone(tab)
+
+  // Each stretch is given by the number of its first crossing.
+  braids: List<List<(Int, Text)>> = [
+    [(1, "Zuri"), (8, "Amara"), (17, "Zuri"), (37, "Noor")],
+    [(1, "Zuri"), (9, "Amara"), (19, "Noor"), (27, "Amara"), (33, "Zuri")],
+    [(1, "Noor"), (9, "Amara"), (17, "Noor"), (26, "Zuri"), (37, "Noor")],
+  ]
+
+  for braid, stretches in braids {
+    for (first, name) in stretches {
+      put_lens(tab, braid, first - 1)
+      expect position(tab).starts_with("Braid {braid + 1}, crossing {first} of")
+      if first > 1 { tab.click("Mark handover") }
+      tab.click(name)
+    }
+  }
+
+  tab.click("Hand in my answer")
+  expect tab.texts(css(".result :is(h2, b)")) == ["Every crossing right!", "144", "81"]
+  expect tab.texts(css(".tally")) == ["Your recent games: 1 won, 0 drawn, 0 lost."]
+}
 
 test "the page fits a phone, a tablet and a laptop, before and after the verdict" {
   set_time_limit(3m)

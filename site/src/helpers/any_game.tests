@@ -14,6 +14,16 @@ pub fn open_game(address: Str = "/", browser: Str = "tab") -> BrowserTab {
   tab
 }
 
+// Its touch screen is 390 by 800.
+pub fn open_on_phone(address: Str, browser: Str = "tab") -> BrowserTab {
+  tab = open_blank_tab(browser: browser)
+  tab.add_touch_screen()
+  tab.resize(390, 800)
+  tab.visit(address)
+  wait(100ms)
+  tab
+}
+
 pub fn title(tab: BrowserTab) -> Text { tab.texts(css(".challenge")).join("") }
 
 fn challenge_titled(title: Str) -> ChallengeId? {

@@ -1,10 +1,10 @@
 // Saved text that can't all be read.
 import json
 import random
-import test_tabs { css }
-import ../helpers/any_game { notices, open_game, position, title }
+import test_tabs { css, wait }
+import ../helpers/any_game { link_notice, notices, open_game, position, question, title }
 import ../helpers/saves { notebook_of, open_saved, saved_page, saved_text }
-import ../helpers/seniors_77
+import ../helpers/seniors_77 { zuris_link }
 import ../rules/notebook { Notebook }
 
 with test_tabs
@@ -13,6 +13,15 @@ test "saved marks that are out of order, or a lens that's off its braid, aren't 
   (good, bad) = each((`"start": 9`, `"start": 0`), (`"crossing": 10`, `"crossing": 56`))
   tab = open_saved([saved_page(4821, "null").replace(good, bad)])
   expect title(tab) == "Beginners, no. 1" and tab.is_visible("6 of 6 left")
+}
+
+test "a game whose marks don't fit its braids opens without them, and with no notice" {
+  tab = open_game(address: zuris_link())
+  tab.store(:local, "notebook", saved_text(tab).replace(`"size":56`, `"size":57`), is_heard: false)
+  tab.reload()
+  expect notices(tab).is_empty() and tab.is_visible("2 of 5 left")
+  expect position(tab) == "Braid 2, crossing 8 of 40" and question(tab) == "Who did 1–40?"
+  expect tab.count(css(".name[aria-pressed=true]")) == 0
 }
 
 test "the game can be played when what's saved is damaged, or nothing can be saved" {
@@ -95,6 +104,26 @@ test "the page says so when nothing that's saved can be read" {
   tab.press("right")
   tab.reload()
   expect notices(tab).is_empty() and tab.stored(:local, "notebook.unread") == text
+}
+
+test "damage is told of once as the page opens, beside any notice about the address" {
+  damage = "One saved game couldn't be read, and was left out."
+  (query, notice) = each(
+    ("challenge=x", link_notice("Seniors, no. 11")),
+    ("challenge=77&class=seniors&g=x", "That link's game couldn't be read."),
+  )
+
+  tab = open_game()
+  tab.store(:local, "notebook", notebook_of([saved_page(11, "null"), "3"]), is_heard: false)
+  tab.visit("/?{query}")
+  expect notices(tab) == [notice, damage]
+  for button in ["New challenge", "Finalists"] { tab.click(button) }
+  wait(1s)
+  expect notices(tab) == [damage]
+  tab.click("Dismiss")
+  tab.back()
+  wait(1s)
+  expect notices(tab).is_empty()
 }
 
 test "damage that's done while the page is open loses no other game, heard or not" {

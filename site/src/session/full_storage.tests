@@ -62,6 +62,17 @@ test "after a failed save and another tab's save, the next move saves both tabs'
   expect position(tab) == left_at and left_at.starts_with("Braid 1, crossing 4 of")
 }
 
+test "an order that couldn't be saved gives way to another tab's in the same challenge" {
+  tab = open_with_unsaved_order()
+  open_game(address: seniors_77.address).click("Ask Zuri")
+  wait(100ms)
+  for is_reloaded in [false, true] {
+    if is_reloaded { tab.reload() }
+    expect tab.is_visible("1 of 5 left")
+    expect ["amara", "noor", "zuri"].map(name => tab.count(css(".{name} .sample"))) == [1, 1, 2]
+  }
+}
+
 test "a tab that missed a save while its own had failed keeps it, and gives way in its challenge" {
   number = each(4821, 4822)
   tab = open_saved([saved_page(4821, "null")])

@@ -2,11 +2,11 @@
 import random
 import test_tabs { css, wait }
 import ../helpers/any_game {
-  is_sure, legend, open_game, point_at_crossing, position, press_all, progress, put_lens, ribbon,
-  stage, x_of, y_of,
+  is_sure, legend, notices, open_game, point_at_crossing, position, press_all, progress, put_lens,
+  ribbon, stage, x_of, y_of,
 }
 import ../helpers/saves { open_saved, save_unheard, saved_page }
-import ../helpers/seniors_77
+import ../helpers/seniors_77 { finish_zuris_game, zuris_link }
 
 with test_tabs
 
@@ -54,6 +54,24 @@ test "every move is saved at once, even in the middle of a drag" {
     wait(100ms)
     expect progress(watcher) == progress(tab)
   }
+}
+
+test "a finished game is kept until 50 others have been played, and a look at one isn't play" {
+  set_time_limit(5m)
+  tab = open_game(address: zuris_link())
+  finish_zuris_game(tab)
+  for number in 1..=50 {
+    tab.visit("/?challenge={number}&class=finalists")
+    if number < 50 { tab.press("right") }
+  }
+
+  tab.visit(seniors_77.address)
+  expect tab.texts(css(".result b")) == ["41", "81"]
+  tab.visit("/?challenge=50&class=finalists")
+  tab.press("right")
+  tab.visit(seniors_77.address)
+  expect tab.is_visible("5 of 5 left") and tab.count(css(".result")) == 0
+  expect notices(tab).is_empty()
 }
 
 test "two tabs on one challenge share what's sure, and the lines that it gives" {

@@ -1,6 +1,9 @@
-import test_tabs { BrowserTab, css }
-import ../helpers/any_game { ask_again_and_again, open_game, press_all, put_lens }
+import test_tabs { BrowserTab, css, wait }
+import ../helpers/any_game {
+  ask_again_and_again, open_game, open_on_phone, position, press_all, put_lens,
+}
 import ../helpers/beginners_1
+import ../helpers/seniors_77
 
 with test_tabs
 
@@ -32,6 +35,19 @@ test "the advice stops asking for samples when none are left" {
   tab = open_game()
   ask_again_and_again(tab, "Noor", 6)
   expect heading(tab) == "Measure the braid"
+}
+
+test "on a phone, a button scrolls to the samples, and changes nothing else" {
+  tab = open_on_phone(seniors_77.address)
+  expect tab.bounding_box(css(".samples")).y >= 800.0
+  tab.tap("Go to the samples")
+  wait(2s)
+  budget = tab.bounding_box(css(".budget", text: "5 of 5 left"))
+  expect budget.y >= 0.0 and budget.y + budget.height <= 800.0
+  expect position(tab) == "Braid 1, crossing 3 of 56" and tab.address() == seniors_77.address
+  expect tab.stored_keys(:local).is_empty() and tab.is_visible("Go to the samples")
+  tab.resize(1400, 900)
+  expect not tab.is_visible("Go to the samples")
 }
 
 fn has_tip(tab: BrowserTab) -> Bool { tab.has_text(css(".coach"), "Sure of a stretch?") }

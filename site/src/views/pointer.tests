@@ -1,7 +1,8 @@
 // Dragging the lens and the pins with a mouse, and how a drag ends. Fingers are in touch.tests.
 import test_tabs { BrowserTab, css }
 import ../helpers/any_game {
-  edge_x, open_game, point_at_crossing, position, put_lens, question, stage, x_of, y_of,
+  edge_x, is_sure, legend, open_game, point_at_crossing, position, press_all, put_lens, question,
+  stage, x_of, y_of,
 }
 import ../helpers/beginners_1
 
@@ -75,6 +76,17 @@ test "a click on the side of a pin's head leaves it where it is, though the hand
   expect question(tab) == "Who did 11–48?"
 }
 
+test "the cursor changes over a pin, and for as long as one is held" {
+  tab = beginners_1.open_with_pins([10, 20])
+  point_at_edge(tab, 40)
+  expect tab.count(css(".over-pin")) == 0
+  point_at_edge(tab, 10)
+  expect tab.count(css(".stage.over-pin")) == 1
+  tab.pointer_down()
+  point_at_edge(tab, 40)
+  expect tab.count(css(".stage.over-pin")) == 1
+}
+
 test "on either canvas, the lens stays put once its drag has ended in any way" {
   set_time_limit(2m)
   tab = open_game()
@@ -100,6 +112,20 @@ test "a pin stops following the mouse when the page has lost the pointer" {
   tab.fire_event(stage(), "lostpointercapture")
   point_at_edge(tab, 40)
   expect question(tab) == "Who did 16–48?"
+}
+
+test "when the browser takes the mouse, a pin goes back, but what was measured on the way stays" {
+  tab = beginners_1.open_with_pins([10])
+  press_all(tab, "n s")
+  point_at_edge(tab, 10)
+  tab.pointer_down()
+  point_at_edge(tab, 30)
+  tab.fire_event(stage(), "pointercancel")
+  expect question(tab) == "Who did 11–48?" and position(tab) == "Braid 1, crossing 11 of 48"
+  expect legend(tab)[1].ends_with("on 23 crossings")
+  tab.pointer_up()
+  tab.click("Undo")
+  expect question(tab) == "Who did 11–48?" and not is_sure(tab)
 }
 
 test "a key that removes the pin in the middle of a drag ends the drag" {

@@ -1,24 +1,16 @@
 // What a finger does on the canvases. It acts as the mouse does, unless it scrolls the page.
 import random
-import test_tabs { BrowserTab, css, open_blank_tab, wait }
+import test_tabs { BrowserTab, css, wait }
 import ../helpers/any_game {
-  copied_by, edge_x, open_game, position, press_all, put_lens, question, stage, track_of, x_of,
-  y_of,
+  copied_by, edge_x, open_game, open_on_phone, position, press_all, put_lens, question, stage,
+  track_of, x_of, y_of,
 }
 import ../helpers/beginners_1
+import ../helpers/saves { saved_text }
 import ../helpers/seniors_77 { expect_zuris_game, finish_zuris_game, zuris_link }
 import ../rules/salvage { read_notebook }
 
 with test_tabs
-
-fn open_on_phone(address: Str = zuris_link(), browser: Str = "tab") -> BrowserTab {
-  tab = open_blank_tab(browser: browser)
-  tab.add_touch_screen()
-  tab.resize(390, 800)
-  tab.visit(address)
-  wait(100ms)
-  tab
-}
 
 data Spot { canvas: Text, x: F64, y: F64 }
 
@@ -55,7 +47,7 @@ fn measured(tab: BrowserTab) -> List<Int> {
 
 test "a swipe up from a braid, the chart or a pin scrolls, and leaves the game as it was" {
   set_time_limit(2m)
-  tab = open_on_phone()
+  tab = open_on_phone(zuris_link())
   top = tab.bounding_box(stage()).y
   swipe(tab, each(on_braid(tab, 2, 29), on_chart(tab, 29), on_pin(tab)), 0.0, -200.0)
   expect tab.bounding_box(stage()).y < top - 100.0
@@ -78,7 +70,7 @@ test "a scroll from the side of a pin, or at a slant, leaves the pin where it is
 }
 
 test "after a scroll, a tap puts the lens down, and a sideways drag slides it" {
-  tab = open_on_phone()
+  tab = open_on_phone(zuris_link())
   spot = on_braid(tab, 2, 29)
   swipe(tab, spot, 0.0, -200.0)
   expect measured(tab).is_empty()
@@ -90,7 +82,7 @@ test "after a scroll, a tap puts the lens down, and a sideways drag slides it" {
 }
 
 test "a scroll leaves the lens alone after the verdict too" {
-  tab = open_on_phone()
+  tab = open_on_phone(zuris_link())
   finish_zuris_game(tab)
   before = position(tab)
   swipe(tab, on_braid(tab, 0, 29), 0.0, -200.0)
@@ -112,7 +104,7 @@ fn any_spot(tab: BrowserTab, edit rng: random.Rng) -> Spot {
 test "a scroll changes nothing at any moment, wherever it starts and however it slants" {
   set_time_limit(5m)
   game = each(0..3)
-  tab = open_on_phone(address: if game == 0 { seniors_77.address } else { zuris_link() })
+  tab = open_on_phone(if game == 0 { seniors_77.address } else { zuris_link() })
   if game == 1 { press_all(tab, "up a n ctrl+z") }
   if game == 2 { finish_zuris_game(tab) }
   before = everything(tab)
@@ -129,10 +121,36 @@ test "a scroll changes nothing at any moment, wherever it starts and however it 
   }
 }
 
+test "a sideways drag that the browser takes leaves the lens and the saved game as they were" {
+  tab = open_on_phone(zuris_link())
+  (before, spot) = (saved_text(tab), on_braid(tab, 2, 10))
+  tab.finger_down(stage(), spot.x, spot.y)
+  expect position(tab) == "Braid 2, crossing 8 of 40"
+  for crossing in [20, 30] {
+    tab.finger_move(stage(), on_braid(tab, 2, crossing).x, spot.y)
+    expect position(tab) == "Braid 3, crossing {crossing + 1} of 48"
+  }
+
+  tab.cancel_touch()
+  expect position(tab) == "Braid 2, crossing 8 of 40" and saved_text(tab) == before
+}
+
+test "a finger that's resting on a braid still taps after a key, or another tab's move" {
+  set_time_limit(2m)
+  (tab, other) = (open_on_phone(zuris_link()), open_game(address: seniors_77.address))
+  spot = on_braid(tab, 2, 29)
+  tab.finger_down(stage(), spot.x, spot.y)
+  each(tab, other).press("right")
+  wait(100ms)
+  expect position(tab) == "Braid 2, crossing 9 of 40"
+  tab.finger_up()
+  expect position(tab) == "Braid 3, crossing 30 of 48"
+}
+
 // A browser may also take a touch that began sideways.
 test "a finger taps and drags just as the mouse does, and leaves no trace if the browser takes it" {
   set_time_limit(5m)
-  (phone, laptop) = (open_on_phone(), open_on_phone(browser: "laptop"))
+  (phone, laptop) = (open_on_phone(zuris_link()), open_on_phone(zuris_link(), browser: "laptop"))
   var rng = random.new(each(1, 2))
   for _ in 0..16 {
     spot = any_spot(phone, edit rng)

@@ -6,7 +6,9 @@ import ../helpers/any_game {
 }
 import ../helpers/beginners_1
 import ../helpers/saves { open_saved, saved_page }
-import ../helpers/seniors_77 { finish_zuris_game, lengthen_zuris_stretch, open_with_zuris_stretch }
+import ../helpers/seniors_77 {
+  finish_zuris_game, lengthen_zuris_stretch, open_with_zuris_stretch, zuris_link,
+}
 import ../rules/braid { Braider }
 
 with test_tabs
@@ -309,6 +311,23 @@ test "the lens doesn't mix up the truth with either side's answer" {
   put_lens(tab, 1, 15)
   expect tab.texts(css(".judgment li"))
     == ["Braided by Zuri", "You said Noor", "The rival said Amara"]
+}
+
+test "the rival's odds are rounded, so they can say 100% and be wrong" {
+  tab = open_game(address: zuris_link())
+  finish_zuris_game(tab)
+  expect tab.texts(css(".scores tbody :is(th, td)")) == [
+    "Braid 1", "9", "54", "56",
+    "Braid 2", "24", "16", "40",
+    "Braid 3", "8", "11", "48",
+    "In all", "41", "81", "144",
+  ]
+
+  put_lens(tab, 2, 4)
+  expect position(tab) == "Braid 3, crossing 5 of 48"
+  expect tab.texts(css(".judgment li"))
+    == ["Braided by Noor", "You said Amara", "The rival said Zuri"]
+  expect tab.texts(css(".odds dd")) == ["Zuri 100%"]
 }
 
 test "the chart's last row gives most of each column to the rival's favorite" {
