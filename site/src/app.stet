@@ -45,6 +45,9 @@ claim before session.take_in(_, may_lose_progress) {
 // A tab never saves without first reading what the others have saved.
 claim before session.store() { session.catch_up called }
 
+// Everything that's copied goes through the port, so a test can have any of it refused.
+claim never uses Clipboard.write except [BrowserCopier.write]
+
 with Copier = BrowserCopier {}
 
 view Page() {

@@ -80,7 +80,7 @@ table blurb(level: Level) -> Str {
 }
 
 fn copy_link() {
-  if await Clipboard.write(window.location.href) {
+  if await Copier.write(window.location.href) == :copied {
     toasts.show("Link copied. A friend who opens it gets the same hairstyle.", kind: :success)
   } else {
     toasts.show("This browser wouldn't copy it. Share the page's address instead.", kind: :warning)

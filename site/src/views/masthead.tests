@@ -5,6 +5,7 @@ import ../helpers/any_game {
   address_in, copied_by, is_sure, legend, notices, open_game, position, press_all, ribbon,
 }
 import ../helpers/beginners_1
+import ../helpers/saves { saved_text }
 import ../helpers/seniors_77 { expect_zuris_game, open_with_zuris_stretch, zuris_link }
 import ../rules/braid { Braider }
 import ../rules/challenge { ChallengeId }
@@ -163,4 +164,14 @@ test "a link that the browser won't copy is shown whole, and fits a phone"
   press_all(tab, "home shift+right end")
   tab.click("Done")
   expect position(tab) == "Braid 2, crossing 8 of 40" and tab.count(css("dialog")) == 0
+}
+
+test "when the browser won't copy the plain link, a notice says so, and nothing else changes"
+    with Copier = RefusingCopier {} {
+  tab = open_game(address: zuris_link())
+  before = saved_text(tab)
+  tab.click("Copy link")
+  expect notices(tab) == ["This browser wouldn't copy it. Share the page's address instead."]
+  expect_zuris_game(tab)
+  expect saved_text(tab) == before and tab.address() == seniors_77.address
 }
