@@ -1,7 +1,7 @@
-// What samples say about one measure of one student, by Bayesian linear regression on speed and
-// thickness.
+// What a student's braiding says about one of her measures, by Bayesian linear regression on speed
+// and thickness.
 import math
-import ./braid { Braider, Measure, Sample, Setting }
+import ./braid { Braid, Braider, Measure, Sample, Setting }
 
 // Before any sample, a student is taken to be near the textbook. These are standard deviations in
 // points, and are the same for every challenge.
@@ -19,8 +19,26 @@ pub data Forecast { mean: F64, variance: F64 }
 // Where a student's crossings center, and the standard deviation of that. Both are in points.
 pub data Line { points: F64, doubt: F64 }
 
+// Goes by this student's samples, and passes over the rest.
 pub fn Estimate.new(samples: [Sample], braider: Braider, measure: Measure) -> Estimate {
-  var estimate = Estimate {
+  var estimate = Estimate.textbook()
+  for sample in samples {
+    if sample.braider == braider { estimate.learn_braid(sample.braid, measure) }
+  }
+
+  estimate
+}
+
+// Takes all of these to be one student's.
+pub fn Estimate.from_braids(braids: [Braid], measure: Measure) -> Estimate {
+  var estimate = Estimate.textbook()
+  for braid in braids { estimate.learn_braid(braid, measure) }
+
+  estimate
+}
+
+fn Estimate.textbook() -> Estimate {
+  Estimate {
     mean: [0.0; 3],
     covariance: [
       [usual_doubt * usual_doubt, 0.0, 0.0],
@@ -28,18 +46,9 @@ pub fn Estimate.new(samples: [Sample], braider: Braider, measure: Measure) -> Es
       [0.0, 0.0, reaction_doubt * reaction_doubt],
     ],
   }
-
-  for sample in samples {
-    if sample.braider != braider { continue }
-    for crossing in sample.braid.crossings {
-      estimate.learn(sample.braid.setting, F64(crossing.points(measure)))
-    }
-  }
-
-  estimate
 }
 
-// The variance has both the student's wobble and what the samples have left unknown.
+// The variance has both the student's wobble and what her braiding has left unknown.
 pub fn Estimate.forecast(self, setting: Setting) -> Forecast {
   wobble = F64(setting.speed.wobble)
   Forecast {
@@ -48,12 +57,16 @@ pub fn Estimate.forecast(self, setting: Setting) -> Forecast {
   }
 }
 
-// The doubt is only what the samples have left unknown, without the student's wobble.
+// The doubt is only what her braiding has left unknown, without the student's wobble.
 pub fn Estimate.line(self, setting: Setting) -> Line {
   Line {
     points: @forecast(setting).mean,
     doubt: math.dot(@leverage(setting), inputs(setting)).sqrt(),
   }
+}
+
+fn Estimate.learn_braid(edit self, braid: Braid, measure: Measure) {
+  for crossing in braid.crossings { @learn(braid.setting, F64(crossing.points(measure))) }
 }
 
 // Takes in one crossing, as a step of a Kalman filter does.

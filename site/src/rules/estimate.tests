@@ -1,4 +1,4 @@
-import ./braid { Braid, Crossing, Speed }
+import ./braid { Crossing, Speed }
 
 const middle = Setting { speed: :steady, thickness: :medium }
 

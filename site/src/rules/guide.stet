@@ -1,15 +1,18 @@
 // What the player has to compare a braid with. A guide is fitted as the rival's forecast is, but it
 // also learns from the stretches that the player is sure of.
-import ./braid { Braid, Braider, Crossing, Measure, Sample, Setting }
+import ./braid { Braid, Braider, Crossing, Measure, Setting }
 import ./challenge { BraidIndex, braid_count }
 import ./estimate { Estimate, Line }
 import ./game { Game, Verdict }
 import ./lens { Lens }
 import ./marking { Marking }
 
-// One student's lines, in the order of `Measure.all`, and how many crossings they rest on, which is
-// none for her real habits. It's exact unless all its evidence was made unlike the braid.
-pub data Guide { braider: Braider, lines: List<Line>, crossings: Int?, is_exact: Bool }
+// What a student's lines rest on.
+pub type Basis = evidence(crossings: Int) | real_habits
+
+// One student's lines, in the order of `Measure.all`. It's exact unless all its evidence was made
+// unlike the braid.
+pub data Guide { braider: Braider, lines: List<Line>, basis: Basis, is_exact: Bool }
 
 pub fn Guide.line(self, measure: Measure) -> Line { @lines[Int(measure)] }
 
@@ -54,24 +57,24 @@ pub proof fn only_evidence_counts(one: Game, its_lens: Lens, other: Game, other_
   }
 }
 
-// Her samples, and then what's surely hers on each braid, as if that were one more sample.
-fn evidence_of(braider: Braider, game: Game, lens: Lens) -> List<Sample> {
-  spec ordered = game.samples.filter(sample => sample.braider == braider)
+// The braiding that's taken for hers: that of her samples, and then what's surely hers on each of
+// the hairstyle's braids.
+fn evidence_of(braider: Braider, game: Game, lens: Lens) -> List<Braid> {
+  spec ordered = game.samples.filter(sample => sample.braider == braider).map(it => it.braid)
   claim result.size == ordered.size + braid_count and result[..ordered.size] == ordered
   claim every index: BraidIndex {
     part = result[ordered.size + index]
-    part.braider == braider
-      and part.braid.setting == game.braid(index).setting
-      and part.braid.crossings == sure_crossings(braider, game, lens, index)
+    part.setting == game.braid(index).setting
+      and part.crossings == sure_crossings(braider, game, lens, index)
   }
 
-  game.samples.filter(sample => sample.braider == braider)
+  game.samples.filter(sample => sample.braider == braider).map(it => it.braid)
     + List.filled_by(braid_count, index => surely_hers(braider, game, lens, index))
 }
 
-fn surely_hers(braider: Braider, game: Game, lens: Lens, index: BraidIndex) -> Sample {
-  claim result.braider == braider and result.braid.setting == game.braid(index).setting
-  claim result.braid.crossings == sure_crossings(braider, game, lens, index)
+fn surely_hers(braider: Braider, game: Game, lens: Lens, index: BraidIndex) -> Braid {
+  claim result.setting == game.braid(index).setting
+  claim result.crossings == sure_crossings(braider, game, lens, index)
 
   (braid, marking) = (game.braid(index), game.markings[index])
   var crossings = List<Crossing>()
@@ -81,26 +84,25 @@ fn surely_hers(braider: Braider, game: Game, lens: Lens, index: BraidIndex) -> S
     }
   }
 
-  Sample { braider, braid: Braid { setting: braid.setting, crossings } }
+  Braid { setting: braid.setting, crossings }
 }
 
-fn guide_for(braider: Braider, evidence: [Sample], setting: Setting) -> Guide? {
-  claim (result is none) == every part in evidence { part.braid.crossings.is_empty() }
+fn guide_for(braider: Braider, evidence: [Braid], setting: Setting) -> Guide? {
+  claim (result is none) == every part in evidence { part.crossings.is_empty() }
   claim if result is some(guide) {
     guide.braider == braider
-      and guide.crossings == evidence.sum(part => part.braid.crossings.size)
-      and guide.is_exact == any part in evidence {
-        part.braid.setting == setting and part.braid.crossings.size > 0
-      }
+      and guide.basis == :evidence(evidence.sum(part => part.crossings.size))
+      and guide.is_exact
+        == any part in evidence { part.setting == setting and part.crossings.size > 0 }
   }
 
-  crossings = evidence.sum(it => it.braid.crossings.size)
+  crossings = evidence.sum(it => it.crossings.size)
   if crossings == 0 { return none }
   Guide {
     braider,
-    lines: Measure.all.map(measure => Estimate(evidence, braider, measure).line(setting)),
-    crossings,
-    is_exact: evidence.any(it => it.braid.setting == setting and not it.braid.crossings.is_empty()),
+    lines: Measure.all.map(measure => Estimate.from_braids(evidence, measure).line(setting)),
+    basis: :evidence(crossings),
+    is_exact: evidence.any(it => it.setting == setting and not it.crossings.is_empty()),
   }
 }
 
@@ -109,6 +111,6 @@ pub fn real_guides(verdict: Verdict, setting: Setting) -> List<Guide> {
   Braider.all.map(braider => {
     habits = verdict.students[Int(braider)]
     lines = Measure.all.map(it => Line { points: F64(habits.of(it).center(setting)), doubt: 0.0 })
-    Guide { braider, lines, crossings: none, is_exact: true }
+    Guide { braider, lines, basis: :real_habits, is_exact: true }
   })
 }

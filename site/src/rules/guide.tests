@@ -16,10 +16,10 @@ test "a student has no guide until she has a sample, or a sure crossing that's b
   be_sure_of(edit game, 2, :noor)
   expect guides_for(game, lens).is_empty()
   game.order(:zuri, Setting { speed: :slow, thickness: :fine })
-  expect guides_for(game, lens).map(it => (it.braider, it.crossings)) == [(:zuri, some(8))]
+  expect guides_for(game, lens).map(it => (it.braider, it.basis)) == [(:zuri, Basis.evidence(8))]
   lens.place(2, 0)
-  expect guides_for(game, lens).map(it => (it.braider, it.crossings))
-    == [(:noor, some(3)), (:zuri, some(8))]
+  expect guides_for(game, lens).map(it => (it.braider, it.basis))
+    == [(:noor, Basis.evidence(3)), (:zuri, Basis.evidence(8))]
 }
 
 test "a guide isn't exact for a sample that has only the braid's speed, or only its thickness" {
@@ -30,7 +30,8 @@ test "a guide isn't exact for a sample that has only the braid's speed, or only 
   expect guides_for(game, Lens(game.braids())).map(it => it.is_exact) == [true, false, false]
 }
 
-// A plain model of the ticket's words. It walks the stretches, and fits all the crossings at once.
+// A plain model of the rule for the lines. Her evidence is her samples, and the measured crossings
+// of each sure stretch with her name. It walks the stretches, and fits all the crossings at once.
 fn plain_evidence(braider: Braider, game: Game, lens: Lens) -> List<(Setting, Crossing)> {
   var found = List<(Setting, Crossing)>()
   for sample in game.samples {
@@ -115,7 +116,7 @@ test "after any moves, the guides agree with a plain model" (id: ChallengeId, se
       == Braider.all.filter(it => not plain_evidence(it, game, lens).is_empty())
     for guide in guides {
       evidence = plain_evidence(guide.braider, game, lens)
-      expect guide.crossings == evidence.size
+      expect guide.basis == :evidence(evidence.size)
       expect guide.is_exact == evidence.any(((made, _)) => made == setting)
       for measure in Measure.all {
         expected = plain_line(evidence, measure, setting)

@@ -113,12 +113,13 @@ view GuideKey(guide: Guide) {
     <span class="figures">{figures}</span>
     " "
     <small>
-      if guide.crossings is some(count) {
-        <span class="basis">"on {count.with_noun("crossing", "crossings")}"</span>
-        " · "
-        <span class="doubts">"± {doubts}"</span>
-      } else {
-        <span class="basis">"her real habits"</span>
+      match guide.basis {
+        :evidence(count) => {
+          <span class="basis">"on {count.with_noun("crossing", "crossings")}"</span>
+          " · "
+          <span class="doubts">"± {doubts}"</span>
+        }
+        :real_habits => <span class="basis">"her real habits"</span>
       }
     </small>
   </span>
