@@ -17,9 +17,9 @@ import ./views/verdict { Scores }
 // Nothing on the page reads who made a crossing, or anyone's habits, but to make a sample or a
 // verdict. It can't get those on the side either, from a copy of the game or a made-up save.
 claim never uses Secret.open except [Game.order, Game.hand_in]
-claim never uses Game.order except [play.order, notebook.Page.replay]
-claim never uses Game.hand_in except [play.hand_in, notebook.Page.replay]
-claim never uses notebook.Page.replay except [session.open]
+claim never uses Game.order except [play.order, notebook.SavedGame.replay]
+claim never uses Game.hand_in except [play.hand_in, notebook.SavedGame.replay]
+claim never uses notebook.SavedGame.replay except [session.open]
 
 // Only the views that have the buttons make those two moves, and only opening what's saved can
 // replace the game on the table.

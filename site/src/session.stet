@@ -9,7 +9,7 @@ import ./rules/carry { game_part, read_game_part }
 import ./rules/challenge { ChallengeId, Level, Number, first_challenge, last_number, other_number }
 import ./rules/game { Game }
 import ./rules/lens { Lens }
-import ./rules/notebook { Loss, Notebook, Page }
+import ./rules/notebook { Loss, Notebook, SavedGame }
 import ./rules/salvage { read_notebook }
 
 const notebook_key = "notebook"
@@ -23,10 +23,10 @@ var stored = @saved.value
 // That, with any games that this tab couldn't save.
 pub var notebook = @stored
 
-live page = Page(play.game, play.lens)
+live on_table = SavedGame(play.game, play.lens)
 
-// The page as it was last opened or saved, so that only this tab's own moves are written.
-var in_step: Page? = none
+// That game as it was last opened or saved, so that only this tab's own moves are written.
+var in_step: SavedGame? = none
 
 live addressed = challenge_in_address()
 
@@ -45,7 +45,7 @@ fn address_of(id: ChallengeId) -> Href { "?challenge={id.number}&class={id.level
 
 // The game part's name is one letter, so that it's still known for one wherever it's cut short.
 pub fn link_to_game() -> Text {
-  "{window.origin}{window.location.pathname}{address_of(@page.id)}&g={game_part(@page)}"
+  "{window.origin}{window.location.pathname}{address_of(@on_table.id)}&g={game_part(@on_table)}"
 }
 
 // An address with no challenge in it leads to the one that was played last.
@@ -56,7 +56,7 @@ task follow_address {
     if @stand_in != id { @stand_in = none }
     open(id)
   } else {
-    last = @notebook.pages.last()?.id else first_challenge
+    last = @notebook.games.last()?.id else first_challenge
     if ["challenge", "class", "g"].any(name => router.query(name) is not none) { @stand_in = last }
     router.replace(address_of(last))
   }
@@ -101,7 +101,7 @@ fn warn_until_stopped(warning: Str) {
   _ = await toasts.show_with_button(warning, "OK", kind: :warning, duration: 0s)
 }
 
-fn agrees_to_replace(carried: Page) -> Bool {
+fn agrees_to_replace(carried: SavedGame) -> Bool {
   await dialog.confirm(
     "Replace your game here with the link's?",
     detail: "This browser has another game of {carried.id.label()}. Replacing it loses any marks and measurements that the link doesn't have.",
@@ -112,7 +112,7 @@ fn agrees_to_replace(carried: Page) -> Bool {
 }
 
 // This goes by what's saved now, since another tab may have played on during the question.
-fn take_in(carried: Page, may_lose_progress: Bool) -> Loss {
+fn take_in(carried: SavedGame, may_lose_progress: Bool) -> Loss {
   catch_up()
   loss = @notebook.take_in(carried, may_lose_progress)
   if loss == :nothing {
@@ -124,13 +124,13 @@ fn take_in(carried: Page, may_lose_progress: Bool) -> Loss {
 }
 
 task save {
-  restart on @page
+  restart on @on_table
 
   // A tab that was frozen may have missed another's saves, and mustn't undo its orders or verdict.
   catch_up()
-  if @in_step is none or @in_step == @page { return }
-  @in_step = @page
-  @notebook.write(@page)
+  if @in_step is none or @in_step == @on_table { return }
+  @in_step = @on_table
+  @notebook.write(@on_table)
   store()
 }
 
@@ -154,7 +154,7 @@ fn read_stored() -> Notebook {
 fn warn_of_damage() {
   damage = @notebook.damage else return
   warning = match damage.lost {
-    _ if @notebook.pages.is_empty() => "None of your saved games could be read."
+    _ if @notebook.games.is_empty() => "None of your saved games could be read."
     ..=0 => return
     1 => "One saved game couldn't be read, and was left out."
     else => "{damage.lost} saved games couldn't be read, and were left out."
@@ -170,9 +170,9 @@ fn set_damage_aside() {
 }
 
 fn open(id: ChallengeId) {
-  (game, lens) = @notebook.page_for(id)?.replay() else fresh_start(id)
+  (game, lens) = @notebook.game_for(id)?.replay() else fresh_start(id)
   play.begin(game, lens)
-  @in_step = @page
+  @in_step = @on_table
 }
 
 fn fresh_start(id: ChallengeId) -> (Game, Lens) {
@@ -188,7 +188,7 @@ fn catch_up() {
   @stored = latest
   warn_of_damage()
   id = play.game.id()
-  if @notebook.page_for(id) is some(theirs) and @in_step != theirs { open(id) }
+  if @notebook.game_for(id) is some(theirs) and @in_step != theirs { open(id) }
 }
 
 pub fn new_challenge(level: Level) {

@@ -2,8 +2,8 @@
 import test_tabs { BrowserTab }
 import ./any_game { open_game }
 
-// A page of the notebook, in the form that was first published.
-pub fn saved_page(number: Int, outcome: Str) -> Text {
+// A saved game of Seniors, in the form that was first published. Its marks fit no. 4821.
+pub fn game_text(number: Int, outcome: Str) -> Text {
   measured = [48, 40, 56].map(size => List.filled(size, true))
   """
     \{"id": \{"number": {number}, "level": "seniors"},
@@ -20,18 +20,18 @@ pub fn saved_page(number: Int, outcome: Str) -> Text {
     """
 }
 
-pub fn notebook_of(pages: [Text]) -> Text { `{"pages": [` + pages.join(",") + "]}" }
+pub fn notebook_of(games: [Text]) -> Text { `{"pages": [` + games.join(",") + "]}" }
 
-pub fn open_saved(pages: [Text]) -> BrowserTab {
+pub fn open_saved(games: [Text]) -> BrowserTab {
   tab = open_game()
-  tab.store(:local, "notebook", notebook_of(pages))
+  tab.store(:local, "notebook", notebook_of(games))
   tab.visit("/")
   tab
 }
 
 // A tab that's frozen, or in the back/forward cache, doesn't hear of other tabs' saves.
-pub fn save_unheard(tab: BrowserTab, pages: [Text]) {
-  tab.store(:local, "notebook", notebook_of(pages), is_heard: false)
+pub fn save_unheard(tab: BrowserTab, games: [Text]) {
+  tab.store(:local, "notebook", notebook_of(games), is_heard: false)
 }
 
 pub fn saved_text(tab: BrowserTab) -> Text {

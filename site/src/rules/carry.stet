@@ -14,7 +14,7 @@ import ./challenge { ChallengeId, braid_count }
 import ./game { Game }
 import ./lens { Lens }
 import ./marking { Marking, Stretch }
-import ./notebook { Order, Page, comes_back, fits }
+import ./notebook { Order, SavedGame, comes_back, lens_fits }
 
 // A crossing's byte adds up these. The last two are about the stretch that begins there.
 const measured_bit: u8 = 1
@@ -24,69 +24,69 @@ const name_step: u8 = 8
 
 const checksum_size = 4
 
-pub fn game_part(page: Page) -> Text { codec.hex(page_bytes(page)) }
+pub fn game_part(saved: SavedGame) -> Text { codec.hex(game_bytes(saved)) }
 
 // Gives the whole of a game, or nothing.
-pub fn read_game_part(id: ChallengeId, part: Str) -> Page? {
-  claim if result is some(page) {
-    page.id == id and page.outcome is none and game_part(page) == part
+pub fn read_game_part(id: ChallengeId, part: Str) -> SavedGame? {
+  claim if result is some(saved) {
+    saved.id == id and saved.outcome is none and game_part(saved) == part
   }
 
   // Opening it leaves nothing out.
-  claim if result is some(page) and page.replay() returns opened {
-    opened.0.samples.size == page.orders.size
-      and opened.0.markings == page.markings
-      and opened.1 == page.lens
+  claim if result is some(saved) and saved.replay() returns opened {
+    opened.0.samples.size == saved.orders.size
+      and opened.0.markings == saved.markings
+      and opened.1 == saved.lens
   }
 
-  page = try page_in(id, try codec.from_hex(part))
+  saved = try game_in(id, try codec.from_hex(part))
 
   // Writing it again tests the checksum, and that nothing was passed over.
-  if game_part(page) != part { return none }
-  page
+  if game_part(saved) != part { return none }
+  saved
 }
 
 // A game comes over just as it was, so it has the same lines, and gives an answer the same scores.
 pub proof fn comes_over(game: Game, lens: Lens) {
-  require fits(lens, game) and not game.is_over()
-  claim if Page(game, lens) returns page
-      and game_part(page) returns part
+  require lens_fits(lens, game) and not game.is_over()
+  claim if SavedGame(game, lens) returns saved
+      and game_part(saved) returns part
       and read_game_part(game.id(), part) returns found {
     found is some(carried)
       and if carried.replay() returns again { identical(again.0, game) and again.1 == lens }
   }
 
-  if Page(game, lens) returns page {
-    page_reads_back(page)
+  if SavedGame(game, lens) returns saved {
+    game_reads_back(saved)
     comes_back(game, lens)
   }
 }
 
 pub proof fn fits_a_message(game: Game, lens: Lens) {
-  claim if Page(game, lens) returns page and game_part(page) returns part {
+  claim if SavedGame(game, lens) returns saved and game_part(saved) returns part {
     "&g=".size + part.size <= 400
   }
 }
 
 pub proof fn a_cut_part_is_no_game(game: Game, lens: Lens, cut: Str) {
-  claim if Page(game, lens) returns page
-      and game_part(page) returns part
+  claim if SavedGame(game, lens) returns saved
+      and game_part(saved) returns part
       and cut.size < part.size
       and read_game_part(game.id(), cut) returns found {
     found is none
   }
 }
 
-fn page_bytes(page: Page) -> List<u8> {
-  body = braid_bytes(page.markings[0], page.lens.measured[0])
-    + braid_bytes(page.markings[1], page.lens.measured[1])
-    + braid_bytes(page.markings[2], page.lens.measured[2])
-    + [u8(page.lens.braid), u8(page.lens.crossing)]
-    + order_bytes(page.orders, page.id.level.sample_budget)
-  body + checksum(page.id, body)
+fn game_bytes(saved: SavedGame) -> List<u8> {
+  body = braid_bytes(saved.markings[0], saved.lens.measured[0])
+    + braid_bytes(saved.markings[1], saved.lens.measured[1])
+    + braid_bytes(saved.markings[2], saved.lens.measured[2])
+    + [u8(saved.lens.braid), u8(saved.lens.crossing)]
+    + order_bytes(saved.orders, saved.id.level.sample_budget)
+  body + checksum(saved.id, body)
 }
 
-fn page_in(id: ChallengeId, bytes: [u8]) -> Page? {
+fn game_in(id: ChallengeId, bytes: [u8]) -> SavedGame? {
   blank = Game(id).markings
   second = blank[0].size
   third = second + blank[1].size
@@ -96,7 +96,7 @@ fn page_in(id: ChallengeId, bytes: [u8]) -> Page? {
 
   braids = [bytes[..second], bytes[second..third], bytes[third..tip]]
   measured = List.filled_by(braid_count, index => braids[index].map(is_measured))
-  Page {
+  SavedGame {
     id,
     orders: bytes[tip + 2..end].filter_map(order_in),
     markings: [try marking_in(braids[0]), try marking_in(braids[1]), try marking_in(braids[2])],
@@ -105,32 +105,32 @@ fn page_in(id: ChallengeId, bytes: [u8]) -> Page? {
   }
 }
 
-proof fn page_reads_back(page: Page) {
-  require page.outcome is none and page.orders.size <= page.id.level.sample_budget
-  require if Game(page.id) returns blank {
-    every index, marking in page.markings {
+proof fn game_reads_back(saved: SavedGame) {
+  require saved.outcome is none and saved.orders.size <= saved.id.level.sample_budget
+  require if Game(saved.id) returns blank {
+    every index, marking in saved.markings {
       marking.size == blank.markings[index].size
-        and page.lens.measured[index].size == marking.size <= 56
+        and saved.lens.measured[index].size == marking.size <= 56
     }
   }
 
-  claim if page_bytes(page) returns bytes and page_in(page.id, bytes) returns found {
-    found == page
+  claim if game_bytes(saved) returns bytes and game_in(saved.id, bytes) returns found {
+    found == saved
   }
 
-  if page_bytes(page) returns bytes and page_in(page.id, bytes) returns _ {
-    braid_reads_back(page.markings[0], page.lens.measured[0])
-    braid_reads_back(page.markings[1], page.lens.measured[1])
-    braid_reads_back(page.markings[2], page.lens.measured[2])
-    spec second = page.markings[0].size
-    spec third = second + page.markings[1].size
-    spec tip = third + page.markings[2].size
-    spec budget = page.id.level.sample_budget
-    prove bytes[..second] == braid_bytes(page.markings[0], page.lens.measured[0])
-    prove bytes[second..third] == braid_bytes(page.markings[1], page.lens.measured[1])
-    prove bytes[third..tip] == braid_bytes(page.markings[2], page.lens.measured[2])
-    prove bytes[tip + 2..tip + 2 + budget] == order_bytes(page.orders, budget)
-    prove bytes[tip] == page.lens.braid and bytes[tip + 1] == page.lens.crossing
+  if game_bytes(saved) returns bytes and game_in(saved.id, bytes) returns _ {
+    braid_reads_back(saved.markings[0], saved.lens.measured[0])
+    braid_reads_back(saved.markings[1], saved.lens.measured[1])
+    braid_reads_back(saved.markings[2], saved.lens.measured[2])
+    spec second = saved.markings[0].size
+    spec third = second + saved.markings[1].size
+    spec tip = third + saved.markings[2].size
+    spec budget = saved.id.level.sample_budget
+    prove bytes[..second] == braid_bytes(saved.markings[0], saved.lens.measured[0])
+    prove bytes[second..third] == braid_bytes(saved.markings[1], saved.lens.measured[1])
+    prove bytes[third..tip] == braid_bytes(saved.markings[2], saved.lens.measured[2])
+    prove bytes[tip + 2..tip + 2 + budget] == order_bytes(saved.orders, budget)
+    prove bytes[tip] == saved.lens.braid and bytes[tip + 1] == saved.lens.crossing
   }
 }
 

@@ -30,12 +30,12 @@ fn played(id: ChallengeId, moves: [Move]) -> (Game, Lens) {
   (game, lens)
 }
 
-fn zuris_page() -> Page {
+fn zuris_game() -> SavedGame {
   setting = Setting { speed: :quick, thickness: :fine }
   orders = Braider.all.map(braider => Move.order(Order { braider, setting }))
   marks: List<Move> = [:slide(8), :toggle_handover, :slide(7), :name(:zuri), :toggle_sure]
   (game, lens) = played(seniors_77.id, orders + [:place(1, 39), :slide(0)] + marks)
-  Page(game, lens)
+  SavedGame(game, lens)
 }
 
 test "after any moves, a game comes over with the same samples, marks, lens and lines" (
@@ -43,7 +43,7 @@ test "after any moves, a game comes over with the same samples, marks, lens and 
   moves: List<Move>,
 ) {
   (game, lens) = played(id, moves)
-  part = game_part(Page(game, lens))
+  part = game_part(SavedGame(game, lens))
   expect part.size <= 400 and part.bytes.all(byte => byte is '0'..='9' | 'a'..='z')
   again = read_game_part(id, part)?.replay() else panic("it wasn't read")
   expect again == (game, lens) and guides_for(again.0, again.1) == guides_for(game, lens)
@@ -56,25 +56,29 @@ test "a game part is written as it always was" {
     "1f" + "01".repeat(7) + "03" + "01".repeat(31),
     "02" + "00".repeat(47),
   ]
-  expect game_part(zuris_page()) == braids.join("") + "0107" + "0710190000" + "9ab059c1"
+  expect game_part(zuris_game()) == braids.join("") + "0107" + "0710190000" + "9ab059c1"
 }
 
 test "every order comes over as itself" {
   setting = Setting { speed: each(Speed.all), thickness: each(Thickness.all) }
-  page = Page { ..zuris_page(), orders: Braider.all.map(braider => Order { braider, setting }) }
-  expect read_game_part(seniors_77.id, game_part(page)) == page
+  saved = SavedGame {
+    ..zuris_game(),
+    orders: Braider.all.map(braider => Order { braider, setting }),
+  }
+
+  expect read_game_part(seniors_77.id, game_part(saved)) == saved
 }
 
 test "a part that's cut short anywhere, or has more after it, can't be read" {
   set_time_limit(2m)
-  part = game_part(zuris_page())
+  part = game_part(zuris_game())
   for size in 0..part.size { expect read_game_part(seniors_77.id, part[..size]) is none }
   for more in [".", "0", "00", part] { expect read_game_part(seniors_77.id, part + more) is none }
 }
 
 test "a part with any one character changed can't be read" {
   set_time_limit(2m)
-  part = game_part(zuris_page())
+  part = game_part(zuris_game())
   for at in 0..part.size {
     other = if part[at] == '0' { "1" } else { "0" }
     expect read_game_part(seniors_77.id, part[..at] + other + part[at + 1..]) is none
@@ -85,7 +89,7 @@ test "a part can't be read as another challenge's, even one with braids of the s
   sizes = Game(seniors_77.id).markings.map(marking => marking.size)
   others = List.filled_by(40, index => ChallengeId { number: index + 1, level: :seniors })
   expect others.any(id => Game(id).markings.map(marking => marking.size) == sizes)
-  part = game_part(zuris_page())
+  part = game_part(zuris_game())
   for id in others { expect read_game_part(id, part) is none }
 }
 
@@ -102,7 +106,7 @@ test "a part that's no game can't be read, though its checksum is right" {
     (146, 0),   // The second sample has no first.
   )
 
-  bytes = codec.from_hex(game_part(zuris_page())) else panic("it isn't hex")
+  bytes = codec.from_hex(game_part(zuris_game())) else panic("it isn't hex")
   var body = bytes[..bytes.size - checksum_size].list()
   expect read_game_part(seniors_77.id, codec.hex(body + checksum(seniors_77.id, body))) is not none
   body[at] = u8(byte)

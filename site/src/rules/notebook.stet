@@ -1,5 +1,5 @@
-// The player's recent games, as they're saved. A page of the notebook has the player's moves and
-// not the challenge, so a game is brought back by playing those moves again.
+// The player's recent games, as they're saved. A saved game has the player's moves and
+// not the challenge, so it's brought back by playing those moves again.
 import json { Json }
 import ./braid { Braider, Setting }
 import ./challenge { BraidIndex, ChallengeId }
@@ -7,13 +7,13 @@ import ./game { Game, Markings, Outcome, has_two_students }
 import ./lens { Lens }
 import ./marking { Stretch }
 
-pub const most_pages = 50
+pub const most_games = 50
 
 pub data Order { braider: Braider, setting: Setting }
 Order is Json
 
 // `outcome` is none until the answer has been handed in. A practice game has one too.
-pub data Page {
+pub data SavedGame {
   id: ChallengeId,
   orders: List<Order>,
   markings: Markings,
@@ -21,22 +21,26 @@ pub data Page {
   outcome: Outcome?,
 }
 
-Page is Json
+SavedGame is Json
 
 // A saved text that couldn't all be read, and how many games were lost with it.
 pub data Damage { text: Text, lost: Int }
 
 // The game that was played last is at the end.
-pub data Notebook { pages: List<Page> = [], damage: Damage? = none }
-Notebook is Json { skip damage }
+pub data Notebook { games: List<SavedGame> = [], damage: Damage? = none }
 
-pub fn Page.new(game: Game, lens: Lens) -> Page {
+Notebook is Json {
+  skip damage
+  games as "pages"
+}
+
+pub fn SavedGame.new(game: Game, lens: Lens) -> SavedGame {
   claim match game.verdict {
     none => result.outcome is none
     some(verdict) => result.outcome == verdict.score().outcome()
   }
 
-  Page {
+  SavedGame {
     id: game.id(),
     orders: game.samples.map(sample => Order {
       braider: sample.braider,
@@ -54,22 +58,22 @@ spec fn has_ordered(game: Game, orders: [Order]) -> Bool {
   }
 }
 
-pub spec fn fits(lens: Lens, game: Game) -> Bool {
+pub spec fn lens_fits(lens: Lens, game: Game) -> Bool {
   every index, flags in lens.measured { flags.size == game.braid(index).crossings.size }
 }
 
-// A game that's opened gets no more samples than its level allows, whatever its page says.
-fn Page.is_practice(self) -> Bool {
+// A game that's opened gets no more samples than its level allows, whatever was saved.
+fn SavedGame.is_practice(self) -> Bool {
   orders = @orders[..min(@orders.size, @id.level.sample_budget)]
   not has_two_students(orders.map(order => order.braider))
 }
 
 // Saved text can be edited, so whatever doesn't fit the challenge is left out.
-pub fn Page.replay(self) -> (Game, Lens) {
-  claim result.0.id() == @id and fits(result.1, result.0)
+pub fn SavedGame.replay(self) -> (Game, Lens) {
+  claim result.0.id() == @id and lens_fits(result.1, result.0)
   claim has_ordered(result.0, @orders[..min(@orders.size, @id.level.sample_budget)])
   claim if result.0.fits(@markings) { result.0.markings == @markings }
-  claim if fits(@lens, result.0) { result.1 == @lens }
+  claim if lens_fits(@lens, result.0) { result.1 == @lens }
   claim result.0.is_practice() == @is_practice()
   claim result.0.is_over()
     == (@outcome is not none
@@ -90,58 +94,58 @@ pub fn Page.replay(self) -> (Game, Lens) {
   (game, lens)
 }
 
-// Every game comes back from its page just as it was, with the same samples, marks and verdict.
+// Every game comes back just as it was, with the same samples, marks and verdict.
 pub proof fn comes_back(game: Game, lens: Lens) {
-  require fits(lens, game)
-  claim if Page(game, lens) returns page and page.replay() returns again {
+  require lens_fits(lens, game)
+  claim if SavedGame(game, lens) returns saved and saved.replay() returns again {
     identical(again.0, game) and again.1 == lens
   }
 }
 
-pub fn Notebook.page_for(self, id: ChallengeId) -> Page? {
-  claim (result is none) == every page in @pages { page.id != id }
-  claim if result is some(page) { page.id == id and @pages.has(page) }
+pub fn Notebook.game_for(self, id: ChallengeId) -> SavedGame? {
+  claim (result is none) == every game in @games { game.id != id }
+  claim if result is some(game) { game.id == id and @games.has(game) }
 
-  @pages.first_where(page => page.id == id)
+  @games.first_where(game => game.id == id)
 }
 
-pub fn Notebook.write(edit self, take page: Page) {
-  claim @page_for(page.id) == page and @pages.count(other => other.id == page.id) == 1
+pub fn Notebook.write(edit self, take game: SavedGame) {
+  claim @game_for(game.id) == game and @games.count(other => other.id == game.id) == 1
 
-  // Only the oldest of the other pages are lost, and only to make room.
-  spec others = old @pages.filter(other => other.id != page.id)
-  claim @pages == others[max(others.size - 49, 0)..] + [page]
+  // Only the oldest of the other games are lost, and only to make room.
+  spec others = old @games.filter(other => other.id != game.id)
+  claim @games == others[max(others.size - 49, 0)..] + [game]
 
-  @pages.retain(other => other.id != page.id)
-  @pages.push(page)
-  if @pages.size > most_pages { @pages.remove_range(0, @pages.size - most_pages) }
+  @games.retain(other => other.id != game.id)
+  @games.push(game)
+  if @games.size > most_games { @games.remove_range(0, @games.size - most_games) }
 }
 
 // The browser held `before`, and other tabs have since made that `now`. This takes up their games,
 // and keeps its own unsaved one of any challenge that they've left alone.
 pub fn Notebook.take_up(edit self, before: Notebook, now: Notebook) {
   // No game that another tab has saved gives way to one of this tab's.
-  claim every page in @pages {
-    now.pages.has(page)
-      or now.page_for(page.id) is none
-      or now.page_for(page.id) == before.page_for(page.id)
+  claim every game in @games {
+    now.games.has(game)
+      or now.game_for(game.id) is none
+      or now.game_for(game.id) == before.game_for(game.id)
   }
 
-  unsaved = @pages.filter(page => not before.pages.has(page) and not now.has_news(before, page.id))
+  unsaved = @games.filter(game => not before.games.has(game) and not now.has_news(before, game.id))
   self = now
-  for page in unsaved { @write(page) }
+  for game in unsaved { @write(game) }
 }
 
 fn Notebook.has_news(self, before: Notebook, id: ChallengeId) -> Bool {
-  @page_for(id) is some(page) and before.page_for(id) != page
+  @game_for(id) is some(game) and before.game_for(id) != game
 }
 
 // The worst that a game from a link would write over, if it took the place of its challenge's saved
 // one. Progress is marks and measurements.
 pub type Loss = nothing | progress | samples | verdict
 
-fn Notebook.loss_from(self, carried: Page) -> Loss {
-  saved = @page_for(carried.id) else return :nothing
+fn Notebook.loss_from(self, carried: SavedGame) -> Loss {
+  saved = @game_for(carried.id) else return :nothing
   if saved.outcome is not none { return :verdict }
   if saved.orders != carried.orders[..min(saved.orders.size, carried.orders.size)] {
     return :samples
@@ -152,7 +156,7 @@ fn Notebook.loss_from(self, carried: Page) -> Loss {
 
 // There's no telling which of two different sets of marks is the later, so only a braid with none
 // gives way.
-fn Page.has_progress_of(self, other: Page) -> Bool {
+fn SavedGame.has_progress_of(self, other: SavedGame) -> Bool {
   for index, marking in other.markings {
     if marking != @markings[index] and marking.stretches != [Stretch { start: 0 }] { return false }
     for at, was_measured in other.lens.measured[index] {
@@ -163,7 +167,7 @@ fn Page.has_progress_of(self, other: Page) -> Bool {
   true
 }
 
-spec fn loses_no_progress(saved: Page, carried: Page) -> Bool {
+spec fn loses_no_progress(saved: SavedGame, carried: SavedGame) -> Bool {
   every index: BraidIndex {
     marking = saved.markings[index]
     (marking == carried.markings[index] or marking.stretches == [Stretch { start: 0 }])
@@ -175,31 +179,31 @@ spec fn loses_no_progress(saved: Page, carried: Page) -> Bool {
 
 // Saves a game from a link, unless that would lose a verdict, a sample, or progress that may not be
 // lost. Returns the loss that stopped it, or `nothing`.
-pub fn Notebook.take_in(edit self, take carried: Page, may_lose_progress: Bool) -> Loss {
-  spec saved = old @page_for(carried.id)
+pub fn Notebook.take_in(edit self, take carried: SavedGame, may_lose_progress: Bool) -> Loss {
+  spec saved = old @game_for(carried.id)
   claim if result == :nothing {
-    @page_for(carried.id) == carried
+    @game_for(carried.id) == carried
   } else {
     identical(self, old self)
   }
 
   claim match saved {
     none => result == :nothing
-    some(page) if page.outcome is not none => result == :verdict
-    some(page) if not page.orders.is_prefix_of(carried.orders) => result == :samples
-    some(page) => result
-      == if may_lose_progress or loses_no_progress(page, carried) { :nothing } else { :progress }
+    some(game) if game.outcome is not none => result == :verdict
+    some(game) if not game.orders.is_prefix_of(carried.orders) => result == :samples
+    some(game) => result
+      == if may_lose_progress or loses_no_progress(game, carried) { :nothing } else { :progress }
   }
 
   // Whatever the player has answered, a game that's still saved has every sample that it had.
-  claim every after in @pages {
-    if not (old @pages).has(after) and (old self).page_for(after.id) is some(before) {
+  claim every after in @games {
+    if not (old @games).has(after) and (old self).game_for(after.id) is some(before) {
       before.orders.is_prefix_of(after.orders)
     }
   }
 
-  spec others = old @pages.filter(other => other.id != carried.id)
-  claim if result == :nothing { @pages == others[max(others.size - 49, 0)..] + [carried] }
+  spec others = old @games.filter(other => other.id != carried.id)
+  claim if result == :nothing { @games == others[max(others.size - 49, 0)..] + [carried] }
 
   loss = @loss_from(carried)
   if loss is :verdict | :samples or (loss == :progress and not may_lose_progress) { return loss }
@@ -207,15 +211,15 @@ pub fn Notebook.take_in(edit self, take carried: Page, may_lose_progress: Bool) 
   :nothing
 }
 
-spec fn has_seen_two_students(page: Page) -> Bool {
-  orders = page.orders[..min(page.orders.size, page.id.level.sample_budget)]
+spec fn has_seen_two_students(game: SavedGame) -> Bool {
+  orders = game.orders[..min(game.orders.size, game.id.level.sample_budget)]
   any one in orders {
     any other in orders { one.braider != other.braider }
   }
 }
 
 pub fn Notebook.tally(self, outcome: Outcome) -> Size {
-  claim result == @pages.count(page => page.outcome == outcome and has_seen_two_students(page))
+  claim result == @games.count(game => game.outcome == outcome and has_seen_two_students(game))
 
-  @pages.count(page => page.outcome == outcome and not page.is_practice())
+  @games.count(game => game.outcome == outcome and not game.is_practice())
 }

@@ -4,9 +4,9 @@ import ./marking { Marking }
 
 const setting = Setting { speed: :slow, thickness: :thick }
 
-fn blank_page(number: Int) -> Page {
+fn blank_game(number: Int) -> SavedGame {
   game = Game(ChallengeId { number, level: :beginners })
-  Page(game, Lens(game.braids()))
+  SavedGame(game, Lens(game.braids()))
 }
 
 test "a game comes back from its saved text just as it was" (
@@ -30,12 +30,12 @@ test "a game comes back from its saved text just as it was" (
   game.hand_in()
   lens.place(2, 30)
   expect game.is_over() == is_over
-  expect json.decode<Page>(json.encode(Page(game, lens))).replay() == (game, lens)
+  expect json.decode<SavedGame>(json.encode(SavedGame(game, lens))).replay() == (game, lens)
 }
 
-test "a page that was tampered with gives no extra samples, stray marks or early verdict" {
+test "a saved game that was tampered with gives no extra samples, stray marks or early verdict" {
   other_game = Game(ChallengeId { number: 2, level: :beginners })
-  page = Page {
+  saved = SavedGame {
     id: first_challenge,
     orders: List.filled(20, Order { braider: :noor, setting }),
     markings: [Marking(1), Marking(1), Marking(1)],
@@ -44,7 +44,7 @@ test "a page that was tampered with gives no extra samples, stray marks or early
     outcome: :won,
   }
 
-  (game, lens) = page.replay()
+  (game, lens) = saved.replay()
   expect game.samples.size == 6 and not game.is_over()
   expect game.markings == Game(first_challenge).markings and lens == Lens(game.braids())
 }
@@ -60,44 +60,44 @@ test "a saved stretch that's sure can't be read without its name" {
   expect json.try_decode<Marking>(named.replace(`"braider":"noor",`, "")) is none
 }
 
-test "the notebook has one page for a challenge, and drops the one that was played longest ago" {
+test "the notebook has one game for a challenge, and drops the one that was played longest ago" {
   var notebook = Notebook {}
-  for number in 1..=50 { notebook.write(blank_page(number)) }
+  for number in 1..=50 { notebook.write(blank_game(number)) }
   orders = [Order { braider: :noor, setting }, Order { braider: :zuri, setting }]
-  notebook.write(Page { ..blank_page(1), orders, outcome: :won })
-  notebook.write(blank_page(51))
-  expect notebook.pages.size == 50 and notebook.pages[0].id.number == 3
-  expect notebook.page_for(first_challenge)?.outcome == :won
+  notebook.write(SavedGame { ..blank_game(1), orders, outcome: :won })
+  notebook.write(blank_game(51))
+  expect notebook.games.size == 50 and notebook.games[0].id.number == 3
+  expect notebook.game_for(first_challenge)?.outcome == :won
   expect notebook.tally(:won) == 1 and notebook.tally(:lost) == 0
 }
 
 // Noor's and Zuri's samples, the first braid measured up to its 13th crossing, and given to Amara.
-fn begun_page() -> Page {
-  var page = blank_page(1)
-  page.orders = [Order { braider: :noor, setting }, Order { braider: :zuri, setting }]
-  page.lens.slide_to(10)
-  page.markings[0].name(0, :amara)
-  page
+fn begun_game() -> SavedGame {
+  var saved = blank_game(1)
+  saved.orders = [Order { braider: :noor, setting }, Order { braider: :zuri, setting }]
+  saved.lens.slide_to(10)
+  saved.markings[0].name(0, :amara)
+  saved
 }
 
 test "a tab keeps its unsaved games beside other tabs' saves, and only the oldest make room" {
   var before = Notebook {}
-  for number in 1..=50 { before.write(blank_page(number)) }
-  begun = List.filled_by(4, at => Page { ..begun_page(), id: blank_page(at + 1).id })
-  finished = Page { ..begun[1], outcome: :lost }
+  for number in 1..=50 { before.write(blank_game(number)) }
+  begun = List.filled_by(4, at => SavedGame { ..begun_game(), id: blank_game(at + 1).id })
+  finished = SavedGame { ..begun[1], outcome: :lost }
 
   var mine = copy before, now = copy before
-  for page in [begun[0], begun[1], blank_page(51)] { mine.write(page) }
-  for page in [finished, blank_page(52), begun[3]] { now.write(page) }
+  for saved in [begun[0], begun[1], blank_game(51)] { mine.write(saved) }
+  for saved in [finished, blank_game(52), begun[3]] { now.write(saved) }
   mine.take_up(before, now)
 
   // The other tabs had dropped no. 1, and they saved no. 2 while this one couldn't.
-  expect mine.pages[..45] == before.pages[5..]
-  expect mine.pages[45..] == [finished, blank_page(52), begun[3], begun[0], blank_page(51)]
+  expect mine.games[..45] == before.games[5..]
+  expect mine.games[45..] == [finished, blank_game(52), begun[3], begun[0], blank_game(51)]
 }
 
 test "a link's game takes the place of one that it only adds to" {
-  var carried = begun_page()
+  var carried = begun_game()
   match each(0..5) {
     0 => {}
     1 => carried.orders.push(Order { braider: :noor, setting })
@@ -106,42 +106,42 @@ test "a link's game takes the place of one that it only adds to" {
     else => carried.markings[1].toggle_handover(9)
   }
 
-  var notebook = Notebook { pages: [begun_page(), blank_page(2)] }
+  var notebook = Notebook { games: [begun_game(), blank_game(2)] }
   expect notebook.take_in(carried, false) == :nothing
-  expect notebook.pages == [blank_page(2), carried]
+  expect notebook.games == [blank_game(2), carried]
 }
 
 test "a link's game never replaces other samples" {
-  var carried = begun_page()
+  var carried = begun_game()
   match each(0..4) {
     0 => carried.orders.truncate(1)
     1 => carried.orders.reverse()
     2 => carried.orders[1].setting.speed = :quick
-    else => carried = blank_page(1)
+    else => carried = blank_game(1)
   }
 
-  var notebook = Notebook { pages: [begun_page()] }
+  var notebook = Notebook { games: [begun_game()] }
   expect notebook.take_in(carried, each(false, true)) == :samples
-  expect notebook.pages == [begun_page()]
+  expect notebook.games == [begun_game()]
 }
 
 test "a link's game needs leave to replace other measures or marks" {
-  var carried = begun_page()
+  var carried = begun_game()
   match each(0..4) {
-    0 => carried.lens = blank_page(1).lens
-    1 => carried.markings = blank_page(1).markings
+    0 => carried.lens = blank_game(1).lens
+    1 => carried.markings = blank_game(1).markings
     2 => carried.markings[0].toggle_sure(0)
     else => carried.markings[0].toggle_handover(9)
   }
 
-  var notebook = Notebook { pages: [begun_page()] }
-  expect notebook.take_in(carried, false) == :progress and notebook.pages == [begun_page()]
-  expect notebook.take_in(carried, true) == :nothing and notebook.pages == [carried]
+  var notebook = Notebook { games: [begun_game()] }
+  expect notebook.take_in(carried, false) == :progress and notebook.games == [begun_game()]
+  expect notebook.take_in(carried, true) == :nothing and notebook.games == [carried]
 }
 
 test "a link's game never replaces a finished one" {
-  finished = Page { ..begun_page(), outcome: :lost }
-  var notebook = Notebook { pages: [finished] }
-  expect notebook.take_in(begun_page(), each(false, true)) == :verdict
-  expect notebook.pages == [finished]
+  finished = SavedGame { ..begun_game(), outcome: :lost }
+  var notebook = Notebook { games: [finished] }
+  expect notebook.take_in(begun_game(), each(false, true)) == :verdict
+  expect notebook.games == [finished]
 }

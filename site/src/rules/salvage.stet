@@ -1,8 +1,8 @@
 // Reads the notebook's saved text, and gets what it can from one that's damaged.
 import json { Json, RawJson }
-import ./notebook { Damage, Notebook, Page }
+import ./notebook { Damage, Notebook, SavedGame }
 
-// A notebook whose pages haven't been read yet.
+// A notebook whose games haven't been read yet.
 data Unread is Json { pages: List<RawJson> }
 
 // Keeps the games that can be read, in their order.
@@ -10,13 +10,13 @@ pub fn read_notebook(text: Str) -> Notebook {
   // A notebook whose one field had been misspelled would pass for an empty one.
   if text.contains(`"pages"`) and json.try_decode<Notebook>(text) is some(whole) { return whole }
 
-  (parts, games) = match json.try_decode<Unread>(text) {
-    some(unread) => (unread.pages.map(page => page.json()), unread.pages.size)
+  (parts, total) = match json.try_decode<Unread>(text) {
+    some(unread) => (unread.pages.map(game => game.json()), unread.pages.size)
     none => (objects_in(text), games_in(text))
   }
 
-  pages = parts.filter_map(part => json.try_decode<Page>(part))
-  Notebook { damage: Damage { text, lost: games - pages.size }, pages }
+  games = parts.filter_map(part => json.try_decode<SavedGame>(part))
+  Notebook { damage: Damage { text, lost: total - games.size }, games }
 }
 
 // The text from each brace to its partner. A game has no brace in a string, so a whole one is found

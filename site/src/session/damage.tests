@@ -3,7 +3,7 @@ import json
 import random
 import test_tabs { css, wait }
 import ../helpers/any_game { link_notice, notices, open_game, position, question, title }
-import ../helpers/saves { notebook_of, open_saved, saved_page, saved_text }
+import ../helpers/saves { game_text, notebook_of, open_saved, saved_text }
 import ../helpers/seniors_77 { zuris_link }
 import ../rules/notebook { Notebook }
 
@@ -11,7 +11,7 @@ with test_tabs
 
 test "saved marks that are out of order, or a lens that's off its braid, aren't opened" {
   (good, bad) = each((`"start": 9`, `"start": 0`), (`"crossing": 10`, `"crossing": 56`))
-  tab = open_saved([saved_page(4821, "null").replace(good, bad)])
+  tab = open_saved([game_text(4821, "null").replace(good, bad)])
   expect title(tab) == "Beginners, no. 1" and tab.is_visible("6 of 6 left")
 }
 
@@ -74,7 +74,7 @@ test "whichever games are damaged, and however, the rest are kept in their order
     kept = numbers.filter(number => not spoiled.has(number))
     text = notebook_of(numbers.map(number => {
       (good, bad) = damages[rng.below(damages.size)]
-      whole = saved_page(number, "null")
+      whole = game_text(number, "null")
       if spoiled.has(number) { whole.replace(good, bad) } else { whole }
     }))
 
@@ -90,7 +90,7 @@ test "whichever games are damaged, and however, the rest are kept in their order
       }
 
     tab.press("right")
-    expect json.decode<Notebook>(saved_text(tab)).pages.map(it => Int(it.id.number)) == kept
+    expect json.decode<Notebook>(saved_text(tab)).games.map(it => Int(it.id.number)) == kept
     expect tab.stored(:local, "notebook.unread") == text
   }
 }
@@ -114,7 +114,7 @@ test "damage is told of once as the page opens, beside any notice about the addr
   )
 
   tab = open_game()
-  tab.store(:local, "notebook", notebook_of([saved_page(11, "null"), "3"]), is_heard: false)
+  tab.store(:local, "notebook", notebook_of([game_text(11, "null"), "3"]), is_heard: false)
   tab.visit("/?{query}")
   expect notices(tab) == [notice, damage]
   for button in ["New challenge", "Finalists"] { tab.click(button) }
@@ -128,9 +128,9 @@ test "damage is told of once as the page opens, beside any notice about the addr
 
 test "damage that's done while the page is open loses no other game, heard or not" {
   is_heard = each(true, false)
-  tab = open_saved([saved_page(4821, `"lost"`)])
-  pages = [saved_page(11, `"won"`), "3", saved_page(4821, `"lost"`)]
-  tab.store(:local, "notebook", notebook_of(pages), is_heard: is_heard)
+  tab = open_saved([game_text(4821, `"lost"`)])
+  games = [game_text(11, `"won"`), "3", game_text(4821, `"lost"`)]
+  tab.store(:local, "notebook", notebook_of(games), is_heard: is_heard)
   tab.press("right")
   expect notices(tab) == ["One saved game couldn't be read, and was left out."]
   tab.reload()
@@ -139,8 +139,8 @@ test "damage that's done while the page is open loses no other game, heard or no
 }
 
 test "the games beside a damaged one are kept though the storage is full for a while" {
-  pages = [saved_page(11, `"won"`), "3", saved_page(4821, "null")]
-  tab = open_saved(pages)
+  games = [game_text(11, `"won"`), "3", game_text(4821, "null")]
+  tab = open_saved(games)
   tab.set_storage_full(true)
   tab.click("Ask Noor")
   tab.click("Hand in my answer")
@@ -149,5 +149,5 @@ test "the games beside a damaged one are kept though the storage is full for a w
   tab.press("right")
   tab.reload()
   expect tab.texts(css(".tally")) == ["Your recent games: 1 won, 0 drawn, 1 lost."]
-  expect tab.stored(:local, "notebook.unread") == notebook_of(pages)
+  expect tab.stored(:local, "notebook.unread") == notebook_of(games)
 }

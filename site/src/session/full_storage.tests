@@ -3,7 +3,7 @@ import json
 import random
 import test_tabs { BrowserTab, css, wait }
 import ../helpers/any_game { open_game, position, press_all, title }
-import ../helpers/saves { open_saved, save_unheard, saved_page, saved_text }
+import ../helpers/saves { game_text, open_saved, save_unheard, saved_text }
 import ../helpers/seniors_77 { finish_zuris_game, zuris_link }
 import ../rules/notebook { Notebook }
 import ../rules/salvage { read_notebook }
@@ -14,7 +14,7 @@ const seniors_5 = "/?challenge=5&class=seniors"
 const unsaved_warning = "Your changes couldn't be saved on this device."
 
 test "a saved game goes on when the storage fills up" {
-  tab = open_saved([saved_page(4821, "null")])
+  tab = open_saved([game_text(4821, "null")])
   tab.set_storage_full(true)
   tab.click("Ask Noor")
   tab.click("Ask Zuri")
@@ -75,12 +75,12 @@ test "an order that couldn't be saved gives way to another tab's in the same cha
 
 test "a tab that missed a save while its own had failed keeps it, and gives way in its challenge" {
   number = each(4821, 4822)
-  tab = open_saved([saved_page(4821, "null")])
+  tab = open_saved([game_text(4821, "null")])
   tab.set_storage_full(true)
   tab.click("Ask Noor")
   tab.set_storage_full(false)
-  others: List<Text> = if number == 4821 { [] } else { [saved_page(4821, "null")] }
-  save_unheard(tab, others + [saved_page(number, `"lost"`)])
+  others: List<Text> = if number == 4821 { [] } else { [game_text(4821, "null")] }
+  save_unheard(tab, others + [game_text(number, `"lost"`)])
   press_all(tab, "right right")
   tab.reload()
   if number == 4821 {
@@ -123,7 +123,7 @@ fn Saves.save_all(edit self, tab: Int) {
 
 fn stored_games(tab: BrowserTab) -> Map<Text, Reached> {
   Map.of(
-    read_notebook(tab.stored(:local, "notebook") else "").pages,
+    read_notebook(tab.stored(:local, "notebook") else "").games,
     it => (it.id.label(), Reached { samples: it.orders.size, crossing: it.lens.crossing }),
   )
 }

@@ -4,7 +4,7 @@ import test_tabs { css, wait }
 import ../helpers/any_game {
   copied_by, is_sure, link_notice, notices, open_game, press_all, progress, ribbon, title,
 }
-import ../helpers/saves { notebook_of, saved_page, saved_text }
+import ../helpers/saves { game_text, notebook_of, saved_text }
 import ../helpers/seniors_77 {
   expect_zuris_game, finish_zuris_game, lengthen_zuris_stretch, zuris_link,
 }
@@ -195,14 +195,14 @@ test "nor can it undo one that another tab reaches while it asks" {
 }
 
 test "a link's game joins the other saved games, and damage to those is still told of and kept" {
-  text = notebook_of([saved_page(11, `"won"`), "3"])
+  text = notebook_of([game_text(11, `"won"`), "3"])
   tab = open_game()
   tab.store(:local, "notebook", text, is_heard: false)
   tab.visit(zuris_link())
   expect_zuris_game(tab)
   expect notices(tab) == ["One saved game couldn't be read, and was left out."]
   expect tab.stored(:local, "notebook.unread") == text
-  expect json.decode<Notebook>(saved_text(tab)).pages.map(it => Int(it.id.number)) == [11, 77]
+  expect json.decode<Notebook>(saved_text(tab)).games.map(it => Int(it.id.number)) == [11, 77]
 }
 
 test "a link's game opens though the storage is full, and is saved once there's room" {

@@ -2,7 +2,7 @@
 import test_tabs { css }
 import ../helpers/any_game { open_game, position, put_lens, title }
 import ../helpers/beginners_1
-import ../helpers/saves { open_saved, saved_page }
+import ../helpers/saves { game_text, open_saved }
 
 with test_tabs
 
@@ -43,7 +43,7 @@ test "the verdict offers another hairstyle from the same class" {
 }
 
 test "another hairstyle keeps a harder level too" {
-  tab = open_saved([saved_page(4821, `"lost"`)])
+  tab = open_saved([game_text(4821, `"lost"`)])
   tab.click("Another hairstyle")
   expect title(tab).starts_with("Seniors, no. ") and title(tab) != "Seniors, no. 4821"
 }

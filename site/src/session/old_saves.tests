@@ -1,13 +1,13 @@
 // Games that earlier versions saved. Their texts are written out by hand, and have to stay so.
 import test_tabs { css }
 import ../helpers/any_game { is_sure, legend, notices, position, title }
-import ../helpers/saves { open_saved, saved_page }
+import ../helpers/saves { game_text, open_saved }
 
 with test_tabs
 
 // These figures are what that version showed, so they don't come from today's code.
 test "a game that the first version saved has the same samples, hairstyle and scores" {
-  tab = open_saved([saved_page(4821, `"lost"`)])
+  tab = open_saved([game_text(4821, `"lost"`)])
   expect title(tab) == "Seniors, no. 4821" and position(tab) == "Braid 3, crossing 11 of 56"
   expect tab.texts(css(".here")) == ["219 g", "84.0%", "+1.6°", "Noor 98%"]
   expect tab.texts(css(".sample dd")) == [

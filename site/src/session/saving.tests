@@ -5,7 +5,7 @@ import ../helpers/any_game {
   is_sure, legend, notices, open_game, point_at_crossing, position, press_all, progress, put_lens,
   ribbon, stage, x_of, y_of,
 }
-import ../helpers/saves { open_saved, save_unheard, saved_page }
+import ../helpers/saves { game_text, open_saved, save_unheard }
 import ../helpers/seniors_77 { finish_zuris_game, zuris_link }
 
 with test_tabs
@@ -99,8 +99,8 @@ test "two tabs on one challenge share its samples, and leave a third's alone" {
 }
 
 test "a tab that missed the verdict can't undo it" {
-  tab = open_saved([saved_page(4821, "null")])
-  save_unheard(tab, [saved_page(4821, `"lost"`)])
+  tab = open_saved([game_text(4821, "null")])
+  save_unheard(tab, [game_text(4821, `"lost"`)])
   tab.press("a")
   expect tab.texts(css(".result b")) == ["39", "86"]
   tab.reload()
@@ -109,15 +109,15 @@ test "a tab that missed the verdict can't undo it" {
 
 test "a tab that missed some orders can't get those samples back" {
   tab = open_game(address: "/?challenge=4821&class=seniors")
-  save_unheard(tab, [saved_page(4821, "null")])
+  save_unheard(tab, [game_text(4821, "null")])
   tab.press("right")
   tab.reload()
   expect tab.is_visible("2 of 5 left")
 }
 
 test "a tab that missed another challenge's save keeps both that and its own move" {
-  tab = open_saved([saved_page(4821, "null")])
-  save_unheard(tab, [saved_page(4821, "null"), saved_page(4822, `"won"`)])
+  tab = open_saved([game_text(4821, "null")])
+  save_unheard(tab, [game_text(4821, "null"), game_text(4822, `"won"`)])
   tab.click("Hand in my answer")
   tab.reload()
   expect tab.texts(css(".tally")) == ["Your recent games: 1 won, 0 drawn, 1 lost."]

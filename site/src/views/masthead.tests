@@ -132,7 +132,7 @@ test "six samples and a pin at every crossing all come over, in 400 characters" 
   expect phone.is_visible("0 of 6 left") and shown(phone) == shown(tab)
   saved = phone.stored(:local, "notebook") else panic("nothing is saved")
   expect tab.stored(:local, "notebook") == saved
-  stretches = json.decode<Notebook>(saved).pages[0].markings.flat_map(it => it.stretches)
+  stretches = json.decode<Notebook>(saved).games[0].markings.flat_map(it => it.stretches)
   expect stretches.map(it => (it.braider, it.is_sure))
     == List.filled_by(144, at => (some(Braider.all[at % 3]), at % 2 == 0))
 }

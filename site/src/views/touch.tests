@@ -41,7 +41,7 @@ fn tap(tab: BrowserTab, spot: Spot) {
 
 // The numbers of the crossings of braid 3 that are saved as measured.
 fn measured(tab: BrowserTab) -> List<Int> {
-  flags = read_notebook(tab.stored(:local, "notebook") else "").pages[0].lens.measured[2]
+  flags = read_notebook(tab.stored(:local, "notebook") else "").games[0].lens.measured[2]
   List.filled_by(flags.size, at => at + 1).filter(number => flags[number - 1])
 }
 

@@ -5,7 +5,7 @@ import ../helpers/any_game {
   ask_everyone, initial_at, legend, mark_as, open_game, position, press_all, put_lens, x_of, y_of,
 }
 import ../helpers/beginners_1
-import ../helpers/saves { open_saved, saved_page }
+import ../helpers/saves { game_text, open_saved }
 import ../helpers/seniors_77 {
   finish_zuris_game, lengthen_zuris_stretch, open_with_zuris_stretch, zuris_link,
 }
@@ -152,7 +152,7 @@ test "a finished game stays finished, and is counted once" {
 
 test "the tally counts each outcome among the saved games, and not one that's unfinished" {
   outcomes = [`"won"`, `"drawn"`, "null", `"won"`, `"drawn"`, `"won"`, `"lost"`]
-  tab = open_saved(List.filled_by(7, i => saved_page(4815 + i, outcomes[i])))
+  tab = open_saved(List.filled_by(7, i => game_text(4815 + i, outcomes[i])))
   expect tab.texts(css(".tally")) == ["Your recent games: 3 won, 2 drawn, 1 lost."]
 }
 
