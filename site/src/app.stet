@@ -5,7 +5,10 @@ import ./commands { commands, run }
 import ./copier { BrowserCopier, Copier }
 import ./play
 import ./rules/game { Game }
-import ./rules/notebook
+import ./rules/merging { merge_saves }
+import ./rules/notebook { Notebook }
+import ./rules/replacing { save_carried }
+import ./rules/saved_game { SavedGame }
 import ./rules/secret { Secret }
 import ./session
 import ./views/banner { Banner }
@@ -17,9 +20,9 @@ import ./views/verdict { Scores }
 // Nothing on the page reads who made a crossing, or anyone's habits, but to make a sample or a
 // verdict. It can't get those on the side either, from a copy of the game or a made-up save.
 claim never uses Secret.open except [Game.order, Game.hand_in]
-claim never uses Game.order except [play.order, notebook.SavedGame.replay]
-claim never uses Game.hand_in except [play.hand_in, notebook.SavedGame.replay]
-claim never uses notebook.SavedGame.replay except [session.open]
+claim never uses Game.order except [play.order, SavedGame.replay]
+claim never uses Game.hand_in except [play.hand_in, SavedGame.replay]
+claim never uses SavedGame.replay except [session.open]
 
 // Only the views that have the buttons make those two moves, and only opening what's saved can
 // replace the game on the table.
@@ -28,19 +31,13 @@ claim never uses play.hand_in except [banner.Banner]
 claim never uses play.begin except [session.open]
 
 // A game from a link is saved only by the rule that keeps verdicts and samples, and that loses
-// marks or measurements only when the player has agreed to it. `take_up` only puts back games that
-// this tab couldn't save.
-claim never uses notebook.Notebook.write except [
-  session.save,
-  notebook.Notebook.take_in,
-  notebook.Notebook.take_up,
-]
+// marks or measurements only when the player has agreed to it. `merge_saves` only puts back games
+// that this tab couldn't save.
+claim never uses Notebook.write except [session.save, save_carried, merge_saves]
 
-claim never uses notebook.Notebook.take_in except [session.take_in]
+claim never uses save_carried except [session.take_in]
 
-claim before session.take_in(_, may_lose_progress) {
-  not may_lose_progress or dialog.confirm returned true
-}
+claim before session.take_in(_, choice) { choice == :keep_progress or dialog.confirm returned true }
 
 // A tab never saves without first reading what the others have saved.
 claim before session.store() { session.catch_up called }

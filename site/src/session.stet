@@ -9,8 +9,11 @@ import ./rules/carry { game_part, read_game_part }
 import ./rules/challenge { ChallengeId, Level, Number, first_challenge, last_number, other_number }
 import ./rules/game { Game }
 import ./rules/lens { Lens }
-import ./rules/notebook { Loss, Notebook, SavedGame }
+import ./rules/merging { merge_saves }
+import ./rules/notebook { Notebook }
+import ./rules/replacing { Choice, Loss, save_carried }
 import ./rules/salvage { read_notebook }
+import ./rules/saved_game { SavedGame }
 
 const notebook_key = "notebook"
 
@@ -86,8 +89,11 @@ task follow_game_part {
   carried = read_game_part(id, part)
     else return await warn_until_stopped("That link's game couldn't be read.")
 
-  var loss = take_in(carried, false)
-  if loss == :progress and await agrees_to_replace(carried) { loss = take_in(carried, true) }
+  var loss = take_in(carried, :keep_progress)
+  if loss == :progress and await agrees_to_replace(carried) {
+    loss = take_in(carried, :lose_progress)
+  }
+
   warning = match loss {
     :nothing | :progress => return
     :samples => "You've ordered samples here that the link doesn't have, so its game wasn't opened."
@@ -112,9 +118,9 @@ fn agrees_to_replace(carried: SavedGame) -> Bool {
 }
 
 // This goes by what's saved now, since another tab may have played on during the question.
-fn take_in(carried: SavedGame, may_lose_progress: Bool) -> Loss {
+fn take_in(carried: SavedGame, choice: Choice) -> Loss {
   catch_up()
-  loss = @notebook.take_in(carried, may_lose_progress)
+  loss = save_carried(edit @notebook, carried, choice)
   if loss == :nothing {
     store()
     open(carried.id)
@@ -184,7 +190,7 @@ fn fresh_start(id: ChallengeId) -> (Game, Lens) {
 fn catch_up() {
   latest = read_stored()
   if latest == @stored { return }
-  @notebook.take_up(@stored, latest)
+  merge_saves(edit @notebook, @stored, latest)
   @stored = latest
   warn_of_damage()
   id = play.game.id()

@@ -14,7 +14,7 @@ import ./challenge { ChallengeId, braid_count }
 import ./game { Game }
 import ./lens { Lens }
 import ./marking { Marking, Stretch }
-import ./notebook { Order, SavedGame, comes_back, lens_fits }
+import ./saved_game { Order, SavedGame, comes_back, lens_fits }
 
 // A crossing's byte adds up these. The last two are about the stretch that begins there.
 const measured_bit: u8 = 1

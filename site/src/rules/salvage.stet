@@ -1,6 +1,7 @@
 // Reads the notebook's saved text, and gets what it can from one that's damaged.
 import json { Json, RawJson }
-import ./notebook { Damage, Notebook, SavedGame }
+import ./notebook { Damage, Notebook }
+import ./saved_game { SavedGame }
 
 // A notebook whose games haven't been read yet.
 data Unread is Json { pages: List<RawJson> }

@@ -7,6 +7,7 @@ import ../helpers/saves { game_text, open_saved, save_unheard, saved_text }
 import ../helpers/seniors_77 { finish_zuris_game, zuris_link }
 import ../rules/notebook { Notebook }
 import ../rules/salvage { read_notebook }
+import ../rules/tally { tally_of }
 
 with test_tabs
 
@@ -88,7 +89,7 @@ test "a tab that missed a save while its own had failed keeps it, and gives way 
     expect position(tab) == "Braid 3, crossing 12 of 56"
   } else {
     expect tab.is_visible("1 of 5 left") and position(tab) == "Braid 3, crossing 13 of 56"
-    expect json.decode<Notebook>(saved_text(tab)).tally(:lost) == 1
+    expect tally_of(json.decode<Notebook>(saved_text(tab)), :lost) == 1
   }
 }
 

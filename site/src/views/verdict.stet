@@ -2,6 +2,7 @@
 import fields
 import extra/data_table
 import ../rules/game { Outcome, Score, Verdict }
+import ../rules/tally { tally_of }
 import ../session
 
 data Line { braid: Text, player: Int, rival: Int, out_of: Int }
@@ -11,7 +12,7 @@ fn line(braid: Str, score: Score) -> Line {
   Line { braid, player: score.player, rival: score.rival, out_of: score.out_of }
 }
 
-fn tally(outcome: Outcome) -> Size { session.notebook.tally(outcome) }
+fn tally(outcome: Outcome) -> Size { tally_of(session.notebook, outcome) }
 
 pub view Scores(verdict: Verdict) {
   live lines = List.filled_by(
