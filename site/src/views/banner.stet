@@ -3,7 +3,7 @@ import widgets/toasts
 import ../play
 import ../rules/advice { Advice, advise, suggests_being_sure }
 import ../rules/game { Score, Sureness }
-import ../session
+import ../session/new_challenge { new_challenge }
 
 live advice = advise(play.game, play.lens)
 
@@ -15,7 +15,7 @@ pub view Banner() {
         is_practice={play.game.is_practice()}
         sureness={play.game.sureness()}
       />
-      <button class="primary" on.click={session.new_challenge(play.game.id().level)}>
+      <button class="primary" on.click={new_challenge(play.game.id().level)}>
         "Another hairstyle"
       </button>
     } else {

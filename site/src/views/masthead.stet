@@ -7,7 +7,8 @@ import widgets/toasts
 import ../copier { Copier }
 import ../play
 import ../rules/challenge { Level }
-import ../session
+import ../session/address { link_to_game }
+import ../session/new_challenge { new_challenge }
 import ./help { Help }
 
 pub view Masthead() {
@@ -17,7 +18,7 @@ pub view Masthead() {
   var uncopied: Text? = none
 
   fn copy_game() {
-    link = session.link_to_game()
+    link = link_to_game()
     if await Copier.write(link) == :copied {
       toasts.show("Link copied. Open it on your other device to carry on.", kind: :success)
     } else {
@@ -44,7 +45,7 @@ pub view Masthead() {
     <menus.Menu class="small">
       view label() { "New challenge" <Icon name={icons.chevron_down}/> }
       for level in Level.all {
-        <menus.MenuItem aria-label={level.label} on.click={session.new_challenge(level)}>
+        <menus.MenuItem aria-label={level.label} on.click={new_challenge(level)}>
           <span class="level">
             {level.label}<small>"{blurb(level)} habits, {level.sample_budget} samples"</small>
           </span>

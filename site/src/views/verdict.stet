@@ -3,7 +3,7 @@ import fields
 import extra/data_table
 import ../rules/game { Outcome, Score, Verdict }
 import ../rules/tally { tally_of }
-import ../session
+import ../session/store
 
 data Line { braid: Text, player: Int, rival: Int, out_of: Int }
 Line is fields.Fields
@@ -12,7 +12,7 @@ fn line(braid: Str, score: Score) -> Line {
   Line { braid, player: score.player, rival: score.rival, out_of: score.out_of }
 }
 
-fn tally(outcome: Outcome) -> Size { tally_of(session.notebook, outcome) }
+fn tally(outcome: Outcome) -> Size { tally_of(store.notebook, outcome) }
 
 pub view Scores(verdict: Verdict) {
   live lines = List.filled_by(
