@@ -1,22 +1,19 @@
 // The game that's on the table, and everything that the player can do to it.
 import extra/undo { History }
+import ./drag { Drag, Ending, Pin, Touch }
 import ./rules/braid { Braider, Setting }
 import ./rules/challenge { BraidIndex, braid_count, first_challenge }
 import ./rules/game { Game, Markings }
 import ./rules/lens { Lens }
 import ./rules/marking { Marking }
 
-// What the pointer is dragging. A pin is known by the stretch that it begins, so every other move
-// lets go of it first. `from` is the lens as it was before the press.
-type Grip = nothing | lens(from: Lens) | pin(stretch: Int, before: Markings, from: Lens)
-
 pub var game = Game(first_challenge)
 pub var lens = Lens(@game.braids())
-var grip = Grip.nothing
+pub var drag: Drag? = none
 var history = History<Markings>.new()
 
 pub live braids = @game.braids()
-pub live holds_pin = @grip is :pin(_, _, _)
+pub live holds_pin = @drag?.grip is some(:pin(_, _))
 pub live can_undo = @history.can_undo()
 pub live can_redo = @history.can_redo()
 
@@ -31,64 +28,64 @@ pub live position =
   "Braid {@lens.braid + 1}, crossing {@lens.crossing + 1} of {@braid.crossings.size}"
 
 pub fn begin(take next: Game, take its_lens: Lens) {
+  interrupt_drag()
   @game = next
   @lens = its_lens
-  @grip = :nothing
   @history.clear()
 }
 
 pub fn order(braider: Braider, setting: Setting) { @game.order(braider, setting) }
 
 pub fn step_lens(by: Int) {
-  let_go()
+  interrupt_drag()
   @lens.slide_to(@lens.crossing + by)
 }
 
 pub fn change_braid(by: Int) {
-  let_go()
+  interrupt_drag()
   @lens.change_braid(by)
 }
 
-pub fn grab_lens(index: BraidIndex, crossing: Int) {
-  let_go()
-  @grip = :lens(@lens)
+// These three begin a drag. One that's under way has to be ended first, unless it's still waiting.
+pub fn wait_with(touch: Touch) {
+  @drag = Drag { pointer: touch.press.id, grip: :waiting(touch) }
+}
+
+pub fn grab_lens(pointer: Int, index: BraidIndex, crossing: Int) {
+  @drag = Drag { pointer, grip: :lens(@lens) }
   @lens.place(index, crossing)
 }
 
-pub fn grab_pin(index: BraidIndex, stretch: Int) {
-  let_go()
-  @grip = :pin(stretch, @game.markings, @lens)
+pub fn grab_pin(pointer: Int, index: BraidIndex, stretch: Int, off_center: F64) {
+  @drag = Drag { pointer, grip: :pin(Pin { stretch, off_center, before: @game.markings }, @lens) }
   @lens.place(index, @game.markings[index].stretches[stretch].start)
 }
 
 pub fn drag_to(crossing: Int) {
-  match @grip {
-    :nothing => {}
-    :lens(_) => @lens.slide_to(crossing)
-    :pin(stretch, _, _) => move_pin(stretch, crossing)
+  match @drag?.grip {
+    none | some(:waiting(_)) => {}
+    some(:lens(_)) => @lens.slide_to(crossing)
+    some(:pin(pin, _)) => move_pin(pin.stretch, crossing)
   }
 }
 
-// A whole drag of a pin is one step to undo.
-pub fn let_go() {
-  if @grip is :pin(_, before, _) { remember(before) }
-  @grip = :nothing
-}
-
-// A pin goes back to where it was picked up.
-pub fn cancel_drag() {
-  if @grip is :pin(stretch, before, _) {
-    move_pin(stretch, before[@lens.braid].stretches[stretch].start)
+pub fn end_drag(ending: Ending) {
+  ended = @drag.take() else return
+  if ended.grip is :pin(pin, _) {
+    if ending == :keep_moves {
+      // A whole drag of a pin is one step to undo.
+      remember(pin.before)
+    } else {
+      move_pin(pin.stretch, pin.before[@lens.braid].stretches[pin.stretch].start)
+    }
   }
 
-  let_go()
+  if ending == :put_all_back and ended.grip is :lens(from) | :pin(_, from) { @lens = from }
 }
 
-// The lens goes back too, and forgets what the drag measured.
-pub fn take_back_drag() {
-  grip_before = copy @grip
-  cancel_drag()
-  if grip_before is :lens(from) | :pin(_, _, from) { @lens = from }
+// Any other move ends a drag where it is. A touch that's still waiting holds nothing, and goes on.
+fn interrupt_drag() {
+  if @drag?.grip is not some(:waiting(_)) { end_drag(:keep_moves) }
 }
 
 // Moves the handover that begins the stretch under the lens.
@@ -114,20 +111,20 @@ pub fn toggle_sure() {
 }
 
 pub fn undo() {
-  let_go()
+  interrupt_drag()
   var markings = copy @game.markings
   if @history.undo(edit markings) { @game.mark(markings) }
 }
 
 pub fn redo() {
-  let_go()
+  interrupt_drag()
   var markings = copy @game.markings
   if @history.redo(edit markings) { @game.mark(markings) }
 }
 
 // If a stretch still has no name, this takes the lens to it instead.
 pub fn hand_in() {
-  let_go()
+  interrupt_drag()
   for index in 0..braid_count {
     if @game.markings[index].first_unnamed() is some(crossing) {
       return @lens.place(index, crossing)
@@ -152,7 +149,7 @@ fn change_marking(change: fn(edit Marking)) {
 }
 
 fn as_one_step(change: fn()) {
-  let_go()
+  interrupt_drag()
   before = copy @game.markings
   change()
   remember(before)

@@ -6,7 +6,7 @@ import ../rules/braid { Braider }
 import ../rules/challenge { braid_count }
 import ./canvas { Canvas }
 import ./measures { Measures }
-import ./pointer
+import ./pointer { DragCanvas }
 import ./tools { Tools }
 
 const dyeing_ms = 1800.0
@@ -55,9 +55,9 @@ view LensLayer() {
     verdict: play.game.verdict,
   }
 
-  <Canvas
+  <DragCanvas
+    place={:stage}
     class="stage"
-    class.over-pin={pointer.is_over_pin}
     role="slider"
     tabindex="0"
     aria-label="Lens"
@@ -67,10 +67,5 @@ view LensLayer() {
     aria-valuetext={play.position}
     scene={@scene}
     on.paint={paint_stage(value.pen, value.extent, @scene)}
-    on.pointerdown={pointer.press(:stage, event)}
-    on.pointermove={pointer.move_on_stage(event)}
-    on.pointerup={pointer.release(event)}
-    on.pointercancel={pointer.cancel(event)}
-    on.lostpointercapture={pointer.release(event)}
   />
 }

@@ -4,8 +4,7 @@ import ../art/colors { color_of }
 import ../play
 import ../rules/braid { Braider, Measure, average }
 import ../rules/guide { Guide, guides_for, real_guides }
-import ./canvas { Canvas }
-import ./pointer
+import ./pointer { DragCanvas }
 
 live estimated = guides_for(play.game, play.lens)
 live real = play.game.verdict.map(verdict => real_guides(verdict, play.braid.setting)) else []
@@ -24,18 +23,14 @@ pub view Measures() {
 
   <div class="measures">
     <Readout/>
-    <Canvas
+    <DragCanvas
+      place={:chart}
       class="chart"
       class.with-odds={play.game.is_over()}
       role="img"
       aria-label="The measured crossings of braid {play.lens.braid + 1}, beside the students' lines"
       scene={@scene}
       on.paint={paint_chart(value.pen, value.extent, @scene)}
-      on.pointerdown={pointer.press(:chart, event)}
-      on.pointermove={pointer.drag(event)}
-      on.pointerup={pointer.release(event)}
-      on.pointercancel={pointer.cancel(event)}
-      on.lostpointercapture={pointer.release(event)}
     />
   </div>
   if play.game.is_over() { <LineSwitch shows_real={edit @shows_real}/> }

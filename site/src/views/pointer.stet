@@ -1,7 +1,9 @@
 // Turns the pointer's events on a canvas into moves.
 import ../art/layout { Track, lane_at, ribbon_y, tracks }
 import ../art/pen { Extent }
+import ../drag { Grip, Place, Touch }
 import ../play
+import ./canvas { Canvas, Surface }
 
 // A press within this many pixels of a pin's head takes hold of it.
 const pin_reach = 15.0
@@ -9,80 +11,90 @@ const pin_reach = 15.0
 // A finger that has moved no more pixels than this hasn't yet shown which way it's going.
 const finger_shake = 8.0
 
-pub type Place = stage | chart
-data Touch { place: Place, press: PointerEvent, latest: PointerEvent }
+pub view DragCanvas<T: Equal + Owned + Copy>(place: Place, scene: T, on.paint: Surface, ...Canvas) {
+  var is_over_pin = false
 
-// The pointer that was pressed last. Any other finger that's on the screen is ignored.
-var holder = 0
+  <Canvas
+    class.over-pin={@is_over_pin}
+    scene={scene}
+    on.paint={on.paint(value)}
+    on.pointerdown={press(place, event)}
+    on.pointermove={
+      move(event)
+      @is_over_pin = place == :stage and (play.holds_pin or pin_under(event) is not none)
+    }
+    on.pointerup={release(event)}
+    on.pointercancel={cancel(event)}
+    on.lostpointercapture={release(event)}
+    ...
+  />
+}
 
-// How far to the right of its pin that pointer was pressed. The pin keeps that distance from it.
-var off_center = 0.0
-
-// A finger or a pen may be starting to scroll, so its press waits until it's lifted or goes
-// sideways.
-var waiting: Touch? = none
-
-pub var is_over_pin = false
-
-pub fn press(place: Place, event: PointerEvent) {
+fn press(place: Place, event: PointerEvent) {
   if event.button != 0 { return }
-  @holder = event.id
-  play.let_go()
-  @waiting = if can_scroll(event) { Touch { place, press: event, latest: event } } else { none }
-  if @waiting is none { take_hold(place, event) }
+  play.end_drag(:keep_moves)
+  if can_scroll(event) {
+    play.wait_with(Touch { place, press: event, latest: event })
+  } else {
+    take_hold(place, event)
+  }
 }
 
-pub fn move_on_stage(event: PointerEvent) {
-  drag(event)
-  @is_over_pin = play.holds_pin or pin_under(event) is not none
-}
-
-pub fn drag(event: PointerEvent) {
-  if event.id != @holder { return }
-  touch = copy @waiting else return follow(event)
-  @waiting = Touch { ..touch, latest: event }
-  across = (event.client_x - touch.press.client_x).abs()
-  if across > max(finger_shake, (event.client_y - touch.press.client_y).abs()) { stop_waiting() }
+fn move(event: PointerEvent) {
+  grip = grip_of(event) else return
+  :waiting(earlier) = grip else return follow(event)
+  touch = Touch { ..earlier, latest: event }
+  if goes_sideways(touch) { stop_waiting(touch) } else { play.wait_with(touch) }
 }
 
 // The button has come up, or the page has lost the pointer, as it does to a context menu.
-pub fn release(event: PointerEvent) {
-  if event.id != @holder { return }
-  stop_waiting()
-  play.let_go()
+fn release(event: PointerEvent) {
+  grip = grip_of(event) else return
+  if grip is :waiting(touch) { stop_waiting(touch) }
+  play.end_drag(:keep_moves)
 }
 
 // The browser has taken the pointer for itself, most often to scroll the page.
-pub fn cancel(event: PointerEvent) {
-  if event.id != @holder { return }
-  @waiting = none
-  if can_scroll(event) { play.take_back_drag() } else { play.cancel_drag() }
+fn cancel(event: PointerEvent) {
+  if grip_of(event) is none { return }
+  play.end_drag(if can_scroll(event) { :put_all_back } else { :put_pin_back })
+}
+
+// This is none unless the event's pointer is the one that's dragging.
+fn grip_of(event: PointerEvent) -> Grip? {
+  drag = try play.drag
+  if drag.pointer == event.id { drag.grip } else { none }
 }
 
 fn can_scroll(event: PointerEvent) -> Bool { event.touch or event.pen }
 
+fn goes_sideways(touch: Touch) -> Bool {
+  across = (touch.latest.client_x - touch.press.client_x).abs()
+  across > max(finger_shake, (touch.latest.client_y - touch.press.client_y).abs())
+}
+
 // The touch is no scroll, so it does all that a mouse would have done by now.
-fn stop_waiting() {
-  touch = @waiting.take() else return
+fn stop_waiting(touch: Touch) {
   take_hold(touch.place, touch.press)
   follow(touch.latest)
 }
 
 fn take_hold(place: Place, event: PointerEvent) {
-  index = if place == :stage { lane_at(extent_of(event), event.y) } else { play.lens.braid }
-  track = track_of(index, event)
-  if place == :stage and pin_under(event) is some(stretch) {
-    @off_center = event.x - track.edges[play.game.markings[index].stretches[stretch].start]
-    play.grab_pin(index, stretch)
-  } else {
-    play.grab_lens(index, track.crossing_at(event.x))
-  }
+  if place == :chart { return grab_lens(play.lens.braid, event) }
+  index = lane_at(extent_of(event), event.y)
+  stretch = pin_under(event) else return grab_lens(index, event)
+  pin_x = track_of(index, event).edges[play.game.markings[index].stretches[stretch].start]
+  play.grab_pin(event.id, index, stretch, event.x - pin_x)
+}
+
+fn grab_lens(index: Int, event: PointerEvent) {
+  play.grab_lens(event.id, index, track_of(index, event).crossing_at(event.x))
 }
 
 fn follow(event: PointerEvent) {
   track = track_of(play.lens.braid, event)
-  if play.holds_pin {
-    play.drag_to(track.edge_near(event.x - @off_center))
+  if play.drag?.grip is some(:pin(pin, _)) {
+    play.drag_to(track.edge_near(event.x - pin.off_center))
   } else {
     play.drag_to(track.crossing_at(event.x))
   }
