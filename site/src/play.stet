@@ -46,17 +46,20 @@ pub fn change_braid(by: Int) {
   @lens.change_braid(by)
 }
 
-// These three begin a drag. One that's under way has to be ended first, unless it's still waiting.
+// Each of these three begins a drag, in place of any that's under way.
 pub fn wait_with(touch: Touch) {
+  interrupt_drag()
   @drag = Drag { pointer: touch.press.id, grip: :waiting(touch) }
 }
 
 pub fn grab_lens(pointer: Int, index: BraidIndex, crossing: Int) {
+  interrupt_drag()
   @drag = Drag { pointer, grip: :lens(@lens) }
   @lens.place(index, crossing)
 }
 
 pub fn grab_pin(pointer: Int, index: BraidIndex, stretch: Int, off_center: F64) {
+  interrupt_drag()
   @drag = Drag { pointer, grip: :pin(Pin { stretch, off_center, before: @game.markings }, @lens) }
   @lens.place(index, @game.markings[index].stretches[stretch].start)
 }

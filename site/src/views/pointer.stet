@@ -32,7 +32,6 @@ pub view DragCanvas<T: Equal + Owned + Copy>(place: Place, scene: T, on.paint: S
 
 fn press(place: Place, event: PointerEvent) {
   if event.button != 0 { return }
-  play.end_drag(:keep_moves)
   if can_scroll(event) {
     play.wait_with(Touch { place, press: event, latest: event })
   } else {
